@@ -1,0 +1,114 @@
+// Points, fold lines and convex pieces of paper, in exact whole numbers.
+//
+// The origin is the middle of the flat sheet, x grows to the right and y grows down the page. The
+// unit is half a cell, so that the corners and the centers of cells all have whole coordinates.
+import arrays
+
+pub data Point { x: Int, y: Int }
+
+// The directions are in clockwise order, and the functions below count on that.
+pub type Direction = right | down_right | down | down_left | left | up_left | up | up_right
+
+// Returns the direction that's this many eighths of a turn clockwise from `right`.
+fn direction_at(eighths: Int) -> Direction { Direction.all[eighths.floor_mod(8)] }
+
+pub fn Direction.turned(self, eighths: Int) -> Direction { direction_at(Int(self) + eighths) }
+
+pub fn Direction.opposite(self) -> Direction { @turned(4) }
+
+pub fn Direction.is_diagonal(self) -> Bool { Int(self) % 2 == 1 }
+
+// Returns the shortest whole step in this direction.
+pub table Direction.step(self) -> Point {
+  :right      => Point { x: 1, y: 0 }
+  :down_right => Point { x: 1, y: 1 }
+  :down       => Point { x: 0, y: 1 }
+  :down_left  => Point { x: -1, y: 1 }
+  :left       => Point { x: -1, y: 0 }
+  :up_left    => Point { x: -1, y: -1 }
+  :up         => Point { x: 0, y: -1 }
+  :up_right   => Point { x: 1, y: -1 }
+}
+
+// Measures how far the point lies in a direction, as its dot product with that direction's step.
+pub fn Point.reach(self, direction: Direction) -> Int {
+  match direction {
+    :right => @x
+    :down_right => @x + @y
+    :down => @y
+    :down_left => @y - @x
+    :left => -@x
+    :up_left => -@x - @y
+    :up => -@y
+    :up_right => @x - @y
+  }
+}
+
+// The crease is the line of points whose reach toward `flap` is `offset`. The paper beyond it is
+// lifted and laid over the rest.
+pub data Fold { flap: Direction, offset: Int }
+
+// The result is positive on the flap, zero on the crease and negative on the side that stays.
+pub fn Fold.overshoot(self, point: Point) -> Int { point.reach(@flap) - @offset }
+
+// Reflects a point in the crease.
+pub fn Fold.mirror(self, point: Point) -> Point {
+  Point { x, y } = point
+  match @flap {
+    :right => Point { x: 2 * @offset - x, y }
+    :down_right => Point { x: @offset - y, y: @offset - x }
+    :down => Point { x, y: 2 * @offset - y }
+    :down_left => Point { x: y - @offset, y: x + @offset }
+    :left => Point { x: -2 * @offset - x, y }
+    :up_left => Point { x: -@offset - y, y: -@offset - x }
+    :up => Point { x, y: -2 * @offset - y }
+    :up_right => Point { x: y + @offset, y: x - @offset }
+  }
+}
+
+// Returns the fold along the same crease that lifts the other side.
+pub fn Fold.reversed(self) -> Fold { Fold { flap: @flap.opposite(), offset: -@offset } }
+
+// A convex piece of paper, which is all the points that reach no further than a limit in each
+// direction. Cutting one along a crease or mirroring it gives another, so nothing is ever rounded.
+pub data Piece { limits: [Int; 8] }
+
+// Returns the square that extends `half_side` each way from the origin.
+pub fn Piece.square(half_side: Int) -> Piece {
+  corner = 2 * half_side
+  Piece { limits: [half_side, corner, half_side, corner, half_side, corner, half_side, corner] }
+}
+
+pub fn Piece.limit(self, direction: Direction) -> Int { @limits[Int(direction)] }
+
+// Whether the point is inside the piece, and not on its edge.
+pub fn Piece.surrounds(self, point: Point) -> Bool {
+  Direction.all.all(direction => point.reach(direction) < @limit(direction))
+}
+
+// Whether the point is inside the piece or on its edge.
+pub fn Piece.touches(self, point: Point) -> Bool {
+  Direction.all.all(direction => point.reach(direction) <= @limit(direction))
+}
+
+// Returns the part that the fold leaves where it is, which may be empty.
+pub fn Piece.staying_part(self, fold: Fold) -> Piece {
+  var limits = @limits
+  limits[Int(fold.flap)] = min(@limit(fold.flap), fold.offset)
+  Piece { limits }
+}
+
+// Returns the part that the fold lifts, at the place where it lands. It may be empty.
+pub fn Piece.landed_flap(self, fold: Fold) -> Piece {
+  @staying_part(fold.reversed()).mirrored(fold)
+}
+
+fn Piece.mirrored(self, fold: Fold) -> Piece {
+  moved_origin = fold.mirror(Point { x: 0, y: 0 })
+  limits = arrays.map(Direction.all, direction => {
+    source = direction_at(2 * Int(fold.flap) + 4 - Int(direction))
+    @limit(source) - moved_origin.reach(source)
+  })
+
+  Piece { limits }
+}
