@@ -1,0 +1,22 @@
+// Short ways for tests to write puzzles and patterns of holes.
+import ./geometry { Direction, Fold, Point }
+import ./puzzle { Puzzle }
+import ./stack { Grid, Stack, cell_centers }
+
+pub fn puzzle_of(grid: Grid, folds: [(Direction, Int)], punches: [(Int, Int)]) -> Puzzle {
+  stack = Stack.of(grid, folds.map(((flap, offset)) => Fold { flap, offset }))
+  Puzzle.of(stack, punches.map(((x, y)) => Point { x, y }))
+    else panic("a sample's punches are good")
+}
+
+// Writes a word for each row of the sheet, from the top down, with an o for each hole.
+pub fn sketch(grid: Grid, holes: Set<Point>) -> Text {
+  expect Set.of(cell_centers(grid)).has_all(holes)
+  var text = ""
+  for at, center in cell_centers(grid) {
+    if at > 0 and at % grid == 0 { text.add(" ") }
+    text.add(if holes.has(center) { "o" } else { "." })
+  }
+
+  text
+}
