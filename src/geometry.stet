@@ -3,6 +3,7 @@
 // The origin is the middle of the flat sheet, x grows to the right and y grows down the page. The
 // unit is half a cell, so that the corners and the centers of cells all have whole coordinates.
 import arrays
+import ./physics { Spot, along, beyond, reflected, spot }
 
 pub data Point { x: Int, y: Int }
 
@@ -32,6 +33,8 @@ pub table Direction.step(self) -> Point {
 
 // Measures how far the point lies in a direction, as its dot product with that direction's step.
 pub fn Point.reach(self, direction: Direction) -> Int {
+  claim result == along(spot(self), direction)
+
   match direction {
     :right => @x
     :down_right => @x + @y
@@ -53,6 +56,8 @@ pub fn Fold.overshoot(self, point: Point) -> Int { point.reach(@flap) - @offset 
 
 // Reflects a point in the crease.
 pub fn Fold.mirror(self, point: Point) -> Point {
+  claim spot(result) == reflected(self, spot(point))
+
   Point { x, y } = point
   match @flap {
     :right => Point { x: 2 * @offset - x, y }
@@ -73,6 +78,14 @@ pub fn Fold.reversed(self) -> Fold { Fold { flap: @flap.opposite(), offset: -@of
 // direction. Cutting one along a crease or mirroring it gives another, so nothing is ever rounded.
 pub data Piece { limits: [Int; 8] }
 
+pub spec fn is_inside(piece: Piece, at: Spot) -> Bool {
+  every direction in Direction.all { along(at, direction) < piece.limit(direction) }
+}
+
+pub spec fn is_inside_or_on(piece: Piece, at: Spot) -> Bool {
+  every direction in Direction.all { along(at, direction) <= piece.limit(direction) }
+}
+
 // Returns the square that extends `half_side` each way from the origin.
 pub fn Piece.square(half_side: Int) -> Piece {
   corner = 2 * half_side
@@ -83,16 +96,28 @@ pub fn Piece.limit(self, direction: Direction) -> Int { @limits[Int(direction)] 
 
 // Whether the point is inside the piece, and not on its edge.
 pub fn Piece.surrounds(self, point: Point) -> Bool {
+  claim result == is_inside(self, spot(point))
+
   Direction.all.all(direction => point.reach(direction) < @limit(direction))
 }
 
 // Whether the point is inside the piece or on its edge.
 pub fn Piece.touches(self, point: Point) -> Bool {
+  claim result == is_inside_or_on(self, spot(point))
+
   Direction.all.all(direction => point.reach(direction) <= @limit(direction))
 }
 
 // Returns the part that the fold leaves where it is, which may be empty.
 pub fn Piece.staying_part(self, fold: Fold) -> Piece {
+  claim every at: Spot {
+    is_inside(result, at) == (beyond(fold, at) < 0 and is_inside(self, at))
+  }
+
+  claim every at: Spot {
+    is_inside_or_on(result, at) == (beyond(fold, at) <= 0 and is_inside_or_on(self, at))
+  }
+
   var limits = @limits
   limits[Int(fold.flap)] = min(@limit(fold.flap), fold.offset)
   Piece { limits }
@@ -100,10 +125,27 @@ pub fn Piece.staying_part(self, fold: Fold) -> Piece {
 
 // Returns the part that the fold lifts, at the place where it lands. It may be empty.
 pub fn Piece.landed_flap(self, fold: Fold) -> Piece {
+  claim every at: Spot {
+    is_inside(result, at) == (beyond(fold, at) < 0 and is_inside(self, reflected(fold, at)))
+  }
+
+  claim every at: Spot {
+    is_inside_or_on(result, at)
+      == (beyond(fold, at) <= 0 and is_inside_or_on(self, reflected(fold, at)))
+  }
+
   @staying_part(fold.reversed()).mirrored(fold)
 }
 
 fn Piece.mirrored(self, fold: Fold) -> Piece {
+  claim every at: Spot {
+    is_inside(result, at) == is_inside(self, reflected(fold, at))
+  }
+
+  claim every at: Spot {
+    is_inside_or_on(result, at) == is_inside_or_on(self, reflected(fold, at))
+  }
+
   moved_origin = fold.mirror(Point { x: 0, y: 0 })
   limits = arrays.map(Direction.all, direction => {
     source = direction_at(2 * Int(fold.flap) + 4 - Int(direction))
