@@ -20,3 +20,66 @@ pub spec fn reflected(fold: Fold, at: Spot) -> Spot {
   steps = if step.x == 0 or step.y == 0 { 2 * beyond(fold, at) } else { beyond(fold, at) }
   Spot { x: at.x - steps * step.x, y: at.y - steps * step.y }
 }
+
+// Whether a place is on the flat sheet, counting its rim.
+pub spec fn is_on_sheet(grid: Int, at: Spot) -> Bool {
+  -grid <= at.x <= grid and -grid <= at.y <= grid
+}
+
+pub spec fn is_on_rim(grid: Int, at: Spot) -> Bool {
+  is_on_sheet(grid, at) and (at.x.abs() == grid or at.y.abs() == grid)
+}
+
+// Where the folds carry the paper that started at `home`.
+pub spec fn landing(folds: [Fold], home: Spot) -> Spot {
+  last = folds.last() else return home
+  at = landing(folds[..folds.size - 1], home)
+  if beyond(last, at) > 0 { reflected(last, at) } else { at }
+}
+
+// Whether any fold bends the paper that started at `home`.
+pub spec fn is_creased(folds: [Fold], home: Spot) -> Bool {
+  last = folds.last() else return false
+  earlier = folds[..folds.size - 1]
+  is_creased(earlier, home) or beyond(last, landing(earlier, home)) == 0
+}
+
+// How many layers of paper lie at a place after the folds.
+pub spec fn thickness(grid: Int, folds: [Fold], at: Spot) -> Int {
+  claim result >= 0
+
+  last = folds.last() else return Int(is_on_sheet(grid, at) and not is_on_rim(grid, at))
+  earlier = folds[..folds.size - 1]
+  if beyond(last, at) >= 0 { return 0 }
+  thickness(grid, earlier, at) + thickness(grid, earlier, reflected(last, at))
+}
+
+// Whether no layer has a crease or an edge at a place after the folds.
+pub spec fn is_clear(grid: Int, folds: [Fold], at: Spot) -> Bool {
+  last = folds.last() else return not is_on_rim(grid, at)
+  earlier = folds[..folds.size - 1]
+  if beyond(last, at) > 0 { return true }
+  if beyond(last, at) == 0 {
+    return is_clear(grid, earlier, at) and thickness(grid, earlier, at) == 0
+  }
+
+  is_clear(grid, earlier, at) and is_clear(grid, earlier, reflected(last, at))
+}
+
+pub proof fn reflection_swaps_sides(fold: Fold, at: Spot) {
+  about reflected(fold, at)
+  claim beyond(fold, reflected(fold, at)) == -beyond(fold, at)
+  claim reflected(fold, reflected(fold, at)) == at
+}
+
+// Only flat paper, away from the rim, can end up at a clear place.
+pub proof fn clear_means_flat(grid: Int, folds: [Fold], home: Spot) {
+  require is_on_sheet(grid, home), is_clear(grid, folds, landing(folds, home))
+  claim not is_on_rim(grid, home) and not is_creased(folds, home)
+  claim thickness(grid, folds, landing(folds, home)) > 0
+
+  if folds.size > 0 {
+    reflection_swaps_sides(folds[folds.size - 1], landing(folds[..folds.size - 1], home))
+    clear_means_flat(grid, folds[..folds.size - 1], home)
+  }
+}

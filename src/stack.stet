@@ -1,5 +1,6 @@
 // A square sheet after some folds, with every layer tracked.
-import ./geometry { Fold, Piece, Point }
+import ./geometry { Fold, Piece, Point, is_inside, is_inside_or_on }
+import ./physics { Spot, beyond, is_clear, reflected, spot, thickness }
 
 // The number of cells along each side of the sheet. A smaller grid has too few ways to fold, and a
 // larger one is hard to read in print.
@@ -15,32 +16,112 @@ pub fn cell_centers(grid: Grid) -> List<Point> {
 
 pub data Layer { piece: Piece, is_face_up: Bool }
 
+spec fn depth(layers: [Layer], at: Spot) -> Int {
+  layers.count(layer => is_inside(layer.piece, at))
+}
+
+spec fn is_off_edge(piece: Piece, at: Spot) -> Bool {
+  is_inside(piece, at) or not is_inside_or_on(piece, at)
+}
+
+spec fn has_no_edge(layers: [Layer], at: Spot) -> Bool {
+  every layer in layers { is_off_edge(layer.piece, at) }
+}
+
 pub type Stack {
   pub readonly grid: Grid,
   pub readonly folds: List<Fold>,
   // From the bottom up. Each fold doubles the list, so a layer that it missed leaves an empty one.
   pub readonly layers: List<Layer>,
 }
+  // The layers are where real paper would be, and none of its creases or edges is lost.
+  claim every at: Spot { depth(@layers, at) == thickness(@grid, @folds, at) }
+  claim every at: Spot {
+    if has_no_edge(@layers, at) { is_clear(@grid, @folds, at) }
+  }
 
 pub fn Stack.flat(grid: Grid) -> Stack {
   Stack { grid, folds: [], layers: [Layer { piece: Piece.square(grid), is_face_up: true }] }
 }
 
 pub fn Stack.of(grid: Grid, folds: [Fold]) -> Stack {
+  claim result.grid == grid and result.folds == folds
+
   var stack = Stack.flat(grid)
-  for fold in folds { stack = stack.folded(fold) }
+  for at, fold in folds {
+    invariant stack.grid == grid and stack.folds == folds[..at]
+
+    stack = stack.folded(fold)
+  }
+
   stack
 }
 
-pub fn Stack.folded(self, fold: Fold) -> Stack {
+pub fn Stack.folded(take self, fold: Fold) -> Stack {
+  claim result.grid == old @grid and result.folds == old @folds + [fold]
+
   staying = @layers.map(layer => Layer { ..layer, piece: layer.piece.staying_part(fold) })
   flaps = @layers.map(layer => Layer {
     piece: layer.piece.landed_flap(fold),
     is_face_up: not layer.is_face_up,
   })
 
+  prove every at: Spot {
+    depth(staying + flaps.reversed(), at)
+      == if beyond(fold, at) < 0 {
+        depth(@layers, at) + depth(@layers, reflected(fold, at))
+      } else {
+        0
+      }
+  } by {
+    prove depth(flaps.reversed(), at) == depth(flaps, at)
+    if beyond(fold, at) < 0 {
+      same_depth(staying, at, @layers, at)
+      same_depth(flaps, at, @layers, reflected(fold, at))
+    } else {
+      prove depth(staying, at) == 0 and depth(flaps, at) == 0
+    }
+  }
+
+  prove every at: Spot {
+    if has_no_edge(staying + flaps.reversed(), at) { is_clear(@grid, @folds + [fold], at) }
+  } by {
+    prove has_no_edge(staying, at) and has_no_edge(flaps, at)
+    if beyond(fold, at) <= 0 {
+      prove every i in 0..@layers.size { is_off_edge(@layers[i].piece, at) } by {
+        prove is_off_edge(staying[i].piece, at)
+      }
+
+      prove is_clear(@grid, @folds, at)
+    }
+
+    if beyond(fold, at) < 0 {
+      prove every i in 0..@layers.size { is_off_edge(@layers[i].piece, reflected(fold, at)) } by {
+        prove is_off_edge(flaps[i].piece, at)
+      }
+
+      prove is_clear(@grid, @folds, reflected(fold, at))
+    }
+
+    if beyond(fold, at) == 0 {
+      prove every i in 0..@layers.size { not is_inside(@layers[i].piece, at) } by {
+        prove is_off_edge(staying[i].piece, at)
+      }
+
+      prove depth(@layers, at) == 0
+    }
+  }
+
   // The flap turns over as one, so what was its top layer lands first.
   Stack { grid: @grid, folds: @folds + [fold], layers: staying + flaps.reversed() }
+}
+
+proof fn same_depth(a: [Layer], in_a: Spot, b: [Layer], in_b: Spot) {
+  require a.size == b.size
+  require every i in 0..a.size { is_inside(a[i].piece, in_a) == is_inside(b[i].piece, in_b) }
+  claim depth(a, in_a) == depth(b, in_b)
+
+  if a.size > 0 { same_depth(a[..a.size - 1], in_a, b[..b.size - 1], in_b) }
 }
 
 // Returns the stack as it was when only the first `count` folds had been made.
@@ -52,11 +133,17 @@ pub fn Stack.rewound(self, count: Size) -> Stack {
 
 // Counts the layers that a punch at this point would go through.
 pub fn Stack.layers_at(self, point: Point) -> Int {
+  claim result == thickness(@grid, @folds, spot(point))
+
   @layers.count(layer => layer.piece.surrounds(point))
 }
 
 // Whether there's paper at this point, and no layer has a crease or an edge there.
 pub fn Stack.can_punch(self, point: Point) -> Bool {
+  claim if result {
+    thickness(@grid, @folds, spot(point)) > 0 and is_clear(@grid, @folds, spot(point))
+  }
+
   @layers_at(point) > 0
     and @layers.all(layer => layer.piece.surrounds(point) or not layer.piece.touches(point))
 }
