@@ -1,11 +1,42 @@
 // A folded stack with holes punched through it, and how it unfolds.
-import ./geometry { Point }
+part proofs/puzzle
+
+import ./geometry { Fold, Point }
+import ./physics {
+  Spot, beyond, clear_means_flat, is_clear, is_creased, is_on_rim, is_on_sheet, landing, reflected,
+  spot, thickness,
+}
 import ./stack { Stack }
 
 pub type Puzzle { pub readonly stack: Stack, pub readonly punches: List<Point> }
+  claim @punches.all_distinct(punch => punch)
+  claim every punch in @punches {
+    thickness(@stack.grid, @stack.folds, spot(punch)) > 0
+      and is_clear(@stack.grid, @stack.folds, spot(punch))
+  }
+
+// Whether a punch goes through the paper that started at `home` on the flat sheet.
+pub spec fn is_pierced(puzzle: Puzzle, home: Spot) -> Bool {
+  is_on_sheet(puzzle.stack.grid, home)
+    and any punch in puzzle.punches { spot(punch) == landing(puzzle.stack.folds, home) }
+}
+
+pub spec fn layers_punched(puzzle: Puzzle) -> Int {
+  puzzle.punches.sum(punch => thickness(puzzle.stack.grid, puzzle.stack.folds, spot(punch)))
+}
+
+// No punch goes through paper that any fold has bent, or through the rim of the sheet.
+pub proof fn no_crease_is_punched(puzzle: Puzzle, home: Spot) {
+  require is_pierced(puzzle, home)
+  claim not is_creased(puzzle.stack.folds, home) and not is_on_rim(puzzle.stack.grid, home)
+
+  clear_means_flat(puzzle.stack.grid, puzzle.stack.folds, home)
+}
 
 // Returns none if a punch misses the paper, lands on a crease or an edge, or repeats another.
 pub fn Puzzle.of(stack: Stack, punches: [Point]) -> Puzzle? {
+  claim if result is some(puzzle) { puzzle.stack == stack and puzzle.punches == punches }
+
   if not punches.all(punch => stack.can_punch(punch)) { return none }
   if Set.of(punches).size != punches.size { return none }
   Puzzle { stack, punches }
@@ -13,23 +44,42 @@ pub fn Puzzle.of(stack: Stack, punches: [Point]) -> Puzzle? {
 
 pub fn Puzzle.fold_count(self) -> Size { @stack.folds.size }
 
-pub fn Puzzle.layers_punched(self) -> Int { @punches.sum(punch => @stack.layers_at(punch)) }
+pub fn Puzzle.layers_punched(self) -> Int {
+  claim result == layers_punched(self)
+
+  @punches.sum(punch => @stack.layers_at(punch))
+}
 
 // Opens the last fold. What's left is a puzzle with one fold less, whose punches are the holes that
 // can be seen in it.
 pub fn Puzzle.opened(self) -> Puzzle {
   require @fold_count() > 0
+  claim result.fold_count() == @fold_count() - 1
+  claim every home: Spot { is_pierced(result, home) == is_pierced(self, home) }
+  claim layers_punched(result) == layers_punched(self)
 
   last = @fold_count() - 1
   stack = @stack.rewound(last)
   images = @punches.map(punch => @stack.folds[last].mirror(punch))
-  Puzzle { stack, punches: (@punches + images).filter(hole => stack.layers_at(hole) > 0) }
+  spec mirrored = images
+  holes = (@punches + images).filter(hole => stack.layers_at(hole) > 0)
+  proof opening_is_exact(self, mirrored, holes)
+  Puzzle { stack, punches: holes }
 }
 
 // Opens folds, from the last one back, until only `count` are left.
 pub fn Puzzle.opened_to(self, count: Size) -> Puzzle {
+  claim result.fold_count() == min(count, @fold_count())
+  claim every home: Spot { is_pierced(result, home) == is_pierced(self, home) }
+  claim layers_punched(result) == layers_punched(self)
+
   if @fold_count() <= count { self } else { @opened().opened_to(count) }
 }
 
 // Returns the holes in the sheet once it's flat again.
-pub fn Puzzle.holes(self) -> Set<Point> { Set.of(@opened_to(0).punches) }
+pub fn Puzzle.holes(self) -> Set<Point> {
+  claim every point: Point { result.has(point) == is_pierced(self, spot(point)) }
+  claim result.size == layers_punched(self)
+
+  Set.of(@opened_to(0).punches)
+}

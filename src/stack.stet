@@ -127,6 +127,7 @@ proof fn same_depth(a: [Layer], in_a: Spot, b: [Layer], in_b: Spot) {
 // Returns the stack as it was when only the first `count` folds had been made.
 pub fn Stack.rewound(self, count: Size) -> Stack {
   require count <= @folds.size
+  claim result.grid == @grid and result.folds == @folds[..count]
 
   Stack.of(@grid, @folds[..count])
 }

@@ -1,0 +1,98 @@
+// Why opening one fold keeps every hole, and adds none.
+part of puzzle
+
+spec fn last_fold(puzzle: Puzzle) -> Fold {
+  require puzzle.stack.folds.size > 0
+
+  puzzle.stack.folds[puzzle.stack.folds.size - 1]
+}
+
+spec fn earlier_folds(puzzle: Puzzle) -> [Fold] {
+  require puzzle.stack.folds.size > 0
+
+  puzzle.stack.folds[..puzzle.stack.folds.size - 1]
+}
+
+spec fn are_images(fold: Fold, punches: [Point], images: [Point]) -> Bool {
+  images.size == punches.size
+    and every i in 0..punches.size { spot(images[i]) == reflected(fold, spot(punches[i])) }
+}
+
+proof fn opening_is_exact(puzzle: Puzzle, images: [Point], holes: [Point]) {
+  require puzzle.stack.folds.size > 0, are_images(last_fold(puzzle), puzzle.punches, images)
+  require holes == (puzzle.punches + images).filter(
+    hole => thickness(puzzle.stack.grid, earlier_folds(puzzle), spot(hole)) > 0
+  )
+  claim holes.all_distinct(hole => hole)
+  claim every hole in holes {
+    is_clear(puzzle.stack.grid, earlier_folds(puzzle), spot(hole))
+  }
+
+  claim holes.sum(hole => thickness(puzzle.stack.grid, earlier_folds(puzzle), spot(hole)))
+    == layers_punched(puzzle)
+  claim every home: Spot {
+    if is_on_sheet(puzzle.stack.grid, home) {
+      is_pierced(puzzle, home)
+        == any hole in holes { spot(hole) == landing(earlier_folds(puzzle), home) }
+    }
+  } by {
+    same_paper_is_pierced(puzzle, images, holes, home)
+  }
+
+  grid = puzzle.stack.grid
+  folds = earlier_folds(puzzle)
+  fold = last_fold(puzzle)
+  prove every punch in puzzle.punches { beyond(fold, spot(punch)) < 0 }
+  images_are_new(fold, puzzle.punches, images)
+  prove folds + [fold] == puzzle.stack.folds
+  layers_split(grid, folds, fold, puzzle.punches, images)
+  prove holes.sum(hole => thickness(grid, folds, spot(hole)))
+    == (puzzle.punches + images).sum(hole => thickness(grid, folds, spot(hole)))
+}
+
+// The punches are on one side of the crease and their images on the other, so none coincide.
+proof fn images_are_new(fold: Fold, punches: [Point], images: [Point]) {
+  require are_images(fold, punches, images), punches.all_distinct(punch => punch)
+  require every punch in punches { beyond(fold, spot(punch)) < 0 }
+  claim (punches + images).all_distinct(hole => hole)
+
+  prove every image in images { beyond(fold, spot(image)) > 0 }
+  prove images.all_distinct(image => image)
+}
+
+proof fn layers_split(grid: Int, folds: [Fold], fold: Fold, punches: [Point], images: [Point]) {
+  require are_images(fold, punches, images)
+  require every punch in punches { beyond(fold, spot(punch)) < 0 }
+  claim punches.sum(punch => thickness(grid, folds + [fold], spot(punch)))
+    == punches.sum(punch => thickness(grid, folds, spot(punch)))
+      + images.sum(image => thickness(grid, folds, spot(image)))
+
+  if punches.size > 0 {
+    layers_split(grid, folds, fold, punches[..punches.size - 1], images[..images.size - 1])
+  }
+}
+
+proof fn same_paper_is_pierced(puzzle: Puzzle, images: [Point], holes: [Point], home: Spot) {
+  require puzzle.stack.folds.size > 0, are_images(last_fold(puzzle), puzzle.punches, images)
+  require every hole in holes { puzzle.punches.has(hole) or images.has(hole) }
+  require every hole in puzzle.punches + images {
+    if thickness(puzzle.stack.grid, earlier_folds(puzzle), spot(hole)) > 0 { holes.has(hole) }
+  }
+
+  require is_on_sheet(puzzle.stack.grid, home)
+  claim is_pierced(puzzle, home)
+    == any hole in holes { spot(hole) == landing(earlier_folds(puzzle), home) }
+
+  fold = last_fold(puzzle)
+  at = landing(earlier_folds(puzzle), home)
+  punches = puzzle.punches
+  prove every punch in punches { beyond(fold, spot(punch)) < 0 }
+  if punches.find_where(punch => spot(punch) == landing(puzzle.stack.folds, home)) is some(i) {
+    clear_means_flat(puzzle.stack.grid, earlier_folds(puzzle), home)
+    hole = if beyond(fold, at) > 0 { images[i] } else { punches[i] }
+    prove spot(hole) == at
+    prove holes.has(hole)
+  } else {
+    prove every i in 0..punches.size { spot(punches[i]) != at and spot(images[i]) != at }
+  }
+}
