@@ -154,3 +154,46 @@ fn Piece.mirrored(self, fold: Fold) -> Piece {
 
   Piece { limits }
 }
+
+// Returns the corners in clockwise order. An empty piece has fewer than three. They're exact as
+// long as every crease runs through corners of the grid.
+pub fn Piece.corners(self) -> List<Point> {
+  var crossings = List<Point>()
+  for direction in Direction.all {
+    for eighths in 1..4 {
+      crossing = @crossing(direction, direction.turned(eighths))
+      if @touches(crossing) { crossings.push(crossing) }
+    }
+  }
+
+  var corners = List<Point>()
+  for direction in Direction.all {
+    side = direction.turned(2)
+    furthest = crossings.max_by(point => (point.reach(direction), point.reach(side))) else break
+    corners.push_unique(furthest)
+  }
+
+  corners
+}
+
+// Returns where the limits in two directions meet. The directions can't be parallel.
+fn Piece.crossing(self, first: Direction, second: Direction) -> Point {
+  (a, b) = (first.step(), second.step())
+  determinant = a.x * b.y - a.y * b.x
+  Point {
+    x: (@limit(first) * b.y - @limit(second) * a.y) / determinant,
+    y: (@limit(second) * a.x - @limit(first) * b.x) / determinant,
+  }
+}
+
+// Returns the area in eighths of a cell.
+pub fn Piece.area(self) -> Int {
+  corners = @corners()
+  var area = 0
+  for at, corner in corners {
+    next = corners[(at + 1) % corners.size]
+    area += corner.x * next.y - next.x * corner.y
+  }
+
+  area
+}

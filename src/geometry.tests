@@ -38,3 +38,15 @@ test "a fold splits a piece into the part that stays and a mirrored flap" {
     }
   }
 }
+
+test "corners and areas" {
+  square = Piece.square(4)
+  expect square.corners() == [point(4, 4), point(-4, 4), point(-4, -4), point(4, -4)]
+  expect square.area() == 16 * 8
+
+  corner_in = Fold { flap: :up_right, offset: 4 }
+  expect square.staying_part(corner_in).corners().size == 5
+  expect square.landed_flap(corner_in).corners() == [point(4, 0), point(0, 0), point(0, -4)]
+  expect square.landed_flap(corner_in).area() == 2 * 8
+  expect square.landed_flap(Fold { flap: :right, offset: 6 }).corners() == []
+}

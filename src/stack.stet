@@ -132,6 +132,10 @@ pub fn Stack.rewound(self, count: Size) -> Stack {
   Stack.of(@grid, @folds[..count])
 }
 
+// Returns the part of the sheet that no fold has lifted. Unless a flap overhangs, that's the
+// outline of the whole stack.
+pub fn Stack.base(self) -> Piece { @layers[0].piece }
+
 // Counts the layers that a punch at this point would go through.
 pub fn Stack.layers_at(self, point: Point) -> Int {
   claim result == thickness(@grid, @folds, spot(point))
