@@ -14,6 +14,11 @@ pub fn cell_centers(grid: Grid) -> List<Point> {
   })
 }
 
+// Whether a point that's on the sheet is the center of a cell.
+pub fn is_cell_center(grid: Grid, point: Point) -> Bool {
+  (point.x + grid) % 2 == 1 and (point.y + grid) % 2 == 1
+}
+
 pub data Layer { piece: Piece, is_face_up: Bool }
 
 spec fn depth(layers: [Layer], at: Spot) -> Int {

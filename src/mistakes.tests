@@ -1,0 +1,63 @@
+import ./geometry { Direction, Fold }
+import ./puzzle { Puzzle }
+import ./samples { puzzle_of, sketch }
+
+fn forgot(step: Size) -> Mistake { Mistake { step, slip: :forgot } }
+
+fn mirrored(step: Size, flap: Direction, offset: Int) -> Mistake {
+  Mistake { step, slip: :mirrored_in(Fold { flap, offset }) }
+}
+
+fn outcome(puzzle: Puzzle, mistake: Mistake) -> Text? {
+  sketch(puzzle.stack.grid, try mistake.holes(puzzle))
+}
+
+// The right half is folded over, and then the top left corner is folded in.
+fn two_folds() -> Puzzle { puzzle_of(4, [(:right, 0), (:up_left, 4)], [(-1, -1)]) }
+
+test "each fold can be forgotten, or mirrored in any middle line but its own crease" {
+  expect candidates(two_folds()) == [
+    forgot(0),
+    mirrored(0, :down_right, 0),
+    mirrored(0, :down, 0),
+    mirrored(0, :down_left, 0),
+    forgot(1),
+    mirrored(1, :right, -2),
+    mirrored(1, :down_right, -2),
+    mirrored(1, :down, 0),
+    mirrored(1, :down_left, 2),
+  ]
+}
+
+test "a forgotten fold isn't mirrored, but the others are" {
+  expect sketch(4, two_folds().holes()) == "o..o .oo. .... ...."
+  expect outcome(two_folds(), forgot(0)) == "o... .o.. .... ...."
+  expect outcome(two_folds(), forgot(1)) == ".... .oo. .... ...."
+}
+
+test "a fold that's mirrored the wrong way puts its copies in the wrong place" {
+  expect outcome(two_folds(), mirrored(0, :down, 0)) == "o... .o.. .o.. o..."
+  expect outcome(two_folds(), mirrored(1, :right, -2)) == ".... oooo .... ...."
+  expect outcome(two_folds(), mirrored(1, :down, 0)) == ".... .oo. .oo. ...."
+}
+
+test "only the holes that went through the flap are copied" {
+  puzzle = puzzle_of(4, [(:right, 2)], [(-3, -3), (1, -1)])
+  expect outcome(puzzle, mirrored(0, :right, 0)) == "o... .oo. .... ...."
+}
+
+test "nobody puts a hole off the paper, between cells or on another hole" {
+  low_punch = puzzle_of(4, [(:right, 0), (:up, 0)], [(-1, 3)])
+  expect outcome(low_punch, mirrored(1, :down_right, -2)) is none
+  narrow_paper = puzzle_of(4, [(:right, 2), (:up, 0)], [(-1, 1)])
+  expect outcome(narrow_paper, mirrored(1, :down_right, -1)) is none
+  expect outcome(two_folds(), mirrored(0, :down_left, 0)) is none
+}
+
+test "an explanation names the fold and the lines" {
+  expect forgot(1).explanation(two_folds())
+    == "Forgot fold 2: the holes were not copied across its rising diagonal crease."
+  expect mirrored(0, :down, 0).explanation(two_folds())
+    == "Mirrored fold 1 the wrong way: the holes were copied across the paper's horizontal middle "
+      + "line, instead of across the vertical crease."
+}
