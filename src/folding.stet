@@ -36,7 +36,7 @@ fn add_sequences(stack: Stack, count: Int, punch_count: Int, edit found: List<Li
 
   for fold in grid_folds(stack.grid) {
     if is_easy_to_follow(stack.base(), fold) {
-      add_sequences(stack.folded(fold), count, punch_count, edit found)
+      add_sequences((copy stack).folded(fold), count, punch_count, edit found)
     }
   }
 }

@@ -21,7 +21,7 @@ pub spec fn is_pierced(puzzle: Puzzle, home: Spot) -> Bool {
     and any punch in puzzle.punches { spot(punch) == landing(puzzle.stack.folds, home) }
 }
 
-pub spec fn layers_punched(puzzle: Puzzle) -> Int {
+pub spec fn punched_thickness(puzzle: Puzzle) -> Int {
   puzzle.punches.sum(punch => thickness(puzzle.stack.grid, puzzle.stack.folds, spot(punch)))
 }
 
@@ -45,7 +45,7 @@ pub fn Puzzle.of(stack: Stack, punches: [Point]) -> Puzzle? {
 pub fn Puzzle.fold_count(self) -> Size { @stack.folds.size }
 
 pub fn Puzzle.layers_punched(self) -> Int {
-  claim result == layers_punched(self)
+  claim result == punched_thickness(self)
 
   @punches.sum(punch => @stack.layers_at(punch))
 }
@@ -56,7 +56,7 @@ pub fn Puzzle.opened(self) -> Puzzle {
   require @fold_count() > 0
   claim result.fold_count() == @fold_count() - 1
   claim every home: Spot { is_pierced(result, home) == is_pierced(self, home) }
-  claim layers_punched(result) == layers_punched(self)
+  claim punched_thickness(result) == punched_thickness(self)
 
   last = @fold_count() - 1
   stack = @stack.rewound(last)
@@ -71,7 +71,7 @@ pub fn Puzzle.opened(self) -> Puzzle {
 pub fn Puzzle.opened_to(self, count: Size) -> Puzzle {
   claim result.fold_count() == min(count, @fold_count())
   claim every home: Spot { is_pierced(result, home) == is_pierced(self, home) }
-  claim layers_punched(result) == layers_punched(self)
+  claim punched_thickness(result) == punched_thickness(self)
 
   if @fold_count() <= count { self } else { @opened().opened_to(count) }
 }
@@ -79,7 +79,7 @@ pub fn Puzzle.opened_to(self, count: Size) -> Puzzle {
 // Returns the holes in the sheet once it's flat again.
 pub fn Puzzle.holes(self) -> Set<Point> {
   claim every point: Point { result.has(point) == is_pierced(self, spot(point)) }
-  claim result.size == layers_punched(self)
+  claim result.size == punched_thickness(self)
 
   Set.of(@opened_to(0).punches)
 }

@@ -29,7 +29,7 @@ proof fn opening_is_exact(puzzle: Puzzle, images: [Point], holes: [Point]) {
   }
 
   claim holes.sum(hole => thickness(puzzle.stack.grid, earlier_folds(puzzle), spot(hole)))
-    == layers_punched(puzzle)
+    == punched_thickness(puzzle)
   claim every home: Spot {
     if is_on_sheet(puzzle.stack.grid, home) {
       is_pierced(puzzle, home)
