@@ -1,0 +1,93 @@
+// Recognizes a puzzle that has been used before, even if it's rotated or mirrored.
+import ./geometry { Direction, Fold, Point }
+import ./physics { Spot, beyond, spot }
+import ./puzzle { Puzzle }
+
+// A way to put the square back on itself: mirror it left to right or don't, and then turn it
+// clockwise.
+pub data Symmetry { is_mirrored: Bool, quarter_turns: Int where 0 <= it < 4 }
+
+const symmetries: List<Symmetry> =
+  List.filled_by(8, at => Symmetry { is_mirrored: at >= 4, quarter_turns: at % 4 })
+
+spec fn turned_clockwise(at: Spot, quarter_turns: Int) -> Spot {
+  if quarter_turns <= 0 { return at }
+  turned_clockwise(Spot { x: -at.y, y: at.x }, quarter_turns - 1)
+}
+
+pub spec fn moved(symmetry: Symmetry, at: Spot) -> Spot {
+  turned_clockwise(
+    if symmetry.is_mirrored { Spot { x: -at.x, y: at.y } } else { at },
+    symmetry.quarter_turns,
+  )
+}
+
+// Whether the symmetry takes `later`'s folds and punches to `earlier`'s. Punches have no order.
+pub spec fn is_copy(earlier: Puzzle, later: Puzzle, symmetry: Symmetry) -> Bool {
+  earlier.stack.folds == later.stack.folds.map(fold => symmetry.move_fold(fold))
+    and earlier.punches.size == later.punches.size
+    and every punch in later.punches {
+      any other in earlier.punches { spot(other) == moved(symmetry, spot(punch)) }
+    }
+}
+
+pub spec fn is_repeat(earlier: Puzzle, later: Puzzle) -> Bool {
+  any symmetry: Symmetry { is_copy(earlier, later, symmetry) }
+}
+
+pub fn Symmetry.move_point(self, point: Point) -> Point {
+  claim spot(result) == moved(self, spot(point))
+
+  (x, y) = (if @is_mirrored { -point.x } else { point.x }, point.y)
+  match @quarter_turns {
+    0 => Point { x, y }
+    1 => Point { x: -y, y: x }
+    2 => Point { x: -x, y: -y }
+    else => Point { x: y, y: -x }
+  }
+}
+
+pub fn Symmetry.move_fold(self, fold: Fold) -> Fold {
+  // The crease and the flap move with the paper.
+  claim every at: Spot { beyond(result, moved(self, at)) == beyond(fold, at) }
+
+  flap = if @is_mirrored { Direction.left.turned(-Int(fold.flap)) } else { fold.flap }
+  Fold { flap: flap.turned(2 * @quarter_turns), offset: fold.offset }
+}
+
+// The puzzles that have been used, as the punches that went with each sequence of folds.
+pub type History { punches_by_folds: Map<List<Fold>, List<List<Point>>> }
+
+pub spec fn remembers(history: History, puzzle: Puzzle) -> Bool {
+  history.punches_by_folds.get(puzzle.stack.folds) is some(used) and used.has(puzzle.punches)
+}
+
+pub fn History.new() -> History { History { punches_by_folds: Map() } }
+
+pub fn History.add(edit self, puzzle: Puzzle) {
+  claim remembers(self, puzzle)
+  claim every other: Puzzle {
+    if remembers(old self, other) { remembers(self, other) }
+  }
+
+  @punches_by_folds.get_or_insert(puzzle.stack.folds, []).push(puzzle.punches)
+}
+
+pub fn History.would_repeat(self, puzzle: Puzzle) -> Bool {
+  claim every earlier: Puzzle {
+    if remembers(self, earlier) and is_repeat(earlier, puzzle) { result }
+  }
+
+  symmetries.any(symmetry => @has_copy(puzzle, symmetry))
+}
+
+fn History.has_copy(self, puzzle: Puzzle, symmetry: Symmetry) -> Bool {
+  claim every earlier: Puzzle {
+    if remembers(self, earlier) and is_copy(earlier, puzzle, symmetry) { result }
+  }
+
+  folds = puzzle.stack.folds.map(fold => symmetry.move_fold(fold))
+  used = @punches_by_folds.get(folds) else return false
+  punches = puzzle.punches.map(punch => symmetry.move_point(punch))
+  used.any(other => other.size == punches.size and punches.all(punch => other.has(punch)))
+}
