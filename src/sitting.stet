@@ -1,0 +1,100 @@
+// The papers for one sitting, none of which repeats a question from any of them.
+import random { Rng }
+import ./puzzle { Puzzle }
+import ./question { Question }
+import ./repeats { History, is_repeat, remembers }
+import ./stack { Grid }
+import ./supply { Supply }
+
+pub type Count = Int where it >= 1
+
+// A question's pictures share one printed row, which has room for four folds.
+pub type FoldCount = Int where 1 <= it <= 4
+pub type PunchCount = Int where 1 <= it <= 3
+
+pub data Request {
+  paper_count: Count,
+  questions_per_paper: Count,
+  grid: Grid,
+  // If it's none, each paper rises from one fold to three.
+  fold_count: FoldCount?,
+  punch_count: PunchCount,
+}
+
+// Returns how many folds the question at this position on a paper has.
+fn Request.folds_at(self, at: Size) -> FoldCount {
+  if @fold_count is some(count) { return count }
+  if 3 * at < @questions_per_paper { 1 } else if 3 * at / 2 < @questions_per_paper { 2 } else { 3 }
+}
+
+// There are only `available` different questions with that many folds.
+pub data TooFewQuestions { fold_count: FoldCount, available: Size }
+
+pub spec fn has_no_repeat(questions: [Question]) -> Bool {
+  every j, later in questions {
+    every i in 0..j { not is_repeat(questions[i].puzzle, later.puzzle) }
+  }
+}
+
+pub type Sitting {
+  pub readonly request: Request,
+  pub readonly seed: Int,
+  // Matches a paper to its key. Papers show this and not the seed, which would give the key away.
+  pub readonly code: Text,
+  // The questions of the first paper, then those of the second, and so on.
+  questions: List<Question>,
+}
+  claim has_no_repeat(@questions)
+  claim @questions.size == @request.paper_count * @request.questions_per_paper
+
+pub fn Sitting.compose(request: Request, seed: Int) -> Sitting {
+  claim if succeeds { result.request == request }
+
+  var rng = random.new(seed), history = History.new(), questions = List<Question>()
+  var supplies = Map<FoldCount, Supply>()
+  while questions.size / request.questions_per_paper < request.paper_count {
+    invariant questions.size <= request.paper_count * request.questions_per_paper
+    invariant has_no_repeat(questions)
+    invariant every question in questions { remembers(history, question.puzzle) }
+
+    fold_count = request.folds_at(questions.size % request.questions_per_paper)
+    edit supply = supplies.get_or_insert_by(
+      fold_count,
+      () => Supply.new(request.grid, fold_count, request.punch_count),
+    )
+    question = next_question(edit supply, history, edit rng) else {
+      available = questions.count(made => made.puzzle.fold_count() == fold_count)
+      fail TooFewQuestions { fold_count, available }
+    }
+
+    history.add(question.puzzle)
+    questions.push(question)
+  }
+
+  Sitting { request, seed, code: rng.below(1 << 24).hex(6).upper_ascii(), questions }
+}
+
+fn next_question(edit supply: Supply, history: History, edit rng: Rng) -> Question? {
+  claim if result is some(question) {
+    every earlier: Puzzle {
+      if remembers(history, earlier) { not is_repeat(earlier, question.puzzle) }
+    }
+  }
+
+  loop {
+    puzzle = try supply.deal(edit rng)
+    if history.would_repeat(puzzle) { continue }
+    if Question.of(puzzle, edit rng) is some(question) { return question }
+  }
+}
+
+// Returns the questions on a paper. Papers are numbered from 1.
+pub fn Sitting.paper(self, number: Count) -> [Question] {
+  require number <= @request.paper_count
+  claim result.size == @request.questions_per_paper and has_no_repeat(result)
+
+  @questions[(number - 1) * @request.questions_per_paper..number * @request.questions_per_paper]
+}
+
+// Returns the label that's printed on a paper and on its key.
+pub fn Sitting.paper_code(self, number: Count) -> Text { "{@code}-{number}" }

@@ -1,0 +1,67 @@
+import ./geometry { Fold }
+import ./puzzle { Puzzle }
+
+const usual = Request {
+  paper_count: 1,
+  questions_per_paper: 12,
+  grid: 6,
+  fold_count: none,
+  punch_count: 2,
+}
+
+fn fold_counts(questions_per_paper: Count) -> List<Int> {
+  sitting = Sitting.compose(Request { ..usual, grid: 4, paper_count: 2, questions_per_paper }, 1)
+  sitting.paper(2).map(question => question.puzzle.fold_count())
+}
+
+test "each paper rises from one fold to three" {
+  expect fold_counts(1) == [1]
+  expect fold_counts(4) == [1, 1, 2, 3]
+  expect fold_counts(6) == [1, 1, 2, 2, 3, 3]
+}
+
+test "a seed gives the same papers again, and another gives different ones" {
+  request = Request { ..usual, fold_count: 2 }
+  expect Sitting.compose(request, 7) == Sitting.compose(request, 7)
+  expect Sitting.compose(request, 7).questions != Sitting.compose(request, 8).questions
+}
+
+test "every grid has questions with the folds and punches that were asked for" {
+  (grid, fold_count, punch_count) = (each(4..=8), each(1, 2), each(1..=3))
+  request = Request { paper_count: 1, questions_per_paper: 3, grid, fold_count, punch_count }
+  for question in Sitting.compose(request, 1).paper(1) {
+    expect question.puzzle.stack.grid == grid
+    expect question.puzzle.fold_count() == fold_count
+    expect question.puzzle.punches.size == punch_count
+  }
+}
+
+// Describes a puzzle after some quarter turns, without the code's symmetries.
+fn turned(puzzle: Puzzle, quarter_turns: Int) -> (List<Fold>, List<(Int, Int)>) {
+  var punches = puzzle.punches.map(punch => (punch.x, punch.y))
+  for _ in 0..quarter_turns { punches = punches.map(((x, y)) => (-y, x)) }
+  folds = puzzle.stack.folds.map(fold => Fold { ..fold, flap: fold.flap.turned(2 * quarter_turns) })
+  (folds, punches.sorted())
+}
+
+test "no question is a rotation of another, even when the papers use up all that there are" {
+  request = Request { ..usual, paper_count: 5, questions_per_paper: 7, grid: 4, fold_count: 1 }
+  seed = each(1, 2, 3)
+  var seen = Set<(List<Fold>, List<(Int, Int)>)>()
+  sitting = Sitting.compose(request, seed)
+  for number in 1..=5 {
+    for question in sitting.paper(number) {
+      for quarter_turns in 0..4 { expect not seen.has(turned(question.puzzle, quarter_turns)) }
+      seen.add(turned(question.puzzle, 0))
+    }
+  }
+
+  expect seen.size == 35
+  too_many = Request {
+    ..request,
+    paper_count: each(6, Int.max_value()),
+    questions_per_paper: each(7, Int.max_value()),
+  }
+
+  expect Sitting.compose(too_many, seed) fails TooFewQuestions { fold_count: 1, available: 35 }
+}
