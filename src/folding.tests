@@ -1,4 +1,3 @@
-import ./geometry { Fold }
 import ./stack { Stack }
 
 test "a 4 by 4 sheet folds in half or by one row, and diagonally by two to four cells" {

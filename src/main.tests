@@ -1,0 +1,60 @@
+// These tests run the real main on a simulated machine.
+import server/scenarios { CommandResult, check_all_or_nothing, read_file, run_command }
+
+fn with_tool(scene: fn()) {
+  scenarios.run(main, autostart: false, files: [("used/notes", "mine")], scene)
+}
+
+fn contents(path: Str) -> Text { read_file(path) else panic("{path} is missing") }
+
+fn refusal(exit_code: Int, message: Str) -> CommandResult {
+  CommandResult { exit_code, stderr: "foldpunch: {message}\n" }
+}
+
+test "it writes the papers that were asked for" with scenarios {
+  with_tool(() => {
+    expect run_command("out --papers 2 --questions 3 --folds 2 --grid 4 --seed 5")
+      == CommandResult { stdout: "Wrote 2 papers of 3 questions, with --seed 5\n" }
+    expect contents("out/paper-2.html").count("<section>") == 3
+    expect contents("out/paper-2.html").count(">Fold 2<") == 3
+    expect read_file("out/paper-3.html") is none
+  })
+}
+
+test "each run is fresh, unless it's given the seed that another printed" with scenarios {
+  with_tool(() => {
+    (_, some(seed)) = run_command("a --folds 1").stdout.trim().cut_last(' ') else panic("no seed")
+    expect run_command("b --folds 1").exit_code == 0
+    expect run_command("c --folds 1 --seed {seed}").exit_code == 0
+    expect contents("a/paper-1.html") != contents("b/paper-1.html")
+    expect contents("a/paper-1.html") == contents("c/paper-1.html")
+    expect not contents("a/paper-1.html").contains(seed)
+  })
+}
+
+test "the title is escaped" with scenarios {
+  with_tool(() => {
+    expect run_command("out --questions 1 --title '<R&D>'").exit_code == 0
+    expect contents("out/paper-1.html").contains("<h1>&lt;R&amp;D&gt;</h1>")
+  })
+}
+
+test "a run that's refused writes nothing" with scenarios {
+  with_tool(() => {
+    expect run_command("used --questions 1") == refusal(1, "can't make used: it already exists")
+    expect run_command("out --grid 9") == refusal(2, "--grid must be 4 to 8 (see --help)")
+    expect run_command("out --questions 0")
+      == refusal(2, "--questions must be at least 1 (see --help)")
+    expect run_command("out --grid 4 --folds 1 --questions 36") == refusal(
+      1,
+      "too few different questions: a 4 by 4 grid has 35 with 1 fold and 2 punches. "
+        + "Ask for fewer, or change --grid, --folds or --punches",
+    )
+    expect contents("used/notes") == "mine"
+    expect read_file("used/paper-1.html") is none and read_file("out/paper-1.html") is none
+  })
+}
+
+test "whatever fails, the folder is whole or missing" with scenarios {
+  with_tool(() => check_all_or_nothing("out --papers 2 --questions 1 --grid 4 --seed 1"))
+}

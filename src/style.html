@@ -1,0 +1,18 @@
+<style>
+@page { margin: 14mm }
+body { max-width: 170mm; margin: 0 auto; padding: 4mm; font: 11pt/1.35 sans-serif; color: #111; background: #fff }
+h1 { margin: 0; font-size: 17pt }
+h2 { margin: 0 0 1mm; font-size: 12pt }
+header p { margin: 2mm 0 }
+section { break-inside: avoid; padding: 2mm 0; border-top: 1px solid #999 }
+.blank { display: inline-block; width: 60mm; border-bottom: 1px solid #111 }
+svg { display: block; width: 100% }
+svg text { font: 220px sans-serif; text-anchor: middle; fill: #111 }
+.front, .back { stroke: #111; stroke-width: 24; stroke-linejoin: round }
+.front { fill: #fff8e1 }
+.back { fill: #c3d5ea }
+.grid { fill: none; stroke: #000; stroke-opacity: 0.25; stroke-width: 8 }
+.hole, .tip { fill: #111 }
+.crease { stroke: #111; stroke-width: 30; stroke-dasharray: 90 60 }
+.arrow { fill: none; stroke: #111; stroke-width: 26; stroke-linecap: round }
+</style>
