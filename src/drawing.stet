@@ -98,8 +98,12 @@ fn arrow(stack: Stack, fold: Fold) -> Html {
 
   // With that bend, the arc arrives 27 degrees clockwise of straight across.
   heading = 45 * Int(fold.flap.opposite()) + 27
+  arc = "M{from.x} {from.y}Q{bend.x} {bend.y} {to.x} {to.y}"
+
+  // The halo keeps the arrow readable where it runs along the edge of a layer.
   """
-    <path class="arrow" d="M{from.x} {from.y}Q{bend.x} {bend.y} {to.x} {to.y}"/><path class="tip" transform="translate({to.x} {to.y}) rotate({heading})" d="M60 0L-90 65V-65Z"/>
+    <path class="halo" d="{arc}"/><path class="arrow" d="{arc}"/>
+    <path class="tip" transform="translate({to.x} {to.y}) rotate({heading})" d="M70 0L-100 75V-75Z"/>
     """
 }
 

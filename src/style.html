@@ -11,8 +11,10 @@ svg text { font: 220px sans-serif; text-anchor: middle; fill: #111 }
 .front, .back { stroke: #111; stroke-width: 24; stroke-linejoin: round }
 .front { fill: #fff8e1 }
 .back { fill: #c3d5ea }
-.grid { fill: none; stroke: #000; stroke-opacity: 0.25; stroke-width: 8 }
-.hole, .tip { fill: #111 }
+.grid { fill: none; stroke: #000; stroke-opacity: 0.3; stroke-width: 10 }
+.hole { fill: #111 }
 .crease { stroke: #111; stroke-width: 30; stroke-dasharray: 90 60 }
-.arrow { fill: none; stroke: #111; stroke-width: 26; stroke-linecap: round }
+.halo { fill: none; stroke: #fff; stroke-width: 80; stroke-linecap: round }
+.arrow { fill: none; stroke: #9a3412; stroke-width: 32; stroke-linecap: round }
+.tip { fill: #9a3412 }
 </style>
