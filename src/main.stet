@@ -60,6 +60,7 @@ fn save(folder: Path, sitting: Sitting, title: Str) {
   file_trees.save_tree_with(folder, options, (edit tree) => {
     for number in 1..=sitting.request.paper_count {
       add_file(edit tree, "paper-{number}.html", pages.paper(sitting, number, title).text())
+      add_file(edit tree, "key-{number}.html", pages.key(sitting, number, title).text())
     }
   })
 }

@@ -3,7 +3,7 @@ import markup
 import ./drawing { Picture }
 import ./geometry { Point }
 import ./puzzle { Puzzle }
-import ./question { letter }
+import ./question { Choice, Question, letter }
 import ./sitting { Count, Sitting }
 
 const style: Html = embed "style.html"
@@ -58,6 +58,77 @@ fn question_section(number: Int, puzzle: Puzzle, choices: [Set<Point>]) -> Html 
     </section>
 
     """
+}
+
+// Returns the marker's key to a paper, which unfolds each sheet and explains each choice.
+pub fn key(sitting: Sitting, number: Count, title: Str) -> Html {
+  var answers = List<Html>(), sections = List<Html>()
+  for at, question in sitting.paper(number) {
+    answers.push("<span class=\"answer\">{at + 1}. <b>{letter(question.answer)}</b></span> ")
+    sections.push(key_section(at + 1, question))
+  }
+
+  code = sitting.paper_code(number)
+  document(
+    "Key to {title}, paper {code}",
+    """
+      <header>
+      <h1>Key to {title}</h1>
+      <p>Paper {code}, made with seed {sitting.seed}. <b>Keep this and the seed from candidates.</b></p>
+      <p>{answers}</p>
+      <p>Each sheet is unfolded below, last fold first. In a wrong choice, a red dot is a hole that
+      shouldn't be there, a ring is a hole that's missing, and a red line was mistaken for a crease.</p>
+      </header>
+      {sections}
+      """,
+  )
+}
+
+fn key_section(number: Int, question: Question) -> Html {
+  var sheets = List<Picture>(), reasons = List<Html>()
+  for at, choice in question.choices {
+    caption = "{letter(at)} is {if at == question.answer { "right" } else { "wrong" }}"
+    sheets.push(Picture { shapes: marked_choice(question, choice), caption })
+    reasons.push("<li><b>{letter(at)}</b> {question.explanation(at)}</li>\n")
+  }
+
+  """
+    <section>
+    <h2>Question {number}: {letter(question.answer)}</h2>
+    {drawing.row(unfolding(question.puzzle), "The sheet as it is unfolded")}
+    {drawing.row(sheets, "The choices, with their errors marked")}
+    <ul>
+    {reasons}</ul>
+    </section>
+
+    """
+}
+
+fn unfolding(puzzle: Puzzle) -> List<Picture> {
+  var steps: List<Picture> = [Picture { shapes: drawing.punched(puzzle), caption: "Punched" }]
+  for step, fold in reverse puzzle.stack.folds {
+    opened = puzzle.opened_to(step)
+    crease = drawing.line_across(opened.stack, fold, "crease")
+    steps.push(Picture {
+      shapes: "{drawing.punched(opened)}{crease}",
+      caption: "Open fold {step + 1}",
+    })
+  }
+
+  steps
+}
+
+fn marked_choice(question: Question, choice: Choice) -> Html {
+  stack = question.puzzle.stack
+  right = question.choices[question.answer].holes
+  var shapes: List<Html> = [drawing.flat_sheet(stack.grid, choice.holes.intersection(right))]
+  if choice.mistake is some(mistake) and mistake.slip is :mirrored_in(line) {
+    shapes.push(drawing.line_across(stack.rewound(mistake.step), line, "wrong-line"))
+  }
+
+  shapes.push(drawing.circles(stack.grid, choice.holes.difference(right), "extra"))
+  shapes.push(drawing.circles(stack.grid, right.difference(choice.holes), "missing"))
+  "{shapes}"
 }
 
 fn document(title: Str, body: Html) -> Html {

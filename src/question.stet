@@ -96,5 +96,13 @@ fn propose_wrong_choices(puzzle: Puzzle, right: Set<Point>, edit rng: Rng) -> Li
   [lookalike, forgetful] + wrong
 }
 
+// Says why the choice at this position is right or wrong.
+pub fn Question.explanation(self, at: Size) -> Text {
+  choice = @choices[at]
+  if choice.mistake is some(mistake) { return mistake.explanation(@puzzle) }
+  layers = @puzzle.layers_punched().with_noun("layer", "layers")
+  "Right: {layers} punched in all, so {choice.holes.size.with_noun("hole", "holes")}."
+}
+
 // Returns the letter that labels the choice at this position.
 pub fn letter(at: Int) -> Str { "ABCDE"[at..at + 1] }

@@ -6,6 +6,9 @@ h2 { margin: 0 0 1mm; font-size: 12pt }
 header p { margin: 2mm 0 }
 section { break-inside: avoid; padding: 2mm 0; border-top: 1px solid #999 }
 .blank { display: inline-block; width: 60mm; border-bottom: 1px solid #111 }
+.answer { display: inline-block; min-width: 13mm }
+ul { margin: 1mm 0; padding: 0; list-style: none; font-size: 9.5pt }
+li { padding-left: 5mm; text-indent: -5mm }
 svg { display: block; width: 100% }
 svg text { font: 220px sans-serif; text-anchor: middle; fill: #111 }
 .front, .back { stroke: #111; stroke-width: 24; stroke-linejoin: round }
@@ -17,4 +20,7 @@ svg text { font: 220px sans-serif; text-anchor: middle; fill: #111 }
 .halo { fill: none; stroke: #fff; stroke-width: 80; stroke-linecap: round }
 .arrow { fill: none; stroke: #9a3412; stroke-width: 32; stroke-linecap: round }
 .tip { fill: #9a3412 }
+.extra { fill: #e5484d }
+.missing { fill: none; stroke: #111; stroke-width: 16 }
+.wrong-line { stroke: #e5484d; stroke-width: 24; stroke-dasharray: 90 60 }
 </style>

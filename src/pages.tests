@@ -1,0 +1,42 @@
+import random
+import ./question { Question, letter }
+import ./samples { puzzle_of }
+import ./sitting { Request, Sitting }
+
+fn folded_in_half() -> Question {
+  var rng = random.new(1)
+  Question.of(puzzle_of(4, [(:right, 0)], [(-3, -1)]), edit rng) else panic("it's fair")
+}
+
+test "the key names the answer, and gives each choice its own reason" {
+  question = folded_in_half()
+  section = key_section(7, question).into_text()
+  right = letter(question.answer)
+  expect section.contains("<h2>Question 7: {right}</h2>")
+  expect section.contains("<li><b>{right}</b> Right: 2 layers punched in all, so 2 holes.</li>")
+  forgetful =
+    question.choices.find_where(choice => choice.holes.size == 1) else panic("none forgets")
+  expect section.contains("<li><b>{letter(forgetful)}</b> Forgot fold 1:")
+  expect section.count("Mirrored fold 1 the wrong way") == 3
+}
+
+test "the key marks the extra holes, the missing ones and the wrong lines" {
+  section = key_section(1, folded_in_half()).into_text()
+  expect [`"extra"`, `"missing"`, `"wrong-line"`].map(class => section.count(class)) == [3, 4, 3]
+}
+
+test "a paper has its key's code, and none of its marks" {
+  request = Request {
+    paper_count: 2,
+    questions_per_paper: 2,
+    grid: 4,
+    fold_count: 2,
+    punch_count: 1,
+  }
+
+  sitting = Sitting.compose(request, 123456789)
+  (given, kept) = (paper(sitting, 2, "Test").into_text(), key(sitting, 2, "Test").into_text())
+  expect given.contains("Paper {sitting.code}-2,") and kept.contains("Paper {sitting.code}-2,")
+  secret = each("123456789", `"extra"`, `"missing"`, "is right", "Forgot")
+  expect kept.contains(secret) and not given.contains(secret)
+}
