@@ -57,14 +57,13 @@ pub fn Mistake.holes(self, puzzle: Puzzle) -> Set<Point>? { (try @made_in(puzzle
 // Explains the mistake for the key.
 pub fn Mistake.explanation(self, puzzle: Puzzle) -> Text {
   number = @step + 1
-  crease = puzzle.stack.folds[@step].flap
-  match @slip {
-    :forgot =>
-      "Forgot fold {number}: the holes were not copied across its {line_name(crease)} crease."
-    :mirrored_in(line) =>
-      "Mirrored fold {number} the wrong way: the holes were copied across the paper's "
-        + "{line_name(line.flap)} middle line, instead of across the {line_name(crease)} crease."
-  }
+  crease = line_name(puzzle.stack.folds[@step].flap)
+  :mirrored_in(line) =
+    @slip else return "Forgot fold {number}: the holes were not copied across its {crease} crease."
+
+  mirror = line_name(line.flap)
+  "Mirrored fold {number} the wrong way: the holes were copied across the paper's {mirror} middle "
+    + "line, instead of across the {if mirror == crease { "off-center" } else { crease }} crease."
 }
 
 // Names the line that's at right angles to a direction.

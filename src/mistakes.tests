@@ -61,3 +61,9 @@ test "an explanation names the fold and the lines" {
     == "Mirrored fold 1 the wrong way: the holes were copied across the paper's horizontal middle "
       + "line, instead of across the vertical crease."
 }
+
+test "an explanation tells a crease from a middle line that runs the same way" {
+  expect mirrored(0, :right, 0)
+    .explanation(puzzle_of(4, [(:left, 2)], [(-1, 1)]))
+    .ends_with("vertical middle line, instead of across the off-center crease.")
+}
