@@ -1,6 +1,6 @@
 // Which folds are fit for a question.
 import ./geometry { Direction, Fold, Piece }
-import ./stack { Grid, Stack }
+import ./stack { Grid }
 
 // Returns every fold along a grid line, or diagonally through the grid's corners.
 fn grid_folds(grid: Grid) -> List<Fold> {
@@ -13,30 +13,26 @@ fn grid_folds(grid: Grid) -> List<Fold> {
   folds
 }
 
-// A fold is easy to follow in a picture if its flap is at least an eighth of the shape, and lands
-// wholly on the paper that stays.
-fn is_easy_to_follow(outline: Piece, fold: Fold) -> Bool {
-  flap = outline.landed_flap(fold)
-  8 * flap.area() >= outline.area() and flap.corners().all(corner => outline.touches(corner))
+// Returns the folds that are easy to follow in a picture. Their flap lands wholly on the paper that
+// stays, and is at least an eighth of the shape.
+fn easy_folds(grid: Grid, outline: Piece) -> List<Fold> {
+  (corners, area) = (outline.corners(), outline.area())
+  grid_folds(grid).filter(fold => {
+    lifted = corners.filter(corner => fold.overshoot(corner) > 0)
+    not lifted.is_empty()
+      and lifted.all(corner => outline.touches(fold.mirror(corner)))
+      and 8 * outline.staying_part(fold.reversed()).area() >= area
+  })
 }
 
-// Returns every way to fold the sheet `count` times that leaves room for the punches.
-pub fn sequences(grid: Grid, count: Int, punch_count: Int) -> List<List<Fold>> {
-  var found = List<List<Fold>>()
-  add_sequences(Stack.flat(grid), count, punch_count, edit found)
-  found
+// Returns every way to fold the sheet `count` times.
+pub fn sequences(grid: Grid, count: Size) -> List<List<Fold>> {
+  sequences_from(grid, Piece.square(grid), count)
 }
 
-fn add_sequences(stack: Stack, count: Int, punch_count: Int, edit found: List<List<Fold>>) {
-  if stack.punch_sites().size < punch_count { return }
-  if stack.folds.size == count {
-    found.push(stack.folds)
-    return
-  }
-
-  for fold in grid_folds(stack.grid) {
-    if is_easy_to_follow(stack.base(), fold) {
-      add_sequences((copy stack).folded(fold), count, punch_count, edit found)
-    }
-  }
+fn sequences_from(grid: Grid, outline: Piece, count: Size) -> List<List<Fold>> {
+  if count == 0 { return [[]] }
+  easy_folds(grid, outline).flat_map(fold => {
+    sequences_from(grid, outline.staying_part(fold), count - 1).map(rest => [fold] + rest)
+  })
 }

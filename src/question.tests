@@ -38,7 +38,7 @@ test "the answer is equally likely to have any letter" {
 
 test "every question with two folds and a punch on a small sheet keeps the rules" {
   var made = 0
-  for seed, folds in folding.sequences(4, 2, 1) {
+  for seed, folds in folding.sequences(4, 2) {
     stack = Stack.of(4, folds)
     for site in stack.punch_sites() {
       puzzle = Puzzle.of(stack, [site]) else panic("a site can be punched")

@@ -1,4 +1,4 @@
-// Deals puzzles in a random order until there are none left. Nothing is tried twice, so running out
+// Deals puzzles in a random order until there are none left. Nothing is dealt twice, so running out
 // means that every puzzle has been dealt, and not that a search was unlucky.
 import random { Rng }
 import ./folding
@@ -6,42 +6,43 @@ import ./geometry { Fold, Point }
 import ./puzzle { Puzzle }
 import ./stack { Grid, Stack }
 
-// One way to fold the sheet, with the ways to punch it that haven't been dealt. Those are only
-// listed once the sequence is picked, since most never are.
-type Sequence { folds: List<Fold>, punchings: List<List<Point>>? = none }
+// One way to fold the sheet, and the punches that have been dealt with it, in reading order.
+type Sequence { folds: List<Fold>, dealt: Set<List<Point>> = Set() }
 
 pub type Supply { grid: Grid, punch_count: Size, sequences: List<Sequence> }
 
 pub fn Supply.new(grid: Grid, fold_count: Size, punch_count: Size) -> Supply {
-  sequences = folding.sequences(grid, fold_count, punch_count).map(folds => Sequence { folds })
+  sequences = folding.sequences(grid, fold_count).map(folds => Sequence { folds })
   Supply { grid, punch_count, sequences }
 }
 
 // Picks the folds first, so that those with more room for punches aren't favored.
 pub fn Supply.deal(edit self, edit rng: Rng) -> Puzzle? {
-  if @sequences.is_empty() { return none }
-  at = rng.below(@sequences.size)
-  stack = Stack.of(@grid, @sequences[at].folds)
-  var punchings =
-    @sequences[at].punchings.take() else combinations(stack.punch_sites(), @punch_count)
-  punches = punchings.swap_remove(rng.below(punchings.size))
-  if punchings.is_empty() {
+  while not @sequences.is_empty() {
+    at = rng.below(@sequences.size)
+    if @sequences[at].deal(@grid, @punch_count, edit rng) is some(puzzle) { return puzzle }
     _ = @sequences.swap_remove(at)
-  } else {
-    @sequences[at].punchings = punchings
   }
 
-  puzzle = Puzzle.of(stack, punches) else panic("different punch sites can be punched together")
-  puzzle
+  none
 }
 
-// Returns every way to choose `count` of the sites.
-fn combinations(sites: [Point], count: Size) -> List<List<Point>> {
-  if count == 0 { return [[]] }
-  var found = List<List<Point>>()
-  for at, site in sites {
-    for earlier in take combinations(sites[..at], count - 1) { found.push(earlier + [site]) }
+fn Sequence.deal(edit self, grid: Grid, punch_count: Size, edit rng: Rng) -> Puzzle? {
+  stack = Stack.of(grid, @folds)
+  sites = stack.punch_sites()
+  if @dealt.size == combination_count(sites.size, punch_count) { return none }
+  loop {
+    punches = rng.sample(sites, punch_count).sorted_by(punch => (punch.y, punch.x))
+    if @dealt.add(punches) {
+      puzzle = Puzzle.of(stack, punches) else panic("different punch sites can be punched together")
+      return puzzle
+    }
   }
+}
 
-  found
+// Returns the number of ways to choose `chosen` things out of `total`.
+fn combination_count(total: Size, chosen: Size) -> Int {
+  var count = 1
+  for at in 0..chosen { count = count * (total - at) / (at + 1) }
+  count
 }

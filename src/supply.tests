@@ -1,8 +1,8 @@
 import random
 import ./geometry { Fold, Point }
-import ./stack { cell_centers }
 
-expect [1, 2, 3].map(count => combinations(cell_centers(4), count).size) == [16, 120, 560]
+expect [1, 2, 3].map(count => combination_count(16, count)) == [16, 120, 560]
+expect [0, 1, 2, 3].map(total => combination_count(total, 3)) == [0, 0, 0, 1]
 
 test "every puzzle is dealt once, and then there are none" {
   var rng = random.new(each(1, 2)), supply = Supply.new(4, 1, 2)
