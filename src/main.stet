@@ -70,7 +70,7 @@ fn add_file(edit tree: TreeWriter, name: Str, contents: Str) {
 }
 
 fn shortage_message(request: Request, shortage: TooFewQuestions) -> Text {
-  "too few different questions: a {request.grid} by {request.grid} grid has {shortage.available} with "
+  "too few different questions: the {request.grid} by {request.grid} grid has {shortage.available} with "
     + "{shortage.fold_count.with_noun("fold", "folds")} and {request.punch_count.with_noun("punch", "punches")}. "
     + "Ask for fewer, or change --grid, --folds or --punches"
 }

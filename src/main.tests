@@ -47,7 +47,7 @@ test "a run that's refused writes nothing" with scenarios {
       == refusal(2, "--questions must be at least 1 (see --help)")
     expect run_command("out --grid 4 --folds 1 --questions 36") == refusal(
       1,
-      "too few different questions: a 4 by 4 grid has 35 with 1 fold and 2 punches. "
+      "too few different questions: the 4 by 4 grid has 35 with 1 fold and 2 punches. "
         + "Ask for fewer, or change --grid, --folds or --punches",
     )
     expect contents("used/notes") == "mine"
