@@ -1,0 +1,167 @@
+#!/usr/bin/env python3
+"""Sits the papers that $PROGRAM makes, from their pictures alone, and checks each key.
+
+It reads the creases, arrows and punches off the page as a candidate would, so it also covers the
+drawing, which no proof does. Points are in the pictures' own units.
+"""
+import html
+import os
+import re
+import subprocess
+
+HALF_SIDE = 840
+LETTERS = "ABCDE"
+
+
+def numbers(text):
+    return [int(number) for number in re.findall(r"-?\d+", text)]
+
+
+def pairs(text):
+    values = numbers(text)
+    return list(zip(values[::2], values[1::2]))
+
+
+def sections(path):
+    with open(path) as file:
+        return re.findall(r"<section>(.*?)</section>", file.read(), re.S)
+
+
+def rows(section):
+    return [re.findall(r"<g .*?</g>", svg, re.S) for svg in re.findall(r"<svg.*?</svg>", section, re.S)]
+
+
+def circles(picture, kind="hole"):
+    found = re.findall(rf'<circle class="{kind}" cx="(.*?)" cy="(.*?)"', picture)
+    return frozenset((int(x), int(y)) for x, y in found)
+
+
+def line(picture, kind):
+    pattern = rf'<line class="{kind}" x1="(.*?)" y1="(.*?)" x2="(.*?)" y2="(.*?)"'
+    return pairs(" ".join(re.search(pattern, picture).groups()))
+
+
+def side(ends, point):
+    (ax, ay), (bx, by) = ends
+    return (bx - ax) * (point[1] - ay) - (by - ay) * (point[0] - ax)
+
+
+def reflect(ends, point):
+    (ax, ay), (bx, by) = ends
+    twice, length = 2 * side(ends, point), (bx - ax) ** 2 + (by - ay) ** 2
+    return (point[0] + twice * (by - ay) // length, point[1] - twice * (bx - ax) // length)
+
+
+def line_name(ends):
+    (ax, ay), (bx, by) = ends
+    if ax == bx or ay == by:
+        return "vertical" if ax == bx else "horizontal"
+    return "falling diagonal" if (bx - ax) * (by - ay) > 0 else "rising diagonal"
+
+
+def read_fold(picture):
+    """Returns the ends of the crease, ordered so that the arrow starts on its positive side."""
+    ends = line(picture, "crease")
+    tail, _, head = pairs(re.search(r'class="arrow" d="(.*?)"', picture)[1])
+    assert side(ends, tail) * side(ends, head) < 0, "the arrow doesn't cross the crease"
+    return tuple(ends if side(ends, tail) > 0 else ends[::-1])
+
+
+def follow(folds, point):
+    """Returns where the point lands, and whether a crease runs through it."""
+    is_creased = False
+    for fold in folds:
+        is_creased |= side(fold, point) == 0
+        if side(fold, point) > 0:
+            point = reflect(fold, point)
+    return point, is_creased
+
+
+def pierced(cells, folds, punches):
+    return frozenset(cell for cell in cells if follow(folds, cell)[0] in punches)
+
+
+def layers_drawn_at(picture, point):
+    polygons = [pairs(points) for points in re.findall(r'points="(.*?)"', picture)]
+    return sum(all(side(edge, point) > 0 for edge in zip(p, p[1:] + p[:1])) for p in polygons)
+
+
+def make_mistake(cells, folds, punches, reason, marked):
+    """Returns the holes that come from doing what the key says."""
+    step = numbers(reason)[0] - 1
+    right = pierced(cells, folds, punches)
+    holes = {follow(folds[: step + 1], cell)[0] for cell in right}
+    if reason.startswith("Forgot"):
+        assert f"its {line_name(folds[step])} crease" in reason
+    else:
+        mirror = line(marked, "wrong-line")
+        assert f"paper's {line_name(mirror)} middle line" in reason
+        on_flap = {follow(folds[:step], cell)[0] for cell in right} - holes
+        holes |= {reflect(mirror, reflect(folds[step], hole)) for hole in on_flap}
+    return pierced(cells, folds[:step], holes)
+
+
+def all_orientations(folds, punches):
+    for flip in (1, -1):
+        # A mirror image swaps the sides of each crease, so its ends are swapped back.
+        creases = [tuple((flip * x, y) for x, y in fold)[::flip] for fold in folds]
+        dots = [(flip * x, y) for x, y in punches]
+        for _ in range(4):
+            creases = [tuple((-y, x) for x, y in crease) for crease in creases]
+            dots = [(-y, x) for x, y in dots]
+            yield tuple(creases), frozenset(dots)
+
+
+def check_question(cells, asked, key, seen):
+    (*fold_pictures, punch_picture), choice_pictures = rows(asked)
+    folds, punches = tuple(map(read_fold, fold_pictures)), circles(punch_picture)
+    choices = [circles(picture) for picture in choice_pictures]
+    assert "".join(re.search(r">(\w)</text>", picture)[1] for picture in choice_pictures) == LETTERS
+
+    right = pierced(cells, folds, punches)
+    assert len(set(choices)) == 5, "two choices are the same"
+    answer = choices.index(right)
+    assert f": {LETTERS[answer]}</h2>" in key, "the key names another choice"
+    assert len(right) == sum(layers_drawn_at(punch_picture, punch) for punch in punches)
+    assert not any(follow(folds, cell)[1] for cell in right), "a punch is on a crease"
+    assert seen.isdisjoint(all_orientations(folds, punches)), "the question is a repeat"
+    seen.add((folds, punches))
+
+    unfolding, marked_choices = rows(key)
+    assert circles(unfolding[-1]) == right
+    for at, marked in enumerate(marked_choices):
+        assert circles(marked, "extra") == choices[at] - right
+        assert circles(marked, "missing") == right - choices[at]
+        reason = html.unescape(re.search(rf"<li><b>{LETTERS[at]}</b> (.*?)</li>", key)[1])
+        if at == answer:
+            assert reason.startswith("Right") and numbers(reason) == [len(right)] * 2
+        else:
+            assert make_mistake(cells, folds, punches, reason, marked) == choices[at], reason
+    return LETTERS[answer]
+
+
+def check_sitting(grid, papers, questions, options):
+    command = f"--grid {grid} --papers {papers} --questions {questions} --seed 1 {options}"
+    print(command, flush=True)
+    folder = "out" + command.replace(" ", "")
+    subprocess.run([os.environ["PROGRAM"], folder, *command.split()], check=True)
+    centers = [(2 * at + 1 - grid) * HALF_SIDE // grid for at in range(grid)]
+    cells, seen = [(x, y) for x in centers for y in centers], set()
+    for number in range(1, papers + 1):
+        paper_path, key_path = f"{folder}/paper-{number}.html", f"{folder}/key-{number}.html"
+        both = zip(sections(paper_path), sections(key_path))
+        answers = [check_question(cells, asked, key, seen) for asked, key in both]
+        with open(key_path) as file:
+            assert re.findall(r'"answer">\d+\. <b>(\w)', file.read()) == answers
+    assert len(seen) == papers * questions
+
+
+for grid in range(4, 9):
+    check_sitting(grid, 3, 12, "")
+    for fold_count in range(1, 5):
+        for punch_count in range(1, 4):
+            check_sitting(grid, 1, 3 if fold_count == 1 else 20, f"--folds {fold_count} --punches {punch_count}")
+
+# A large sitting, and one that uses every question of its kind.
+check_sitting(6, 40, 30, "")
+check_sitting(4, 5, 7, "--folds 1")
