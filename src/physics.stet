@@ -78,8 +78,5 @@ pub proof fn clear_means_flat(grid: Int, folds: [Fold], home: Spot) {
   claim not is_on_rim(grid, home) and not is_creased(folds, home)
   claim thickness(grid, folds, landing(folds, home)) > 0
 
-  if folds.size > 0 {
-    reflection_swaps_sides(folds[folds.size - 1], landing(folds[..folds.size - 1], home))
-    clear_means_flat(grid, folds[..folds.size - 1], home)
-  }
+  if folds.size > 0 { clear_means_flat(grid, folds[..folds.size - 1], home) }
 }

@@ -53,11 +53,7 @@ pub fn Stack.of(grid: Grid, folds: [Fold]) -> Stack {
   claim result.grid == grid and result.folds == folds
 
   var stack = Stack.flat(grid)
-  for at, fold in folds {
-    invariant stack.grid == grid and stack.folds == folds[..at]
-
-    stack = stack.folded(fold)
-  }
+  for fold in folds { stack = stack.folded(fold) }
 
   stack
 }
@@ -71,6 +67,7 @@ pub fn Stack.folded(take self, fold: Fold) -> Stack {
     is_face_up: not layer.is_face_up,
   })
 
+  // On the side that stays, each place gains the layers that were at its mirror image.
   prove every at: Spot {
     depth(staying + flaps.reversed(), at)
       == if beyond(fold, at) < 0 {
@@ -79,7 +76,6 @@ pub fn Stack.folded(take self, fold: Fold) -> Stack {
         0
       }
   } by {
-    prove depth(flaps.reversed(), at) == depth(flaps, at)
     if beyond(fold, at) < 0 {
       same_depth(staying, at, @layers, at)
       same_depth(flaps, at, @layers, reflected(fold, at))
@@ -88,32 +84,20 @@ pub fn Stack.folded(take self, fold: Fold) -> Stack {
     }
   }
 
+  // Every old edge is kept, and wherever the crease crosses paper it makes a new one.
   prove every at: Spot {
     if has_no_edge(staying + flaps.reversed(), at) { is_clear(@grid, @folds + [fold], at) }
   } by {
-    prove has_no_edge(staying, at) and has_no_edge(flaps, at)
     if beyond(fold, at) <= 0 {
-      prove every i in 0..@layers.size { is_off_edge(@layers[i].piece, at) } by {
-        prove is_off_edge(staying[i].piece, at)
-      }
-
-      prove is_clear(@grid, @folds, at)
+      prove every i in 0..@layers.size { is_off_edge(@layers[i].piece, at) }
     }
 
     if beyond(fold, at) < 0 {
-      prove every i in 0..@layers.size { is_off_edge(@layers[i].piece, reflected(fold, at)) } by {
-        prove is_off_edge(flaps[i].piece, at)
-      }
-
-      prove is_clear(@grid, @folds, reflected(fold, at))
+      prove every i in 0..@layers.size { is_off_edge(@layers[i].piece, reflected(fold, at)) }
     }
 
     if beyond(fold, at) == 0 {
-      prove every i in 0..@layers.size { not is_inside(@layers[i].piece, at) } by {
-        prove is_off_edge(staying[i].piece, at)
-      }
-
-      prove depth(@layers, at) == 0
+      prove every i in 0..@layers.size { not is_inside(@layers[i].piece, at) }
     }
   }
 

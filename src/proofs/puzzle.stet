@@ -55,9 +55,6 @@ proof fn images_are_new(fold: Fold, punches: [Point], images: [Point]) {
   require are_images(fold, punches, images), punches.all_distinct(punch => punch)
   require every punch in punches { beyond(fold, spot(punch)) < 0 }
   claim (punches + images).all_distinct(hole => hole)
-
-  prove every image in images { beyond(fold, spot(image)) > 0 }
-  prove images.all_distinct(image => image)
 }
 
 proof fn layers_split(grid: Int, folds: [Fold], fold: Fold, punches: [Point], images: [Point]) {
@@ -84,15 +81,9 @@ proof fn same_paper_is_pierced(puzzle: Puzzle, images: [Point], holes: [Point], 
     == any hole in holes { spot(hole) == landing(earlier_folds(puzzle), home) }
 
   fold = last_fold(puzzle)
-  at = landing(earlier_folds(puzzle), home)
   punches = puzzle.punches
   prove every punch in punches { beyond(fold, spot(punch)) < 0 }
   if punches.find_where(punch => spot(punch) == landing(puzzle.stack.folds, home)) is some(i) {
     clear_means_flat(puzzle.stack.grid, earlier_folds(puzzle), home)
-    hole = if beyond(fold, at) > 0 { images[i] } else { punches[i] }
-    prove spot(hole) == at
-    prove holes.has(hole)
-  } else {
-    prove every i in 0..punches.size { spot(punches[i]) != at and spot(images[i]) != at }
   }
 }
