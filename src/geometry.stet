@@ -2,7 +2,6 @@
 //
 // The origin is the middle of the flat sheet, x grows to the right and y grows down the page. The
 // unit is half a cell, so that the corners and the centers of cells all have whole coordinates.
-import arrays
 import ./physics { Spot, along, beyond, reflected, spot }
 
 pub data Point { x: Int, y: Int }
@@ -147,10 +146,11 @@ fn Piece.mirrored(self, fold: Fold) -> Piece {
   }
 
   moved_origin = fold.mirror(Point { x: 0, y: 0 })
-  limits = arrays.map(Direction.all, direction => {
-    source = direction_at(2 * Int(fold.flap) + 4 - Int(direction))
-    @limit(source) - moved_origin.reach(source)
-  })
+  var limits = [0; 8]
+  for at in 0..8 {
+    source = direction_at(2 * Int(fold.flap) + 4 - at)
+    limits[at] = @limit(source) - moved_origin.reach(source)
+  }
 
   Piece { limits }
 }
