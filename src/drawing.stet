@@ -2,7 +2,7 @@
 import markup
 import ./geometry { Fold, Piece, Point }
 import ./puzzle { Puzzle }
-import ./stack { Grid, Stack, cell_centers }
+import ./stack { Grid, Stack }
 
 // Every grid size divides this, so the corners and centers of cells have whole coordinates.
 const half_side = 840
@@ -69,9 +69,8 @@ fn paper(stack: Stack) -> Html {
 // someone who reads the file which choice is right.
 pub fn circles(grid: Grid, holes: Set<Point>, class: Str) -> Html {
   var shapes = List<Html>()
-  for center in cell_centers(grid) {
-    if not holes.has(center) { continue }
-    at = scaled(grid, center)
+  for hole in holes.keys().sorted_by(hole => (hole.y, hole.x)) {
+    at = scaled(grid, hole)
     shapes.push(
       "<circle class=\"{class}\" cx=\"{at.x}\" cy=\"{at.y}\" r=\"{half_side * 3 / 5 / grid}\"/>"
     )

@@ -23,3 +23,7 @@ test "a sheet's picture doesn't depend on the order in which its holes were foun
   (a, b) = (Point { x: 1, y: 3 }, Point { x: -3, y: 1 })
   expect flat_sheet(4, Set.of([a, b])).text() == flat_sheet(4, Set.of([b, a])).text()
 }
+
+test "every hole is drawn, wherever it is" {
+  expect flat_sheet(4, Set.of([Point { x: 0, y: 0 }])).text().count("<circle") == 1
+}
