@@ -3,6 +3,8 @@
 ## Open questions about the spec
 - **Is a mirror image a repeat?** The spec only rules out a question that's rotated. A mirror image is
   no fresher to a candidate, so it counts as a repeat too.
+- **Is the same answer a repeat?** Questions are compared by their folds, in order, and their punches.
+  Two that are folded differently may unfold to the same holes, and both may be on a paper.
 - **How fresh is "fresh for every sitting"?** Nothing is remembered between runs. The papers of one
   run share no question, but two runs may share one by chance.
 
@@ -14,3 +16,16 @@
 5. A paper never repeats a question, even rotated or mirrored.
 6. Each wrong choice is what you'd get by making the one mistake that the key gives for it.
 7. A candidate's paper doesn't give its answers away.
+
+## Other rules
+- A flap is at least an eighth of the shape that's folded, and never overhangs the paper under it.
+- A fold lifts every layer beyond its crease, toward the viewer.
+- Every fold matters: at least one punch goes through its flap.
+- A wrong mirror uses the vertical, horizontal or a diagonal line through the middle of the paper as
+  it was before that fold. It's only offered if every hole lands in a free cell that could be punched.
+- Each question has a wrong choice with as many holes as the right one, and one that forgets a fold.
+- If several mistakes lead to the same holes, the key gives one of them.
+- Without `--folds`, the first third of a paper has one fold, the next two and the last three.
+- If there are too few different questions, nothing is written, and the message says how many exist.
+- The output folder has to be new or empty, and the folder above it has to exist.
+- A paper and its key show the same code. Only the key shows the seed.
