@@ -156,12 +156,13 @@ def check_sitting(grid, papers, questions, options):
     assert len(seen) == papers * questions
 
 
-for grid in range(4, 9):
-    check_sitting(grid, 3, 12, "")
-    for fold_count in range(1, 5):
-        for punch_count in range(1, 4):
-            check_sitting(grid, 1, 3 if fold_count == 1 else 20, f"--folds {fold_count} --punches {punch_count}")
+if __name__ == "__main__":
+    for grid in range(4, 9):
+        check_sitting(grid, 3, 12, "")
+        for fold_count in range(1, 5):
+            for punch_count in range(1, 4):
+                check_sitting(grid, 1, 3 if fold_count == 1 else 20, f"--folds {fold_count} --punches {punch_count}")
 
-# A large sitting, and one that uses every question of its kind.
-check_sitting(6, 40, 30, "")
-check_sitting(4, 5, 7, "--folds 1")
+    # A large sitting, and one that uses every question of its kind.
+    check_sitting(6, 40, 30, "")
+    check_sitting(4, 5, 7, "--folds 1")
