@@ -16,6 +16,8 @@
 5. A paper never repeats a question, even rotated or mirrored.
 6. Each wrong choice is what you'd get by making the one mistake that the key gives for it.
 7. A candidate's paper doesn't give its answers away.
+8. On grids 6 to 8, in a run of 1,000 questions or more with two to four folds, none of the six
+   tricks in README.md gets over 30%. That includes rising papers.
 
 ## Other rules
 - A flap is at least an eighth of the shape that's folded, and never overhangs the paper under it.

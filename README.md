@@ -34,6 +34,17 @@ several sittings don't, make all their papers at once. Keep the seed as secret a
 It exits with 2 for a wrong option, and with 1 if the folder can't be made or there aren't enough
 different questions. The default options have enough for 104 papers.
 
+## Guessing
+
+There are three ways to score a choice without looking at a fold:
+
+- **Holes:** how many it has.
+- **Shared holes:** a point for each of its holes in each other choice.
+- **Difference:** the cells where it and another choice disagree, summed over the other four.
+
+Picking the highest or the lowest of each makes six tricks. A tie among k choices that includes the
+right one counts as 1/k.
+
 ## What's proved
 
 These hold for every question that the program makes, against the definition of folded paper in

@@ -4,8 +4,7 @@ import ./geometry { Point }
 import ./mistakes { Mistake }
 import ./physics { spot }
 import ./puzzle { Puzzle, is_pierced, punched_thickness }
-
-pub const choice_count = 5
+import ./tricks { Pattern, choice_count, pattern }
 
 // The right choice is the one with no mistake.
 pub data Choice { holes: Set<Point>, mistake: Mistake? }
@@ -94,6 +93,10 @@ fn propose_wrong_choices(puzzle: Puzzle, right: Set<Point>, edit rng: Rng) -> Li
   forgetful = wrong.first_where(choice => choice.mistake is some(Mistake { slip: :forgot, .. }))
     else return []
   [lookalike, forgetful] + wrong
+}
+
+pub fn Question.patterns(self) -> List<Pattern> {
+  @choices.map(choice => pattern(@puzzle.stack.grid, choice.holes))
 }
 
 // Says why the choice at this position is right or wrong.

@@ -5,6 +5,7 @@ import ./question { Question }
 import ./repeats { History, is_repeat, remembers }
 import ./stack { Grid }
 import ./supply { Supply }
+import ./tricks { Tally }
 
 pub type Count = Int where it >= 1
 
@@ -36,6 +37,23 @@ pub spec fn has_no_repeat(questions: [Question]) -> Bool {
   }
 }
 
+// Whether a trick gets over 30% where none may, which is in a long run on a large grid. The run is
+// judged as a whole, and so is each number of folds above one, since a candidate can tell them
+// apart.
+fn is_guessable(grid: Grid, questions: [Question]) -> Bool {
+  if grid < 6 or questions.size < 1000 { return false }
+  var whole = Tally.new(), parts = Map<Size, Tally>()
+  for question in questions {
+    (choices, fold_count) = (question.patterns(), question.puzzle.fold_count())
+    whole.add(choices, question.answer)
+    if fold_count > 1 {
+      parts.get_or_insert(fold_count, Tally.new()).add(choices, question.answer)
+    }
+  }
+
+  parts.any((_, tally) => tally.rewards_a_trick() or whole.rewards_a_trick())
+}
+
 pub type Sitting {
   pub readonly request: Request,
   pub readonly seed: Int,
@@ -45,6 +63,7 @@ pub type Sitting {
   questions: List<Question>,
 }
   claim has_no_repeat(@questions)
+  claim not is_guessable(@request.grid, @questions)
   claim @questions.size == @request.paper_count * @request.questions_per_paper
 
 pub fn Sitting.compose(request: Request, seed: Int) -> Sitting {

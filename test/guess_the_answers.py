@@ -11,6 +11,8 @@ import sys
 import tempfile
 from fractions import Fraction
 from glob import glob
+from itertools import product
+from multiprocessing import Pool
 
 from sit_the_test import LETTERS, circles, rows, sections
 
@@ -50,9 +52,8 @@ def is_fair(label, played):
     return max(rates) <= LIMIT
 
 
-def is_fair_run(options):
+def is_fair_run(options, played):
     """Judges the run as a whole, and in rising papers each number of folds above one by itself."""
-    played = play(options)
     verdicts = [is_fair(options, played)]
     if "--folds" not in options:
         for count in sorted({folds for folds, _ in played} - {1}):
@@ -67,8 +68,23 @@ RUNS = [
     "--grid 7 --folds 3 --punches 1 --papers 50 --questions 20 --seed 3",
     "--grid 8 --folds 4 --punches 3 --papers 50 --questions 20 --seed 4",
     "--papers 104 --seed 6",
+    # Half of these questions have one fold.
+    "--grid 8 --punches 3 --papers 250 --questions 4 --seed 7",
 ]
 
+# Every kind of question follows. These kinds have fewer than 1,000, so their runs use them all.
+SCARCE = {
+    (4, 2, 1): 36, (4, 2, 2): 143, (4, 2, 3): 316,
+    (4, 3, 1): 93, (4, 3, 2): 284, (4, 3, 3): 398,
+    (4, 4, 1): 196, (4, 4, 2): 350, (4, 4, 3): 217,
+    (5, 2, 1): 55, (5, 2, 2): 469, (5, 3, 1): 198, (5, 4, 1): 692,
+    (6, 2, 1): 169, (6, 3, 1): 735, (7, 2, 1): 236, (8, 2, 1): 526,
+}
+for seed, kind in enumerate(product(range(4, 9), (2, 3, 4), (1, 2, 3))):
+    options = "--grid {} --folds {} --punches {}".format(*kind)
+    RUNS.append(f"{options} --questions {SCARCE.get(kind, 1000)} --seed {seed}")
+
 if __name__ == "__main__":
-    verdicts = [is_fair_run(options) for options in RUNS]
+    with Pool() as pool:
+        verdicts = list(map(is_fair_run, RUNS, pool.imap(play, RUNS)))
     sys.exit(0 if all(verdicts) else "a trick got over 30%")

@@ -1,0 +1,65 @@
+// The tricks that pick a choice without looking at any fold, and how well they do.
+//
+// A trick scores each choice by one measure, and picks the highest or the lowest.
+import ./geometry { Point }
+import ./stack { Grid }
+
+pub const choice_count = 5
+
+// The holes of a choice, as a bit for each cell.
+pub type Pattern = u64
+
+pub fn pattern(grid: Grid, holes: Set<Point>) -> Pattern {
+  var bits: Pattern = 0
+  for hole in holes {
+    bits |= u64(1) << ((hole.y + grid) / 2 * grid + (hole.x + grid) / 2)
+  }
+
+  bits
+}
+
+type Measure = holes | shared_holes | difference
+
+fn Measure.score(self, choices: [Pattern], at: Size) -> Int {
+  own = choices[at]
+  match self {
+    :holes => own.count_ones()
+    :shared_holes => choices.sum(other => (own & other).count_ones()) - own.count_ones()
+    :difference => choices.sum(other => (own ^ other).count_ones())
+  }
+}
+
+// What a question is worth. Any number of tied choices can share it evenly.
+const full_marks = 60
+
+// Where the right choices of some questions ranked among their wrong ones.
+pub type Tally {
+  question_count: Int,
+  // For each measure, the marks for always picking the lowest score, the next lowest, and so on.
+  marks: [[Int; choice_count]; 3],
+}
+
+pub fn Tally.new() -> Tally { Tally { question_count: 0, marks: [[0; choice_count]; 3] } }
+
+pub fn Tally.add(edit self, choices: [Pattern], answer: Size) {
+  require choices.size == choice_count, answer < choice_count
+
+  @question_count += 1
+  for measure in Measure.all {
+    right = measure.score(choices, answer)
+    var lower = 0, tied = 0
+    for at in 0..choice_count {
+      score = measure.score(choices, at)
+      lower += Int(score < right)
+      tied += Int(score == right)
+    }
+
+    for rank in lower..lower + tied { @marks[Int(measure)][rank] += full_marks / tied }
+  }
+}
+
+// Whether any of the six tricks gets over 30% of the questions.
+pub fn Tally.rewards_a_trick(self) -> Bool {
+  limit = @question_count * full_marks * 30 / 100
+  @marks.any(by_rank => by_rank[0] > limit or by_rank[choice_count - 1] > limit)
+}

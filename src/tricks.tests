@@ -1,0 +1,33 @@
+import ./stack { cell_centers }
+
+test "each cell has a bit of its own" {
+  grid = each(4..=8)
+  for at, center in cell_centers(grid) { expect pattern(grid, Set.of([center])) == u64(1) << at }
+}
+
+const sample: [Pattern; 5] = [0b00111, 0b00011, 0b01011, 0b10101, 0b11110]
+
+fn scores(measure: Measure) -> List<Int> { List.filled_by(5, at => measure.score(sample, at)) }
+
+expect scores(:holes) == [3, 2, 3, 3, 4]
+expect scores(:shared_holes) == [8, 6, 7, 6, 7]
+expect scores(:difference) == [8, 9, 10, 12, 13]
+
+test "tied choices share a question's marks" {
+  var tally = Tally.new()
+  tally.add(sample, 3)
+  expect tally.marks == [[0, 20, 20, 20, 0], [30, 30, 0, 0, 0], [0, 0, 0, 60, 0]]
+}
+
+test "a trick may get 30%, and no more" {
+  // Choice 2 is the pick of no trick, and each of these is the only pick of one.
+  picked = each(0, 1, 4)
+  var tally = Tally.new()
+  for at in 0..100 {
+    tally.add(sample, if at < 30 { picked } else { 2 })
+  }
+
+  expect not tally.rewards_a_trick()
+  tally.add(sample, picked)
+  expect tally.rewards_a_trick()
+}
