@@ -1,20 +1,40 @@
 // The mistakes that a candidate can make while unfolding, and the holes that each one leads to.
 import ./geometry { Direction, Fold, Piece, Point }
 import ./puzzle { Puzzle }
-import ./stack { is_cell_center }
+import ./stack { Stack, is_cell_center }
 
 // What goes wrong with one fold: its holes aren't mirrored at all, or are mirrored in another line.
 pub type Slip = forgot | mirrored_in(Fold)
 
-// `step` is the position of that fold, from 0. The other folds are all opened correctly.
+// `step` is the position of that fold, from 0.
 pub data Mistake { step: Size, slip: Slip }
 
+// The holes that someone draws after these mistakes, which are in the order of unfolding. They open
+// the other folds correctly, so the right choice is the one with no mistakes.
+pub data Choice { holes: Set<Point>, mistakes: List<Mistake> }
+
+// A puzzle is unfolded in many ways, so this keeps the paper as it was before each fold.
+type Unfolder { puzzle: Puzzle, papers: List<Stack> }
+
+fn Unfolder.new(puzzle: Puzzle) -> Unfolder {
+  Unfolder {
+    puzzle,
+    papers: List.filled_by(puzzle.fold_count(), step => puzzle.stack.rewound(step)),
+  }
+}
+
+// Returns the choices that a mistake leads to. Some may be alike, or have the right holes.
+pub fn choices(puzzle: Puzzle) -> List<Choice> {
+  unfolder = Unfolder.new(puzzle)
+  unfolder.candidates().filter_map(mistake => unfolder.choice([mistake]))
+}
+
 // Returns the mistakes to try. Some of them may turn out to be impossible, or harmless.
-pub fn candidates(puzzle: Puzzle) -> List<Mistake> {
+fn Unfolder.candidates(self) -> List<Mistake> {
   var mistakes = List<Mistake>()
-  for step, fold in puzzle.stack.folds {
+  for step, fold in @puzzle.stack.folds {
     mistakes.push(Mistake { step, slip: :forgot })
-    for line in middle_lines(puzzle.stack.rewound(step).base()) {
+    for line in middle_lines(@papers[step].base()) {
       if line != fold and line != fold.reversed() {
         mistakes.push(Mistake { step, slip: :mirrored_in(line) })
       }
@@ -35,24 +55,35 @@ fn middle_lines(shape: Piece) -> List<Fold> {
     .map(flap => Fold { flap, offset: twice_middle.reach(flap) / 2 })
 }
 
-// Returns the paper as it's imagined just after the mistake. Returns none if nobody would imagine
-// that, since a hole would be off the paper, on a crease, off the grid or on top of another.
-pub fn Mistake.made_in(self, puzzle: Puzzle) -> Puzzle? {
-  require @step < puzzle.fold_count()
+// Unfolds the whole sheet with these mistakes. Returns none if one of them is impossible.
+fn Unfolder.choice(self, mistakes: [Mistake]) -> Choice? {
+  var holes = @puzzle.punches
+  for step, fold in reverse @puzzle.stack.folds {
+    slip = mistakes.first_where(mistake => mistake.step == step)?.slip
+    holes.append(try copies(@papers[step], fold, holes, slip))
+  }
 
-  holes = puzzle.opened_to(@step + 1).punches
-  paper = puzzle.stack.rewound(@step)
-  :mirrored_in(line) = @slip else return Puzzle.of(paper, holes)
-
-  fold = puzzle.stack.folds[@step]
-  through_flap = holes.filter(hole => paper.layers_at(fold.mirror(hole)) > 0)
-  images = through_flap.map(hole => line.mirror(hole))
-  if not images.all(image => is_cell_center(paper.grid, image)) { return none }
-  Puzzle.of(paper, holes + images)
+  Choice { holes: Set.of(holes), mistakes }
 }
 
-// Returns the holes in the flat sheet, as someone who made this mistake would draw them.
-pub fn Mistake.holes(self, puzzle: Puzzle) -> Set<Point>? { (try @made_in(puzzle)).holes() }
+// Returns the new holes that someone imagines as they open a fold and see `paper`. Returns none if
+// nobody would, since a hole would be off the paper, on a crease, off the grid or on top of
+// another.
+fn copies(paper: Stack, fold: Fold, holes: [Point], slip: Slip?) -> List<Point>? {
+  through_flap = holes.filter(hole => paper.layers_at(fold.mirror(hole)) > 0)
+  match slip {
+    none => through_flap.map(hole => fold.mirror(hole))
+    some(:forgot) => List<Point>()
+    some(:mirrored_in(line)) => {
+      images = through_flap.map(hole => line.mirror(hole))
+      are_free = images.all(image => {
+        is_cell_center(paper.grid, image) and paper.can_punch(image) and not holes.has(image)
+      })
+
+      if are_free { images } else { none }
+    }
+  }
+}
 
 // Explains the mistake for the key.
 pub fn Mistake.explanation(self, puzzle: Puzzle) -> Text {

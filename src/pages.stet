@@ -2,8 +2,9 @@
 import markup
 import ./drawing { Picture }
 import ./geometry { Point }
+import ./mistakes { Choice }
 import ./puzzle { Puzzle }
-import ./question { Choice, Question, letter }
+import ./question { Question, letter }
 import ./sitting { Count, Sitting }
 
 const style: Html = embed "style.html"
@@ -122,8 +123,10 @@ fn marked_choice(question: Question, choice: Choice) -> Html {
   stack = question.puzzle.stack
   right = question.choices[question.answer].holes
   var shapes: List<Html> = [drawing.flat_sheet(stack.grid, choice.holes.intersection(right))]
-  if choice.mistake is some(mistake) and mistake.slip is :mirrored_in(line) {
-    shapes.push(drawing.line_across(stack.rewound(mistake.step), line, "wrong-line"))
+  for mistake in choice.mistakes {
+    if mistake.slip is :mirrored_in(line) {
+      shapes.push(drawing.line_across(stack.rewound(mistake.step), line, "wrong-line"))
+    }
   }
 
   shapes.push(drawing.circles(stack.grid, choice.holes.difference(right), "extra"))

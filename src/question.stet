@@ -1,13 +1,10 @@
 // A puzzle with its choices: the right one, and wrong ones that each come from a mistake.
 import random { Rng }
 import ./geometry { Point }
-import ./mistakes { Mistake }
+import ./mistakes { Choice, Mistake }
 import ./physics { spot }
 import ./puzzle { Puzzle, is_pierced, punched_thickness }
 import ./tricks { Pattern, choice_count, pattern }
-
-// The right choice is the one with no mistake.
-pub data Choice { holes: Set<Point>, mistake: Mistake? }
 
 // Whether these are just the holes that a real sheet would have.
 pub spec fn is_right(puzzle: Puzzle, holes: Set<Point>) -> Bool {
@@ -33,7 +30,7 @@ pub type Question {
   claim @choices.size == choice_count and @answer < choice_count
   // Exactly one choice is right, and each of the others has a mistake to explain it.
   claim every at, choice in @choices { is_right(@puzzle, choice.holes) == (at == @answer) }
-  claim every at, choice in @choices { (choice.mistake is none) == (at == @answer) }
+  claim every at, choice in @choices { choice.mistakes.is_empty() == (at == @answer) }
   // No two choices show the same holes.
   claim are_all_different(@choices)
   // There's a hole for each layer that was punched.
@@ -48,7 +45,7 @@ pub fn Question.of(puzzle: Puzzle, edit rng: Rng) -> Question? {
   right = puzzle.holes()
   var choices = List<Choice>()
   for proposal in propose_wrong_choices(puzzle, right, edit rng) {
-    invariant every choice in choices { choice.mistake is not none and choice.holes != right }
+    invariant every choice in choices { not choice.mistakes.is_empty() and choice.holes != right }
     invariant are_all_different(choices) and choices.size < choice_count
 
     is_new = proposal.holes != right and choices.all(choice => choice.holes != proposal.holes)
@@ -62,7 +59,7 @@ pub fn Question.of(puzzle: Puzzle, edit rng: Rng) -> Question? {
   }
 
   answer = rng.below(choice_count)
-  choices.insert(answer, Choice { holes: right, mistake: none })
+  choices.insert(answer, Choice { holes: right, mistakes: [] })
   Question { puzzle, choices, answer }
 }
 
@@ -82,16 +79,14 @@ fn needs_every_fold(puzzle: Puzzle) -> Bool {
 // so that counting holes isn't enough to find it, and the second forgets a fold. If there's no such
 // pair, it returns nothing.
 fn propose_wrong_choices(puzzle: Puzzle, right: Set<Point>, edit rng: Rng) -> List<Choice> {
-  claim every choice in result { choice.mistake is not none }
+  claim every choice in result { not choice.mistakes.is_empty() }
 
-  var wrong = mistakes.candidates(puzzle)
-    .filter_map(mistake => { Choice { holes: try mistake.holes(puzzle), mistake } })
-
+  var wrong = mistakes.choices(puzzle)
   rng.shuffle(edit wrong)
   lookalike = wrong.first_where(choice => choice.holes.size == right.size and choice.holes != right)
     else return []
-  forgetful = wrong.first_where(choice => choice.mistake is some(Mistake { slip: :forgot, .. }))
-    else return []
+  forgetful =
+    wrong.first_where(choice => choice.mistakes is [Mistake { slip: :forgot, .. }]) else return []
   [lookalike, forgetful] + wrong
 }
 
@@ -102,7 +97,10 @@ pub fn Question.patterns(self) -> List<Pattern> {
 // Says why the choice at this position is right or wrong.
 pub fn Question.explanation(self, at: Size) -> Text {
   choice = @choices[at]
-  if choice.mistake is some(mistake) { return mistake.explanation(@puzzle) }
+  if at != @answer {
+    return choice.mistakes.map(mistake => mistake.explanation(@puzzle)).join(" ")
+  }
+
   layers = @puzzle.layers_punched().with_noun("layer", "layers")
   "Right: {layers} punched in all, so {choice.holes.size.with_noun("hole", "holes")}."
 }

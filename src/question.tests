@@ -1,5 +1,6 @@
 import random
 import ./folding
+import ./mistakes
 import ./puzzle { Puzzle }
 import ./samples { puzzle_of, sketch }
 import ./stack { Stack }
@@ -49,7 +50,7 @@ test "every question with two folds and a punch on a small sheet keeps the rules
       expect question.choices.count(choice => choice.holes.size == puzzle.layers_punched()) >= 2
       for at, choice in question.choices {
         expect (choice.holes == puzzle.holes()) == (at == question.answer)
-        if choice.mistake is some(mistake) { expect mistake.holes(puzzle) == choice.holes }
+        if at != question.answer { expect mistakes.choices(puzzle).has(choice) }
       }
     }
   }
