@@ -14,7 +14,7 @@
 3. The unfolded sheet has as many holes as the layers that were punched.
 4. No punch lands on a crease or an edge, even one that's hidden inside the stack.
 5. A paper never repeats a question, even rotated or mirrored.
-6. Each wrong choice is what you'd get by making the one mistake that the key gives for it.
+6. Each wrong choice shows exactly the holes that the key's mistakes for it lead to.
 7. A candidate's paper doesn't give its answers away.
 8. On grids 6 to 8, in a run of 1,000 questions or more with two to four folds, none of the six
    tricks in README.md gets over 30%. That includes rising papers.
@@ -25,8 +25,14 @@
 - Every fold matters: at least one punch goes through its flap.
 - A wrong mirror uses the vertical, horizontal or a diagonal line through the middle of the paper as
   it was before that fold. It's only offered if every hole lands in a free cell that could be punched.
-- Each question has a wrong choice with as many holes as the right one, and one that forgets a fold.
-- If several mistakes lead to the same holes, the key gives one of them.
+- A wrong choice comes from one mistake, or from two on different folds. The second is made with the
+  holes that the first one left. The key explains them in the order of unfolding, and draws each line
+  that was mistaken for a crease.
+- If there are several ways to reach the same holes, the key gives one of them, and never two mistakes
+  where one would do.
+- Each question has a wrong choice with as many holes as the right one, and one whose only mistake is
+  to forget a fold.
+- A puzzle is only used if single mistakes give it four different wrong choices, including those two.
 - Without `--folds`, the first third of a paper has one fold, the next two and the last three.
 - If there are too few different questions, nothing is written, and the message says how many exist.
 - The output folder has to be new or empty, and the folder above it has to exist.

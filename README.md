@@ -3,7 +3,7 @@
 Makes fold-and-punch reasoning questions for aptitude tests. It folds a square sheet along
 horizontal, vertical and diagonal grid lines, tracks every layer and punches through the stack. Each
 question has five choices: the unfolded sheet, and four wrong ones that come from forgetting a fold
-or mirroring one the wrong way.
+or mirroring one the wrong way. A wrong choice may make two such mistakes, on different folds.
 
 ## Running it
 
@@ -16,7 +16,7 @@ Each run makes a new folder. Open its files in a browser to print them:
 
 - `paper-1.html`, `paper-2.html` and so on are for the candidates.
 - `key-1.html`, `key-2.html` and so on are for the marker. A key lists the answers, unfolds each
-  sheet step by step, and draws and explains the mistake behind each wrong choice.
+  sheet step by step, and draws and explains the mistakes behind each wrong choice.
 
 | Option | What it sets | Default |
 |-|-|-|

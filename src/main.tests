@@ -55,6 +55,16 @@ test "a run that's refused writes nothing" with scenarios {
   })
 }
 
+test "the default options don't have enough for 105 papers" with scenarios {
+  with_tool(() => {
+    expect run_command("over --papers 105 --seed 6") == refusal(
+      1,
+      "too few different questions: the 6 by 6 grid has 418 with 1 fold and 2 punches. "
+        + "Ask for fewer, or change --grid, --folds or --punches",
+    )
+  })
+}
+
 test "whatever fails, the folder is whole or missing" with scenarios {
   with_tool(() => check_all_or_nothing("out --papers 2 --questions 1 --grid 4 --seed 1"))
 }

@@ -2,6 +2,7 @@
 import ./geometry { Direction, Fold, Piece, Point }
 import ./puzzle { Puzzle }
 import ./stack { Stack, is_cell_center }
+import ./tricks { pattern }
 
 // What goes wrong with one fold: its holes aren't mirrored at all, or are mirrored in another line.
 pub type Slip = forgot | mirrored_in(Fold)
@@ -23,10 +24,25 @@ fn Unfolder.new(puzzle: Puzzle) -> Unfolder {
   }
 }
 
-// Returns the choices that a mistake leads to. Some may be alike, or have the right holes.
-pub fn choices(puzzle: Puzzle) -> List<Choice> {
+// Returns each wrong set of holes that one mistake leads to, or two on different folds. If there
+// are several ways to reach one, it has the first, so single mistakes are tried before pairs.
+pub fn wrong_choices(puzzle: Puzzle) -> List<Choice> {
   unfolder = Unfolder.new(puzzle)
-  unfolder.candidates().filter_map(mistake => unfolder.choice([mistake]))
+  candidates = unfolder.candidates()
+  var attempts: List<List<Mistake>> = candidates.map(mistake => [mistake])
+  for first in candidates {
+    for second in candidates {
+      if second.step < first.step { attempts.push([first, second]) }
+    }
+  }
+
+  var seen = Set.of([pattern(puzzle.stack.grid, puzzle.holes())]), wrong = List<Choice>()
+  for mistakes in attempts {
+    choice = unfolder.choice(mistakes) else continue
+    if seen.add(pattern(puzzle.stack.grid, choice.holes)) { wrong.push(choice) }
+  }
+
+  wrong
 }
 
 // Returns the mistakes to try. Some of them may turn out to be impossible, or harmless.

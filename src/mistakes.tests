@@ -55,6 +55,21 @@ test "a second mistake is made with the holes that the first one left" {
   expect outcome(two_folds(), [mirrored(1, :down, 0), mirrored(0, :down, 0)]) is none
 }
 
+fn mistakes_behind(puzzle: Puzzle, holes: Str) -> List<List<Mistake>> {
+  wrong_choices(puzzle)
+    .filter(choice => sketch(puzzle.stack.grid, choice.holes) == holes)
+    .map(choice => choice.mistakes)
+}
+
+test "two mistakes are offered in the order of unfolding, unless one gives the same holes" {
+  expect mistakes_behind(two_folds(), ".... .o.. .... ....") == [[forgot(1), forgot(0)]]
+
+  // Once the second fold is forgotten, no hole goes through the first one's flap.
+  puzzle = puzzle_of(4, [(:right, 2), (:right, 0)], [(-1, -3)])
+  expect outcome(puzzle, [forgot(1), forgot(0)]) == ".o.. .... .... ...."
+  expect mistakes_behind(puzzle, ".o.. .... .... ....") == [[forgot(1)]]
+}
+
 test "nobody puts a hole off the paper, between cells or on another hole" {
   low_punch = puzzle_of(4, [(:right, 0), (:up, 0)], [(-1, 3)])
   expect outcome(low_punch, [mirrored(1, :down_right, -2)]) is none

@@ -78,7 +78,8 @@ pub fn key(sitting: Sitting, number: Count, title: Str) -> Html {
       <p>Paper {code}, made with seed {sitting.seed}. <b>Keep this and the seed from candidates.</b></p>
       <p>{answers}</p>
       <p>Each sheet is unfolded below, last fold first. In a wrong choice, a red dot is a hole that
-      shouldn't be there, a ring is a hole that's missing, and a red line was mistaken for a crease.</p>
+      shouldn't be there, a ring is a hole that's missing, and a red line was mistaken for a crease.
+      Two mistakes in one choice are given in the order of unfolding.</p>
       </header>
       {sections}
       """,

@@ -1,4 +1,6 @@
 import random
+import ./geometry { Fold }
+import ./mistakes { Choice, Mistake }
 import ./question { Question, letter }
 import ./samples { puzzle_of }
 import ./sitting { Request, Sitting }
@@ -23,6 +25,26 @@ test "the key names the answer, and gives each choice its own reason" {
 test "the key marks the extra holes, the missing ones and the wrong lines" {
   section = key_section(1, folded_in_half()).into_text()
   expect [`"extra"`, `"missing"`, `"wrong-line"`].map(class => section.count(class)) == [3, 4, 3]
+}
+
+test "the key draws both wrong lines of a choice, in the order of unfolding" {
+  var rng = random.new(1)
+  puzzle = puzzle_of(4, [(:right, 0), (:up_left, 4)], [(-1, -1)])
+  question = Question.of(puzzle, edit rng) else panic("it's fair")
+  choice = Choice {
+    holes: Set(),
+    mistakes: [
+      Mistake { step: 1, slip: :mirrored_in(Fold { flap: :right, offset: -2 }) },
+      Mistake { step: 0, slip: :mirrored_in(Fold { flap: :down, offset: 0 }) },
+    ],
+  }
+
+  expect marked_choice(question, choice)
+    .text()
+    .contains(
+      `<line class="wrong-line" x1="-420" y1="840" x2="-420" y2="-840"/>`
+        + `<line class="wrong-line" x1="840" y1="0" x2="-840" y2="0"/>`
+    )
 }
 
 test "a paper has its key's code, and none of its marks" {

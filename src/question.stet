@@ -1,4 +1,4 @@
-// A puzzle with its choices: the right one, and wrong ones that each come from a mistake.
+// A puzzle with its choices: the right one, and wrong ones that each come from a mistake or two.
 import random { Rng }
 import ./geometry { Point }
 import ./mistakes { Choice, Mistake }
@@ -76,15 +76,18 @@ fn needs_every_fold(puzzle: Puzzle) -> Bool {
 }
 
 // Returns the wrong choices in order of preference. The first has as many holes as the right one,
-// so that counting holes isn't enough to find it, and the second forgets a fold. If there's no such
-// pair, it returns nothing.
+// so that counting holes isn't enough to find it, and the second forgets a fold. It returns nothing
+// unless single mistakes alone could make such a question.
 fn propose_wrong_choices(puzzle: Puzzle, right: Set<Point>, edit rng: Rng) -> List<Choice> {
   claim every choice in result { not choice.mistakes.is_empty() }
 
-  var wrong = mistakes.choices(puzzle)
+  var wrong = mistakes.wrong_choices(puzzle)
+  singles = wrong.filter(choice => choice.mistakes.size == 1)
+  if singles.size < choice_count - 1 { return [] }
+  if not singles.any(choice => choice.holes.size == right.size) { return [] }
+
   rng.shuffle(edit wrong)
-  lookalike = wrong.first_where(choice => choice.holes.size == right.size and choice.holes != right)
-    else return []
+  lookalike = wrong.first_where(choice => choice.holes.size == right.size) else return []
   forgetful =
     wrong.first_where(choice => choice.mistakes is [Mistake { slip: :forgot, .. }]) else return []
   [lookalike, forgetful] + wrong

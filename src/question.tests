@@ -50,7 +50,7 @@ test "every question with two folds and a punch on a small sheet keeps the rules
       expect question.choices.count(choice => choice.holes.size == puzzle.layers_punched()) >= 2
       for at, choice in question.choices {
         expect (choice.holes == puzzle.holes()) == (at == question.answer)
-        if at != question.answer { expect mistakes.choices(puzzle).has(choice) }
+        if at != question.answer { expect mistakes.wrong_choices(puzzle).has(choice) }
       }
     }
   }

@@ -8,6 +8,7 @@ import html
 import os
 import re
 import subprocess
+from multiprocessing import Pool
 
 HALF_SIDE = 840
 LETTERS = "ABCDE"
@@ -36,9 +37,9 @@ def circles(picture, kind="hole"):
     return frozenset((int(x), int(y)) for x, y in found)
 
 
-def line(picture, kind):
+def lines(picture, kind):
     pattern = rf'<line class="{kind}" x1="(.*?)" y1="(.*?)" x2="(.*?)" y2="(.*?)"'
-    return pairs(" ".join(re.search(pattern, picture).groups()))
+    return [pairs(" ".join(ends)) for ends in re.findall(pattern, picture)]
 
 
 def side(ends, point):
@@ -61,7 +62,7 @@ def line_name(ends):
 
 def read_fold(picture):
     """Returns the ends of the crease, ordered so that the arrow starts on its positive side."""
-    ends = line(picture, "crease")
+    [ends] = lines(picture, "crease")
     tail, _, head = pairs(re.search(r'class="arrow" d="(.*?)"', picture)[1])
     assert side(ends, tail) * side(ends, head) < 0, "the arrow doesn't cross the crease"
     return tuple(ends if side(ends, tail) > 0 else ends[::-1])
@@ -86,19 +87,49 @@ def layers_drawn_at(picture, point):
     return sum(all(side(edge, point) > 0 for edge in zip(p, p[1:] + p[:1])) for p in polygons)
 
 
-def make_mistake(cells, folds, punches, reason, marked):
-    """Returns the holes that come from doing what the key says."""
-    step = numbers(reason)[0] - 1
-    right = pierced(cells, folds, punches)
-    holes = {follow(folds[: step + 1], cell)[0] for cell in right}
-    if reason.startswith("Forgot"):
-        assert f"its {line_name(folds[step])} crease" in reason
-    else:
-        mirror = line(marked, "wrong-line")
-        assert f"paper's {line_name(mirror)} middle line" in reason
-        on_flap = {follow(folds[:step], cell)[0] for cell in right} - holes
-        holes |= {reflect(mirror, reflect(folds[step], hole)) for hole in on_flap}
-    return pierced(cells, folds[:step], holes)
+def free_cells(cells, folds):
+    """Returns the cells that have paper after these folds, and no crease."""
+    landings = [follow(folds, cell) for cell in cells]
+    return {at for at, _ in landings} - {at for at, is_creased in landings if is_creased}
+
+
+def middle_lines(picture):
+    xs, ys = zip(*pairs(" ".join(re.findall(r'points="(.*?)"', picture))))
+    x, y = (min(xs) + max(xs)) / 2, (min(ys) + max(ys)) / 2
+    return [((x, y), (x + dx, y + dy)) for dx, dy in ((1, 0), (0, 1), (1, 1), (1, -1))]
+
+
+def unfold(folds, papers, punches, mistakes):
+    """Returns the holes that come from these mistakes, or None if nobody would make them.
+
+    `papers` has the free cells before each fold. `mistakes` maps a fold's position to the line that's
+    used for its crease, or to None if the fold is forgotten.
+    """
+    holes = punches
+    for step in reversed(range(len(folds))):
+        if mirror := mistakes.get(step, folds[step]):
+            images = {reflect(mirror, hole) for hole in holes if reflect(folds[step], hole) in papers[step]}
+            if not images <= papers[step] - holes:
+                return None
+            holes = holes | images
+    return holes
+
+
+def read_mistakes(folds, middles, reason, marked):
+    """Returns the mistakes that the key gives for a choice, in the form that `unfold` takes."""
+    sentences, drawn, mistakes = reason.split(". "), lines(marked, "wrong-line"), {}
+    steps = [numbers(sentence)[0] - 1 for sentence in sentences]
+    assert len(steps) <= 2 and steps == sorted(set(steps), reverse=True), reason
+    for step, sentence in zip(steps, sentences):
+        if sentence.startswith("Forgot"):
+            assert f"its {line_name(folds[step])} crease" in sentence
+            mistakes[step] = None
+        else:
+            mistakes[step] = mirror = drawn.pop(0)
+            assert f"paper's {line_name(mirror)} middle line" in sentence
+            assert side(mirror, middles[step][0][0]) == 0, "the line misses the middle"
+    assert not drawn, "a line is drawn but not explained"
+    return mistakes
 
 
 def all_orientations(folds, punches):
@@ -127,6 +158,11 @@ def check_question(cells, asked, key, seen):
     assert seen.isdisjoint(all_orientations(folds, punches)), "the question is a repeat"
     seen.add((folds, punches))
 
+    papers = [free_cells(cells, folds[:step]) for step in range(len(folds))]
+    middles = [middle_lines(picture) for picture in fold_pictures]
+    singles = [{step: mirror} for step in range(len(folds)) for mirror in [None, *middles[step]]]
+    from_one_mistake = {unfold(folds, papers, punches, single) for single in singles}
+    given = []
     unfolding, marked_choices = rows(key)
     assert circles(unfolding[-1]) == right
     for at, marked in enumerate(marked_choices):
@@ -136,15 +172,21 @@ def check_question(cells, asked, key, seen):
         if at == answer:
             assert reason.startswith("Right") and numbers(reason) == [len(right)] * 2
         else:
-            assert make_mistake(cells, folds, punches, reason, marked) == choices[at], reason
+            mistakes = read_mistakes(folds, middles, reason, marked)
+            assert unfold(folds, papers, punches, mistakes) == choices[at], reason
+            assert len(mistakes) == 1 or choices[at] not in from_one_mistake, "one mistake would do"
+            given.append(list(mistakes.values()))
+    assert [None] in given, "no choice just forgets a fold"
+    assert sum(len(choice) == len(right) for choice in choices) >= 2, "counting holes finds the answer"
     return LETTERS[answer]
 
 
-def check_sitting(grid, papers, questions, options):
-    command = f"--grid {grid} --papers {papers} --questions {questions} --seed 1 {options}"
+def check_sitting(grid, papers, questions, options, seed=1):
+    command = f"--grid {grid} --papers {papers} --questions {questions} --seed {seed} {options}"
     print(command, flush=True)
     folder = "out" + command.replace(" ", "")
-    subprocess.run([os.environ["PROGRAM"], folder, *command.split()], check=True)
+    printed = subprocess.check_output([os.environ["PROGRAM"], folder, *command.split()], text=True)
+    assert re.fullmatch(rf"Wrote {papers} papers? of {questions} questions, with --seed {seed}\n", printed)
     centers = [(2 * at + 1 - grid) * HALF_SIDE // grid for at in range(grid)]
     cells, seen = [(x, y) for x in centers for y in centers], set()
     for number in range(1, papers + 1):
@@ -156,13 +198,24 @@ def check_sitting(grid, papers, questions, options):
     assert len(seen) == papers * questions
 
 
-if __name__ == "__main__":
-    for grid in range(4, 9):
-        check_sitting(grid, 3, 12, "")
-        for fold_count in range(1, 5):
-            for punch_count in range(1, 4):
-                check_sitting(grid, 1, 3 if fold_count == 1 else 20, f"--folds {fold_count} --punches {punch_count}")
+SITTINGS = [
+    (6, 1, 12, "", 5),
+    (6, 100, 12, "", 1),
+    (6, 50, 20, "--folds 2", 2),
+    (7, 50, 20, "--folds 3 --punches 1", 3),
+    (8, 50, 20, "--folds 4 --punches 3", 4),
+    (6, 104, 12, "", 6),
+    (6, 40, 30, ""),
+    # This uses every question of its kind.
+    (4, 5, 7, "--folds 1"),
+]
+for grid in range(4, 9):
+    SITTINGS.append((grid, 3, 12, ""))
+    for fold_count in range(1, 5):
+        for punch_count in range(1, 4):
+            options = f"--folds {fold_count} --punches {punch_count}"
+            SITTINGS.append((grid, 1, 3 if fold_count == 1 else 20, options))
 
-    # A large sitting, and one that uses every question of its kind.
-    check_sitting(6, 40, 30, "")
-    check_sitting(4, 5, 7, "--folds 1")
+if __name__ == "__main__":
+    with Pool() as pool:
+        pool.starmap(check_sitting, SITTINGS, chunksize=1)
