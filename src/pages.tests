@@ -4,10 +4,12 @@ import ./mistakes { Choice, Mistake }
 import ./question { Question, letter }
 import ./samples { puzzle_of }
 import ./sitting { Request, Sitting }
+import ./tricks { Tally }
 
 fn folded_in_half() -> Question {
   var rng = random.new(1)
-  Question.of(puzzle_of(4, [(:right, 0)], [(-3, -1)]), edit rng) else panic("it's fair")
+  Question.of(puzzle_of(4, [(:right, 0)], [(-3, -1)]), Tally.new(), edit rng)
+    else panic("it's fair")
 }
 
 test "the key names the answer, and gives each choice its own reason" {
@@ -30,7 +32,7 @@ test "the key marks the extra holes, the missing ones and the wrong lines" {
 test "the key draws both wrong lines of a choice, in the order of unfolding" {
   var rng = random.new(1)
   puzzle = puzzle_of(4, [(:right, 0), (:up_left, 4)], [(-1, -1)])
-  question = Question.of(puzzle, edit rng) else panic("it's fair")
+  question = Question.of(puzzle, Tally.new(), edit rng) else panic("it's fair")
   choice = Choice {
     holes: Set(),
     mistakes: [

@@ -4,7 +4,7 @@ import ./geometry { Point }
 import ./mistakes { Choice, Mistake }
 import ./physics { spot }
 import ./puzzle { Puzzle, is_pierced, punched_thickness }
-import ./tricks { Pattern, choice_count, pattern }
+import ./tricks { Pattern, Tally, choice_count, pattern }
 
 // Whether these are just the holes that a real sheet would have.
 pub spec fn is_right(puzzle: Puzzle, holes: Set<Point>) -> Bool {
@@ -36,15 +36,15 @@ pub type Question {
   // There's a hole for each layer that was punched.
   claim @choices[@answer].holes.size == punched_thickness(@puzzle)
 
-// Returns none if the puzzle wouldn't make a fair question. That doesn't depend on `rng`, which
-// only picks among the wrong choices and puts them in order.
-pub fn Question.of(puzzle: Puzzle, edit rng: Rng) -> Question? {
+// Returns none if the puzzle wouldn't make a fair question. That doesn't depend on `earlier` or
+// `rng`, which only pick among the wrong choices and put them in order.
+pub fn Question.of(puzzle: Puzzle, earlier: Tally, edit rng: Rng) -> Question? {
   claim if result is some(question) { question.puzzle == puzzle }
 
   if not needs_every_fold(puzzle) { return none }
   right = puzzle.holes()
   var choices = List<Choice>()
-  for proposal in propose_wrong_choices(puzzle, right, edit rng) {
+  for proposal in propose_wrong_choices(puzzle, right, earlier, edit rng) {
     invariant every choice in choices { not choice.mistakes.is_empty() and choice.holes != right }
     invariant are_all_different(choices) and choices.size < choice_count
 
@@ -75,22 +75,61 @@ fn needs_every_fold(puzzle: Puzzle) -> Bool {
   true
 }
 
-// Returns the wrong choices in order of preference. The first has as many holes as the right one,
-// so that counting holes isn't enough to find it, and the second forgets a fold. It returns nothing
-// unless single mistakes alone could make such a question.
-fn propose_wrong_choices(puzzle: Puzzle, right: Set<Point>, edit rng: Rng) -> List<Choice> {
+// Returns the four wrong choices that best hide the right one, given where it ranked in the earlier
+// questions. It returns nothing unless single mistakes alone could make a question.
+fn propose_wrong_choices(
+  puzzle: Puzzle,
+  right: Set<Point>,
+  earlier: Tally,
+  edit rng: Rng,
+) -> List<Choice> {
   claim every choice in result { not choice.mistakes.is_empty() }
 
-  var wrong = mistakes.wrong_choices(puzzle)
-  singles = wrong.filter(choice => choice.mistakes.size == 1)
-  if singles.size < choice_count - 1 { return [] }
-  if not singles.any(choice => choice.holes.size == right.size) { return [] }
+  wrong = mistakes.wrong_choices(puzzle)
+  var lookalikes = List<Size>(), forgetful = List<Size>()
+  for at, choice in wrong {
+    if choice.holes.size == right.size { lookalikes.push(at) }
+    if choice.mistakes is [Mistake { slip: :forgot, .. }] { forgetful.push(at) }
+  }
 
-  rng.shuffle(edit wrong)
-  lookalike = wrong.first_where(choice => choice.holes.size == right.size) else return []
-  forgetful =
-    wrong.first_where(choice => choice.mistakes is [Mistake { slip: :forgot, .. }]) else return []
-  [lookalike, forgetful] + wrong
+  if wrong.count(choice => choice.mistakes.size == 1) < choice_count - 1 { return [] }
+  if not lookalikes.any(at => wrong[at].mistakes.size == 1) { return [] }
+
+  right_pattern = pattern(puzzle.stack.grid, right)
+  patterns = wrong.map(choice => pattern(puzzle.stack.grid, choice.holes))
+  draws = List.filled_by(
+    draws_per_choice * wrong.size,
+    _ => draw(wrong.size, lookalikes, forgetful, edit rng),
+  )
+  best = draws.min_by(((a, b, c, d)) => {
+    earlier.unevenness_after(
+      [right_pattern, patterns[a], patterns[b], patterns[c], patterns[d]],
+      answer: 0,
+    )
+  }) else panic("there are choices to draw")
+
+  [wrong[best.0], wrong[best.1], wrong[best.2], wrong[best.3]]
+}
+
+// Trying every four of the wrong choices would be slow, and more draws than this gain little.
+const draws_per_choice = 8
+
+// Draws four different positions below `count`. One is a lookalike, which has as many holes as the
+// right choice, so that counting holes isn't enough. Another forgets a fold, and so has fewer.
+fn draw(
+  count: Size,
+  lookalikes: [Size],
+  forgetful: [Size],
+  edit rng: Rng,
+) -> (Size, Size, Size, Size) {
+  require count >= 4
+
+  a = rng.choice(lookalikes) else panic("there's a lookalike")
+  b = rng.choice(forgetful) else panic("a fold can always be forgotten")
+  loop {
+    (c, d) = (rng.below(count), rng.below(count))
+    if c != a and c != b and d != a and d != b and c != d { return (a, b, c, d) }
+  }
 }
 
 pub fn Question.patterns(self) -> List<Pattern> {

@@ -4,10 +4,11 @@ import ./mistakes
 import ./puzzle { Puzzle }
 import ./samples { puzzle_of, sketch }
 import ./stack { Stack }
+import ./tricks { Tally }
 
 fn question_of(puzzle: Puzzle, seed: Int) -> Question? {
   var rng = random.new(seed)
-  Question.of(puzzle, edit rng)
+  Question.of(puzzle, Tally.new(), edit rng)
 }
 
 test "a sheet that's folded in half has just these five choices" (seed: Int) {
@@ -38,13 +39,15 @@ test "the answer is equally likely to have any letter" {
 }
 
 test "every question with two folds and a punch on a small sheet keeps the rules" {
-  var made = 0
+  var made = 0, tally = Tally.new(), rng = random.new(1)
   for seed, folds in folding.sequences(4, 2) {
     stack = Stack.of(4, folds)
     for site in stack.punch_sites() {
       puzzle = Puzzle.of(stack, [site]) else panic("a site can be punched")
       expect (question_of(puzzle, seed) is none) == (question_of(puzzle, seed + 1) is none)
-      question = question_of(puzzle, seed) else continue
+      expect (question_of(puzzle, seed) is none) == (Question.of(puzzle, tally, edit rng) is none)
+      question = Question.of(puzzle, tally, edit rng) else continue
+      tally.add(question.patterns(), question.answer)
       made += 1
       expect Set.of(question.choices.map(choice => sketch(4, choice.holes))).size == 5
       expect question.choices.count(choice => choice.holes.size == puzzle.layers_punched()) >= 2

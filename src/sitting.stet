@@ -70,7 +70,7 @@ pub fn Sitting.compose(request: Request, seed: Int) -> Sitting {
   claim if succeeds { result.request == request }
 
   var rng = random.new(seed), history = History.new(), questions = List<Question>()
-  var supplies = Map<FoldCount, Supply>()
+  var supplies = Map<FoldCount, Supply>(), tallies = Map<FoldCount, Tally>()
   while questions.size / request.questions_per_paper < request.paper_count {
     invariant questions.size <= request.paper_count * request.questions_per_paper
     invariant has_no_repeat(questions)
@@ -81,19 +81,31 @@ pub fn Sitting.compose(request: Request, seed: Int) -> Sitting {
       fold_count,
       () => Supply.new(request.grid, fold_count, request.punch_count),
     )
-    question = next_question(edit supply, history, edit rng) else {
+    edit tally = tallies.get_or_insert(fold_count, Tally.new())
+    question = next_question(edit supply, history, tally, edit rng) else {
       available = questions.count(made => made.puzzle.fold_count() == fold_count)
       fail TooFewQuestions { fold_count, available }
     }
 
+    tally.add(question.patterns(), question.answer)
     history.add(question.puzzle)
     questions.push(question)
+  }
+
+  // The tallies keep each trick some way under its limit, but nothing proves that they must.
+  if is_guessable(request.grid, questions) {
+    panic("a guessing trick gets over 30% of these papers")
   }
 
   Sitting { request, seed, code: rng.below(1 << 24).hex(6).upper_ascii(), questions }
 }
 
-fn next_question(edit supply: Supply, history: History, edit rng: Rng) -> Question? {
+fn next_question(
+  edit supply: Supply,
+  history: History,
+  earlier_ranks: Tally,
+  edit rng: Rng,
+) -> Question? {
   claim if result is some(question) {
     every earlier: Puzzle {
       if remembers(history, earlier) { not is_repeat(earlier, question.puzzle) }
@@ -103,7 +115,7 @@ fn next_question(edit supply: Supply, history: History, edit rng: Rng) -> Questi
   loop {
     puzzle = try supply.deal(edit rng)
     if history.would_repeat(puzzle) { continue }
-    if Question.of(puzzle, edit rng) is some(question) { return question }
+    if Question.of(puzzle, earlier_ranks, edit rng) is some(question) { return question }
   }
 }
 

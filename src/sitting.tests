@@ -65,3 +65,14 @@ test "no question is a rotation of another, even when the papers use up all that
 
   expect Sitting.compose(too_many, seed) fails TooFewQuestions { fold_count: 1, available: 35 }
 }
+
+test "a long run on a large grid is guessable if its right choices stand out" {
+  questions = Sitting.compose(Request { ..usual, fold_count: 3 }, 1).questions
+  obvious = questions.first_where(question => {
+    question.choices.count(choice => choice.holes.size >= question.puzzle.layers_punched()) <= 3
+  }) else panic("in some question, the most holes is a good guess")
+
+  expect is_guessable(6, List.filled(1000, obvious))
+  expect not is_guessable(6, List.filled(999, obvious))
+  expect not is_guessable(5, List.filled(1000, obvious))
+}

@@ -58,6 +58,15 @@ pub fn Tally.add(edit self, choices: [Pattern], answer: Size) {
   }
 }
 
+// Measures how unevenly the marks would be spread after one more question. Keeping this low puts
+// the right choice at every rank about as often. If it only kept away from the ends, a candidate
+// could rule those out, or pick from the middle.
+pub fn Tally.unevenness_after(self, choices: [Pattern], answer: Size) -> i128 {
+  var after = self
+  after.add(choices, answer)
+  after.marks.sum(by_rank => by_rank.sum(marks => i128(marks) * marks))
+}
+
 // Whether any of the six tricks gets over 30% of the questions.
 pub fn Tally.rewards_a_trick(self) -> Bool {
   limit = @question_count * full_marks * 30 / 100

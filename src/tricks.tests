@@ -31,3 +31,10 @@ test "a trick may get 30%, and no more" {
   tally.add(sample, picked)
   expect tally.rewards_a_trick()
 }
+
+test "a rank that the right choice has had is worse than a fresh one" {
+  var tally = Tally.new()
+  used = each(0..5)
+  tally.add(sample, used)
+  expect [0, 1, 2, 3, 4].max_by(answer => tally.unevenness_after(sample, answer)) == used
+}
