@@ -1,5 +1,6 @@
 // The mistakes that a candidate can make while unfolding, and the holes that each one leads to.
 import ./geometry { Direction, Fold, Piece, Point }
+import ./physics { Spot, reflected, spot, thickness }
 import ./puzzle { Puzzle }
 import ./stack { Stack, is_cell_center }
 import ./tricks { pattern }
@@ -14,8 +15,60 @@ pub data Mistake { step: Size, slip: Slip }
 // the other folds correctly, so the right choice is the one with no mistakes.
 pub data Choice { holes: Set<Point>, mistakes: List<Mistake> }
 
+// Whether someone who makes these mistakes imagines a hole at a place, once only `count` folds are
+// left. As a fold is opened, each hole stays, and those that went through its flap are copied.
+spec fn is_imagined(puzzle: Puzzle, mistakes: [Mistake], count: Size, at: Spot) -> Bool {
+  decreases puzzle.stack.folds.size - count
+
+  folds = puzzle.stack.folds
+  if count >= folds.size { return has_hole(puzzle.punches, at) }
+  if is_imagined(puzzle, mistakes, count + 1, at) { return true }
+  line = match slip_at(mistakes, count) {
+    none => folds[count]
+    some(:mirrored_in(wrong_line)) => wrong_line
+    some(:forgot) => return false
+  }
+
+  original = reflected(line, at)
+  is_imagined(puzzle, mistakes, count + 1, original)
+    and thickness(puzzle.stack.grid, folds[..count], reflected(folds[count], original)) > 0
+}
+
+// Whether this is one mistake, or two on different folds in the order of unfolding.
+spec fn is_one_or_two(mistakes: [Mistake], fold_count: Int) -> Bool {
+  match mistakes {
+    [only] => only.step < fold_count
+    [first, second] => second.step < first.step < fold_count
+    else => false
+  }
+}
+
+// Whether a choice shows just the holes that its mistakes lead to.
+pub spec fn is_explained(puzzle: Puzzle, choice: Choice) -> Bool {
+  is_one_or_two(choice.mistakes, puzzle.fold_count()) and every point: Point {
+    choice.holes.has(point) == is_imagined(puzzle, choice.mistakes, 0, spot(point))
+  }
+}
+
+spec fn has_hole(holes: [Point], at: Spot) -> Bool {
+  any hole in holes { spot(hole) == at }
+}
+
+fn slip_at(mistakes: [Mistake], step: Size) -> Slip? {
+  claim match result {
+    some(slip) => mistakes.has(Mistake { step, slip })
+    none => every mistake in mistakes { mistake.step != step }
+  }
+
+  mistakes.first_where(mistake => mistake.step == step)?.slip
+}
+
 // A puzzle is unfolded in many ways, so this keeps the paper as it was before each fold.
 type Unfolder { puzzle: Puzzle, papers: List<Stack> }
+  claim @papers.size == @puzzle.fold_count()
+  claim every step, paper in @papers {
+    paper.grid == @puzzle.stack.grid and paper.folds == @puzzle.stack.folds[..step]
+  }
 
 fn Unfolder.new(puzzle: Puzzle) -> Unfolder {
   Unfolder {
@@ -25,19 +78,15 @@ fn Unfolder.new(puzzle: Puzzle) -> Unfolder {
 }
 
 // Returns each wrong set of holes that one mistake leads to, or two on different folds. If there
-// are several ways to reach one, it has the first, so single mistakes are tried before pairs.
+// are several ways to reach one, it has the first that was tried.
 pub fn wrong_choices(puzzle: Puzzle) -> List<Choice> {
-  unfolder = Unfolder.new(puzzle)
-  candidates = unfolder.candidates()
-  var attempts: List<List<Mistake>> = candidates.map(mistake => [mistake])
-  for first in candidates {
-    for second in candidates {
-      if second.step < first.step { attempts.push([first, second]) }
-    }
-  }
+  claim every choice in result { is_explained(puzzle, choice) }
 
+  unfolder = Unfolder.new(puzzle)
   var seen = Set.of([pattern(puzzle.stack.grid, puzzle.holes())]), wrong = List<Choice>()
-  for mistakes in attempts {
+  for mistakes in unfolder.attempts() {
+    invariant every choice in wrong { is_explained(puzzle, choice) }
+
     choice = unfolder.choice(mistakes) else continue
     if seen.add(pattern(puzzle.stack.grid, choice.holes)) { wrong.push(choice) }
   }
@@ -45,8 +94,26 @@ pub fn wrong_choices(puzzle: Puzzle) -> List<Choice> {
   wrong
 }
 
+// Returns each mistake by itself, and then each pair. That order keeps the key from giving two
+// mistakes where one would do.
+fn Unfolder.attempts(self) -> List<List<Mistake>> {
+  claim every mistakes in result { is_one_or_two(mistakes, @puzzle.fold_count()) }
+
+  candidates = @candidates()
+  var attempts: List<List<Mistake>> = candidates.map(mistake => [mistake])
+  for first in candidates {
+    for second in candidates {
+      if second.step < first.step { attempts.push([first, second]) }
+    }
+  }
+
+  attempts
+}
+
 // Returns the mistakes to try. Some of them may turn out to be impossible, or harmless.
 fn Unfolder.candidates(self) -> List<Mistake> {
+  claim every mistake in result { mistake.step < @puzzle.fold_count() }
+
   var mistakes = List<Mistake>()
   for step, fold in @puzzle.stack.folds {
     mistakes.push(Mistake { step, slip: :forgot })
@@ -73,32 +140,48 @@ fn middle_lines(shape: Piece) -> List<Fold> {
 
 // Unfolds the whole sheet with these mistakes. Returns none if one of them is impossible.
 fn Unfolder.choice(self, mistakes: [Mistake]) -> Choice? {
+  claim if result is some(choice) {
+    choice.mistakes == mistakes and every point: Point {
+      choice.holes.has(point) == is_imagined(@puzzle, mistakes, 0, spot(point))
+    }
+  }
+
   var holes = @puzzle.punches
   for step, fold in reverse @puzzle.stack.folds {
-    slip = mistakes.first_where(mistake => mistake.step == step)?.slip
-    holes.append(try copies(@papers[step], fold, holes, slip))
+    invariant every at: Spot {
+      has_hole(holes, at) == is_imagined(@puzzle, mistakes, step, at)
+    }
+
+    paper = @papers[step]
+    match slip_at(mistakes, step) {
+      none => holes.append(images(paper, fold, holes, fold))
+      some(:forgot) => {}
+      some(:mirrored_in(line)) => {
+        copies = images(paper, fold, holes, line)
+        if not copies.all(image => is_free(paper, holes, image)) { return none }
+        holes.append(copies)
+      }
+    }
   }
 
   Choice { holes: Set.of(holes), mistakes }
 }
 
-// Returns the new holes that someone imagines as they open a fold and see `paper`. Returns none if
-// nobody would, since a hole would be off the paper, on a crease, off the grid or on top of
-// another.
-fn copies(paper: Stack, fold: Fold, holes: [Point], slip: Slip?) -> List<Point>? {
-  through_flap = holes.filter(hole => paper.layers_at(fold.mirror(hole)) > 0)
-  match slip {
-    none => through_flap.map(hole => fold.mirror(hole))
-    some(:forgot) => List<Point>()
-    some(:mirrored_in(line)) => {
-      images = through_flap.map(hole => line.mirror(hole))
-      are_free = images.all(image => {
-        is_cell_center(paper.grid, image) and paper.can_punch(image) and not holes.has(image)
-      })
-
-      if are_free { images } else { none }
-    }
+// Returns the holes that someone imagines as they open a fold and see `paper`, if they copy those
+// that went through its flap across `line`.
+fn images(paper: Stack, fold: Fold, holes: [Point], line: Fold) -> List<Point> {
+  claim every at: Spot {
+    has_hole(result, at)
+      == (has_hole(holes, reflected(line, at))
+        and thickness(paper.grid, paper.folds, reflected(fold, reflected(line, at))) > 0)
   }
+
+  holes.filter(hole => paper.layers_at(fold.mirror(hole)) > 0).map(hole => line.mirror(hole))
+}
+
+// Nobody imagines a new hole off the paper, on a crease, off the grid or on top of another.
+fn is_free(paper: Stack, holes: [Point], point: Point) -> Bool {
+  is_cell_center(paper.grid, point) and paper.can_punch(point) and not holes.has(point)
 }
 
 // Explains the mistake for the key.

@@ -1,7 +1,7 @@
 // A puzzle with its choices: the right one, and wrong ones that each come from a mistake or two.
 import random { Rng }
 import ./geometry { Point }
-import ./mistakes { Choice, Mistake }
+import ./mistakes { Choice, Mistake, is_explained }
 import ./physics { spot }
 import ./puzzle { Puzzle, is_pierced, punched_thickness }
 import ./tricks { Pattern, Tally, choice_count, pattern }
@@ -28,9 +28,10 @@ pub type Question {
   pub readonly answer: Size,  // The position of the right choice.
 }
   claim @choices.size == choice_count and @answer < choice_count
-  // Exactly one choice is right, and each of the others has a mistake to explain it.
+  // Exactly one choice is right, and each of the others shows the holes that its mistakes lead to.
   claim every at, choice in @choices { is_right(@puzzle, choice.holes) == (at == @answer) }
   claim every at, choice in @choices { choice.mistakes.is_empty() == (at == @answer) }
+  claim every at, choice in @choices { at == @answer or is_explained(@puzzle, choice) }
   // No two choices show the same holes.
   claim are_all_different(@choices)
   // There's a hole for each layer that was punched.
@@ -45,7 +46,7 @@ pub fn Question.of(puzzle: Puzzle, earlier: Tally, edit rng: Rng) -> Question? {
   right = puzzle.holes()
   var choices = List<Choice>()
   for proposal in propose_wrong_choices(puzzle, right, earlier, edit rng) {
-    invariant every choice in choices { not choice.mistakes.is_empty() and choice.holes != right }
+    invariant every choice in choices { is_explained(puzzle, choice) and choice.holes != right }
     invariant are_all_different(choices) and choices.size < choice_count
 
     is_new = proposal.holes != right and choices.all(choice => choice.holes != proposal.holes)
@@ -83,7 +84,7 @@ fn propose_wrong_choices(
   earlier: Tally,
   edit rng: Rng,
 ) -> List<Choice> {
-  claim every choice in result { not choice.mistakes.is_empty() }
+  claim every choice in result { is_explained(puzzle, choice) }
 
   wrong = mistakes.wrong_choices(puzzle)
   var lookalikes = List<Size>(), forgetful = List<Size>()
