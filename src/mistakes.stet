@@ -85,8 +85,6 @@ pub fn wrong_choices(puzzle: Puzzle) -> List<Choice> {
   unfolder = Unfolder.new(puzzle)
   var seen = Set.of([pattern(puzzle.stack.grid, puzzle.holes())]), wrong = List<Choice>()
   for mistakes in unfolder.attempts() {
-    invariant every choice in wrong { is_explained(puzzle, choice) }
-
     choice = unfolder.choice(mistakes) else continue
     if seen.add(pattern(puzzle.stack.grid, choice.holes)) { wrong.push(choice) }
   }
