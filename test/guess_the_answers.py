@@ -1,8 +1,9 @@
 #!/usr/bin/env python3
-"""Plays six guessing tricks on the papers that $PROGRAM makes, without looking at any fold.
+"""Plays guessing tricks on the papers that $PROGRAM makes, without looking at any fold.
 
 Each line that it prints has the percentage that each trick got, in this order: the most holes, the
-fewest, the most shared holes, the fewest, the greatest difference and the least.
+fewest, the most shared holes, the fewest, the greatest difference and the least. After those six
+comes the trick of picking the choice that contains the most others.
 """
 import os
 import re
@@ -18,6 +19,9 @@ from sit_the_test import LETTERS, circles, rows, sections
 
 LIMIT = Fraction(30, 100)
 
+# The seventh trick has no limit in the spec. This one notices if it's no longer worked against.
+CONTAINING_LIMIT = Fraction(40, 100)
+
 # Small grids only have to come close. This kind alone needs that, since the most holes would get 28%
 # of its questions even if its wrong choices were picked against no other trick.
 CRAMPED, CLOSE = "--grid 4 --folds 4 --punches 3", Fraction(33, 100)
@@ -28,11 +32,9 @@ def trick_marks(choices, answer):
     holes = [len(choice) for choice in choices]
     shared = [sum(len(choice & other) for other in choices if other != choice) for choice in choices]
     difference = [sum(len(choice ^ other) for other in choices) for choice in choices]
-    return [
-        Fraction(scores[answer] == pick(scores), scores.count(pick(scores)))
-        for scores in (holes, shared, difference)
-        for pick in (max, min)
-    ]
+    contained = [sum(other < choice for other in choices) for choice in choices]
+    tricks = [*product((holes, shared, difference), (max, min)), (contained, max)]
+    return [Fraction(scores[answer] == pick(scores), scores.count(pick(scores))) for scores, pick in tricks]
 
 
 def play(options):
@@ -51,7 +53,8 @@ def play(options):
 
 def is_fair(label, played):
     rates = [sum(trick) / len(played) for trick in zip(*(marks for _, marks in played))]
-    is_ok = max(rates) <= (CLOSE if label.startswith(CRAMPED) else LIMIT)
+    limit = CLOSE if label.startswith(CRAMPED) else LIMIT
+    is_ok = max(rates[:6]) <= limit and rates[6] <= CONTAINING_LIMIT
     print("ok  " if is_ok else "OVER", *(f"{float(100 * rate):4.1f}" for rate in rates), label, flush=True)
     return is_ok
 
