@@ -33,7 +33,7 @@
 - Each question has a wrong choice with as many holes as the right one, and one whose only mistake is
   to forget a fold.
 - A puzzle is only used if single mistakes give it four different wrong choices, including those two.
-- Wrong choices are picked so that, by each of the three scores, the right one takes every rank about
+- Wrong choices are picked so that, by each score in README.md, the right one takes every rank about
   as often as it can. That's kept up through a run, for each number of folds by itself.
 - Without `--folds`, the first third of a paper has one fold, the next two and the last three.
 - If there are too few different questions, nothing is written, and the message says how many exist.

@@ -18,7 +18,16 @@ pub fn pattern(grid: Grid, holes: Set<Point>) -> Pattern {
   bits
 }
 
-type Measure = holes | shared_holes | difference
+// The tricks of the first three have to stay within a limit. The last is only worked against, since
+// a choice that forgets a fold always lies inside the right one.
+table Measure       | has_limit: Bool {
+  holes             | true
+  shared_holes      | true
+  difference        | true
+  choices_contained | false
+}
+
+const measure_count = 4
 
 fn Measure.score(self, choices: [Pattern], at: Size) -> Int {
   own = choices[at]
@@ -26,6 +35,7 @@ fn Measure.score(self, choices: [Pattern], at: Size) -> Int {
     :holes => own.count_ones()
     :shared_holes => choices.sum(other => (own & other).count_ones()) - own.count_ones()
     :difference => choices.sum(other => (own ^ other).count_ones())
+    :choices_contained => choices.count(other => other != own and (own & other) == other)
   }
 }
 
@@ -36,10 +46,12 @@ const full_marks = 60
 pub type Tally {
   question_count: Int,
   // For each measure, the marks for always picking the lowest score, the next lowest, and so on.
-  marks: [[Int; choice_count]; 3],
+  marks: [[Int; choice_count]; measure_count],
 }
 
-pub fn Tally.new() -> Tally { Tally { question_count: 0, marks: [[0; choice_count]; 3] } }
+pub fn Tally.new() -> Tally {
+  Tally { question_count: 0, marks: [[0; choice_count]; measure_count] }
+}
 
 pub fn Tally.add(edit self, choices: [Pattern], answer: Size) {
   require choices.size == choice_count, answer < choice_count
@@ -67,8 +79,11 @@ pub fn Tally.unevenness_after(self, choices: [Pattern], answer: Size) -> i128 {
   after.marks.sum(by_rank => by_rank.sum(marks => i128(marks) * marks))
 }
 
-// Whether any of the six tricks gets over 30% of the questions.
+// Whether any trick that has a limit gets over 30% of the questions.
 pub fn Tally.rewards_a_trick(self) -> Bool {
   limit = @question_count * full_marks * 30 / 100
-  @marks.any(by_rank => by_rank[0] > limit or by_rank[choice_count - 1] > limit)
+  Measure.all.any(measure => {
+    by_rank = @marks[Int(measure)]
+    measure.has_limit and max(by_rank[0], by_rank[choice_count - 1]) > limit
+  })
 }

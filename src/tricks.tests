@@ -12,15 +12,17 @@ fn scores(measure: Measure) -> List<Int> { List.filled_by(5, at => measure.score
 expect scores(:holes) == [3, 2, 3, 3, 4]
 expect scores(:shared_holes) == [8, 6, 7, 6, 7]
 expect scores(:difference) == [8, 9, 10, 12, 13]
+expect scores(:choices_contained) == [1, 0, 1, 0, 0]
 
 test "tied choices share a question's marks" {
   var tally = Tally.new()
   tally.add(sample, 3)
-  expect tally.marks == [[0, 20, 20, 20, 0], [30, 30, 0, 0, 0], [0, 0, 0, 60, 0]]
+  expect tally.marks
+    == [[0, 20, 20, 20, 0], [30, 30, 0, 0, 0], [0, 0, 0, 60, 0], [20, 20, 20, 0, 0]]
 }
 
 test "a trick may get 30%, and no more" {
-  // Choice 2 is the pick of no trick, and each of these is the only pick of one.
+  // Choice 2 is the pick of no trick that has a limit, and each of these is the only pick of one.
   picked = each(0, 1, 4)
   var tally = Tally.new()
   for at in 0..100 {
