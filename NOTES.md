@@ -1,12 +1,11 @@
 # Notes
 
 ## Open questions about the spec
-- **Is a mirror image a repeat?** The spec only rules out a question that's rotated. A mirror image is
-  no fresher to a candidate, so it counts as a repeat too.
-- **Is the same answer a repeat?** Questions are compared by their folds, in order, and their punches.
-  Two that are folded differently may unfold to the same holes, and both may be on a paper.
-- **How fresh is "fresh for every sitting"?** Nothing is remembered between runs. The papers of one
-  run share no question, but two runs may share one by chance.
+- **Which questions of a rising run count toward the 30%?** It's read strictly. Once a run has 1,000
+  questions in all, the limit holds for the whole run, for its two-fold questions by themselves, and
+  for its three-fold ones.
+- **Does a choice with two mistakes count as the one that forgets a fold?** It's taken not to, so
+  each question has a choice whose only mistake is to forget one.
 
 ## Rules that must always hold
 1. Exactly one choice is right: it shows the holes that a real sheet would have, and the key names it.
@@ -17,7 +16,7 @@
 6. Each wrong choice shows exactly the holes that the key's mistakes for it lead to.
 7. A candidate's paper doesn't give its answers away.
 8. On grids 6 to 8, in a run of 1,000 questions or more with two to four folds, none of the six
-   tricks in README.md gets over 30%. That includes rising papers.
+   tricks in README.md gets over 30%. That includes rising papers. Smaller grids come close.
 
 ## Other rules
 - A flap is at least an eighth of the shape that's folded, and never overhangs the paper under it.
@@ -36,6 +35,8 @@
 - Wrong choices are picked so that, by each score in README.md, the right one takes every rank about
   as often as it can. That's kept up through a run, for each number of folds by itself.
 - Without `--folds`, the first third of a paper has one fold, the next two and the last three.
+- Questions are compared by their folds, in order, and their punches. Two that are folded differently
+  may unfold to the same holes, and both may be on a paper.
 - If there are too few different questions, nothing is written, and the message says how many exist.
 - The output folder has to be new or empty, and the folder above it has to exist.
 - A paper and its key show the same code. Only the key shows the seed.

@@ -28,8 +28,9 @@ Each run makes a new folder. Open its files in a browser to print them:
 | `--seed N` | With the same options, makes the same papers again | random |
 | `--title TEXT` | The heading | Paper Folding Test |
 
-The papers of one run share no question. Separate runs may share one by chance, so to be sure that
-several sittings don't, make all their papers at once. Keep the seed as secret as the keys.
+The papers of one run share no question. Nothing is remembered between runs, so separate runs may
+share one by chance. To be sure that several sittings don't, make all their papers at once. Keep the
+seed as secret as the keys. Another version of the program may make different papers from it.
 
 It exits with 2 for a wrong option, and with 1 if the folder can't be made or there aren't enough
 different questions. The default options have enough for 104 papers.
@@ -43,7 +44,31 @@ There are three ways to score a choice without looking at a fold:
 - **Difference:** the cells where it and another choice disagree, summed over the other four.
 
 Picking the highest or the lowest of each makes six tricks. A tie among k choices that includes the
-right one counts as 1/k.
+right one counts as 1/k. Blind guessing gets 20%.
+
+The wrong choices are picked to work against these tricks. On grids 6 to 8, none gets over 30% of a
+run of 1,000 questions or more with two to four folds, or of such a run of rising papers.
+
+These are the percentages that test/guess_the_answers.py measured. It makes a run of each grid,
+number of folds and number of punches, with 1,000 questions or all that there are. Where a row
+covers several runs, it has each trick's highest rate.
+
+| Questions | Most holes | Fewest | Most shared | Fewest | Greatest difference | Least |
+|-|-:|-:|-:|-:|-:|-:|
+| `--papers 100 --seed 1` | 24.7 | 0.0 | 23.1 | 15.1 | 24.7 | 10.2 |
+| Its two-fold questions | 24.3 | 0.0 | 25.4 | 13.3 | 24.8 | 14.6 |
+| Its three-fold questions | 24.8 | 0.0 | 23.6 | 12.4 | 24.2 | 15.9 |
+| Grids 6 to 8, two folds | 25.0 | 0.0 | 26.0 | 14.2 | 25.4 | 15.1 |
+| Grids 6 to 8, three folds | 24.6 | 0.0 | 24.1 | 13.7 | 24.5 | 17.5 |
+| Grids 6 to 8, four folds | 25.5 | 0.0 | 23.8 | 12.4 | 23.4 | 18.3 |
+| Grid 5, two to four folds | 27.9 | 0.0 | 25.4 | 13.2 | 25.5 | 18.5 |
+| Grid 4, two to four folds | 31.6 | 0.0 | 26.9 | 11.8 | 28.7 | 18.8 |
+
+A short run has less room to even out, and a trick can be lucky on any one paper. Over 600 runs of
+one default paper, the best of the six got 27% of all the questions, and 29% of the three-fold ones.
+
+**Other tricks aren't ruled out.** One that's known is to pick the choice that wholly contains the
+most other choices. That score is worked against too, but it still gets 30% to 35%.
 
 ## What's proved
 
@@ -52,16 +77,27 @@ src/physics.stet:
 
 - Exactly one choice has the holes that a real sheet would have, and it's recorded as the answer.
 - No two choices have the same holes.
+- Each wrong choice has just the holes that its recorded mistakes lead to, as src/mistakes.stet
+  defines them. It has one mistake, or two on different folds in the order of unfolding.
 - The right choice has as many holes as the layers that were punched.
 - No punch is centered on a crease or an edge of any layer, even a hidden one.
 - No question has the same folds and punches as another on any paper of the run, even when it's
   rotated or mirrored.
 
+## What's checked on every run
+
+The 30% limit isn't proved of the way that choices are picked. Each run that it covers is scored
+before anything is written, and the program would stop with a panic if a trick got more. It's proved
+that no papers get past that check. The scoring itself is only tested.
+
 ## What's only tested
 
 - That the pictures and the key show those questions and answers faithfully. test/sit_the_test.py
-  solves over 2,300 questions from their pictures alone, and checks each against its key.
-- That each wrong choice comes from the mistake that the key gives for it.
+  solves over 7,800 questions from their pictures alone, and checks each against its key.
+- That the key's words and lines give each wrong choice's mistakes, that those lines go through the
+  middle of the paper, and that it never gives two mistakes where one would do.
+- That each question has a wrong choice with the right number of holes, and one that forgets a fold.
+- The tricks' rates on grids 4 and 5, and that of the seventh trick.
 - That creases follow the grid, and punches are at the centers of cells, which keeps the whole of
   each hole clear of the creases.
 - That questions are found for every size of grid, and that answers are spread evenly over A to E.
