@@ -27,10 +27,14 @@ fn easy_folds(grid: Grid, outline: Piece) -> List<Fold> {
 
 // Returns every way to fold the sheet `count` times.
 pub fn sequences(grid: Grid, count: Size) -> List<List<Fold>> {
+  claim every folds in result { folds.size == count }
+
   sequences_from(grid, Piece.square(grid), count)
 }
 
 fn sequences_from(grid: Grid, outline: Piece, count: Size) -> List<List<Fold>> {
+  claim every folds in result { folds.size == count }
+
   if count == 0 { return [[]] }
   easy_folds(grid, outline).flat_map(fold => {
     sequences_from(grid, outline.staying_part(fold), count - 1).map(rest => [fold] + rest)

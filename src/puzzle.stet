@@ -25,6 +25,12 @@ pub spec fn punched_thickness(puzzle: Puzzle) -> Int {
   puzzle.punches.sum(punch => thickness(puzzle.stack.grid, puzzle.stack.folds, spot(punch)))
 }
 
+pub spec fn is_of_kind(puzzle: Puzzle, grid: Int, fold_count: Int, punch_count: Int) -> Bool {
+  puzzle.stack.grid == grid
+    and puzzle.stack.folds.size == fold_count
+    and puzzle.punches.size == punch_count
+}
+
 // No punch goes through paper that any fold has bent, or through the rim of the sheet.
 pub proof fn no_crease_is_punched(puzzle: Puzzle, home: Spot) {
   require is_pierced(puzzle, home)

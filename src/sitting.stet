@@ -1,10 +1,10 @@
 // The papers for one sitting, none of which repeats a question from any of them.
 import random { Rng }
-import ./puzzle { Puzzle }
+import ./puzzle { Puzzle, is_of_kind }
 import ./question { Question }
 import ./repeats { History, is_repeat, remembers }
 import ./stack { Grid }
-import ./supply { Supply }
+import ./supply { Supply, deals_kind }
 import ./tricks { Tally }
 
 pub type Count = Int where it >= 1
@@ -22,8 +22,20 @@ pub data Request {
   punch_count: PunchCount,
 }
 
+// A question of a rising paper has a fold for each third of the paper that has begun.
+pub spec fn folds_asked(request: Request, at: Int) -> Int {
+  request.fold_count else (1 + 3 * at / request.questions_per_paper)
+}
+
+// Whether the question at this position on a paper has the grid, folds and punches of the request.
+pub spec fn is_as_asked(request: Request, at: Int, question: Question) -> Bool {
+  is_of_kind(question.puzzle, request.grid, folds_asked(request, at), request.punch_count)
+}
+
 // Returns how many folds the question at this position on a paper has.
 fn Request.folds_at(self, at: Size) -> FoldCount {
+  claim if at < @questions_per_paper { result == folds_asked(self, at) }
+
   if @fold_count is some(count) { return count }
   if 3 * at < @questions_per_paper { 1 } else if 3 * at / 2 < @questions_per_paper { 2 } else { 3 }
 }
@@ -65,6 +77,9 @@ pub type Sitting {
   claim has_no_repeat(@questions)
   claim not is_guessable(@request.grid, @questions)
   claim @questions.size == @request.paper_count * @request.questions_per_paper
+  claim every at, question in @questions {
+    is_as_asked(@request, at % @request.questions_per_paper, question)
+  }
 
 pub fn Sitting.compose(request: Request, seed: Int) -> Sitting {
   claim if succeeds { result.request == request }
@@ -75,6 +90,13 @@ pub fn Sitting.compose(request: Request, seed: Int) -> Sitting {
     invariant questions.size <= request.paper_count * request.questions_per_paper
     invariant has_no_repeat(questions)
     invariant every question in questions { remembers(history, question.puzzle) }
+    invariant every at, question in questions {
+      is_as_asked(request, at % request.questions_per_paper, question)
+    }
+
+    invariant every count, dealer in supplies {
+      deals_kind(dealer, request.grid, count, request.punch_count)
+    }
 
     fold_count = request.folds_at(questions.size % request.questions_per_paper)
     edit supply = supplies.get_or_insert_by(
@@ -106,6 +128,11 @@ fn next_question(
   earlier_ranks: Tally,
   edit rng: Rng,
 ) -> Question? {
+  claim deals_kind(supply, old supply.grid, old supply.fold_count, old supply.punch_count)
+  claim if result is some(question) {
+    is_of_kind(question.puzzle, supply.grid, supply.fold_count, supply.punch_count)
+  }
+
   claim if result is some(question) {
     every earlier: Puzzle {
       if remembers(history, earlier) { not is_repeat(earlier, question.puzzle) }
@@ -123,6 +150,7 @@ fn next_question(
 pub fn Sitting.paper(self, number: Count) -> [Question] {
   require number <= @request.paper_count
   claim result.size == @request.questions_per_paper and has_no_repeat(result)
+  claim every at, question in result { is_as_asked(@request, at, question) }
 
   @questions[(number - 1) * @request.questions_per_paper..number * @request.questions_per_paper]
 }

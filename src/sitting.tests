@@ -16,7 +16,9 @@ fn fold_counts(questions_per_paper: Count) -> List<Int> {
 
 test "each paper rises from one fold to three" {
   expect fold_counts(1) == [1]
+  expect fold_counts(2) == [1, 2]
   expect fold_counts(4) == [1, 1, 2, 3]
+  expect fold_counts(5) == [1, 1, 2, 2, 3]
   expect fold_counts(6) == [1, 1, 2, 2, 3, 3]
 }
 
