@@ -2,7 +2,7 @@
 import ./geometry { Direction, Fold, Piece, Point }
 import ./physics { Spot, reflected, spot, thickness }
 import ./puzzle { Puzzle }
-import ./stack { Stack, is_cell_center }
+import ./stack { Stack }
 import ./tricks { pattern }
 
 // What goes wrong with one fold: its holes aren't mirrored at all, or are mirrored in another line.
@@ -179,7 +179,7 @@ fn images(paper: Stack, fold: Fold, holes: [Point], line: Fold) -> List<Point> {
 
 // Nobody imagines a new hole off the paper, on a crease, off the grid or on top of another.
 fn is_free(paper: Stack, holes: [Point], point: Point) -> Bool {
-  is_cell_center(paper.grid, point) and paper.can_punch(point) and not holes.has(point)
+  paper.can_punch(point) and not holes.has(point)
 }
 
 // Explains the mistake for the key.

@@ -30,6 +30,16 @@ pub spec fn is_on_rim(grid: Int, at: Spot) -> Bool {
   is_on_sheet(grid, at) and (at.x.abs() == grid or at.y.abs() == grid)
 }
 
+// Whether a crease runs along a line of the grid, or diagonally through the corners of its cells.
+pub spec fn follows_grid(grid: Int, fold: Fold) -> Bool {
+  beyond(fold, Spot { x: grid, y: grid }) % 2 == 0
+}
+
+// Whether a place is the center of a cell. The cells go on past the rim of the sheet.
+pub spec fn is_center(grid: Int, at: Spot) -> Bool {
+  (at.x + grid) % 2 != 0 and (at.y + grid) % 2 != 0
+}
+
 // Where the folds carry the paper that started at `home`.
 pub spec fn landing(folds: [Fold], home: Spot) -> Spot {
   last = folds.last() else return home
@@ -66,6 +76,11 @@ pub spec fn is_clear(grid: Int, folds: [Fold], at: Spot) -> Bool {
   is_clear(grid, earlier, at) and is_clear(grid, earlier, reflected(last, at))
 }
 
+// Whether a place may be punched after the folds.
+pub spec fn is_site(grid: Int, folds: [Fold], at: Spot) -> Bool {
+  is_center(grid, at) and thickness(grid, folds, at) > 0 and is_clear(grid, folds, at)
+}
+
 pub proof fn reflection_swaps_sides(fold: Fold, at: Spot) {
   about reflected(fold, at)
   claim beyond(fold, reflected(fold, at)) == -beyond(fold, at)
@@ -79,4 +94,9 @@ pub proof fn clear_means_flat(grid: Int, folds: [Fold], home: Spot) {
   claim thickness(grid, folds, landing(folds, home)) > 0
 
   if folds.size > 0 { clear_means_flat(grid, folds[..folds.size - 1], home) }
+}
+
+pub proof fn centers_reflect_to_centers(grid: Int, fold: Fold, at: Spot) {
+  require follows_grid(grid, fold), is_center(grid, at)
+  claim is_center(grid, reflected(fold, at))
 }

@@ -3,17 +3,14 @@ part proofs/puzzle
 
 import ./geometry { Fold, Point }
 import ./physics {
-  Spot, beyond, clear_means_flat, is_clear, is_creased, is_on_rim, is_on_sheet, landing, reflected,
-  spot, thickness,
+  Spot, beyond, centers_reflect_to_centers, clear_means_flat, is_center, is_site, is_clear,
+  is_creased, is_on_rim, is_on_sheet, landing, reflected, spot, thickness,
 }
 import ./stack { Stack }
 
 pub type Puzzle { pub readonly stack: Stack, pub readonly punches: List<Point> }
   claim @punches.all_distinct(punch => punch)
-  claim every punch in @punches {
-    thickness(@stack.grid, @stack.folds, spot(punch)) > 0
-      and is_clear(@stack.grid, @stack.folds, spot(punch))
-  }
+  claim every punch in @punches { is_site(@stack.grid, @stack.folds, spot(punch)) }
 
 // Whether a punch goes through the paper that started at `home` on the flat sheet.
 pub spec fn is_pierced(puzzle: Puzzle, home: Spot) -> Bool {
@@ -39,7 +36,8 @@ pub proof fn no_crease_is_punched(puzzle: Puzzle, home: Spot) {
   clear_means_flat(puzzle.stack.grid, puzzle.stack.folds, home)
 }
 
-// Returns none if a punch misses the paper, lands on a crease or an edge, or repeats another.
+// Returns none if a punch misses the paper or the center of a cell, lands on a crease or an edge,
+// or repeats another.
 pub fn Puzzle.of(stack: Stack, punches: [Point]) -> Puzzle? {
   claim if result is some(puzzle) { puzzle.stack == stack and puzzle.punches == punches }
 

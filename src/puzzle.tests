@@ -29,6 +29,13 @@ test "a punch is refused off the paper, on a crease, on an edge or on another pu
   expect Puzzle.of(stack, [good, bad]) is none
 }
 
+test "a punch is refused between the centers of cells, even where its own center is clear" {
+  stack = Stack.of(4, [Fold { flap: :up_right, offset: 0 }])
+  between = each(Point { x: 0, y: 1 }, Point { x: -3, y: 2 }, Point { x: -2, y: 2 })
+  expect stack.layers_at(between) == 2
+  expect Puzzle.of(stack, [between]) is none
+}
+
 // The model follows one point of the flat sheet forward, and knows nothing of layers or of
 // `mirror`. It returns none if a crease runs through the point.
 fn follow(folds: [Fold], start: Point) -> Point? {

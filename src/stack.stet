@@ -1,6 +1,6 @@
 // A square sheet after some folds, with every layer tracked.
 import ./geometry { Fold, Piece, Point, is_inside, is_inside_or_on }
-import ./physics { Spot, beyond, is_clear, reflected, spot, thickness }
+import ./physics { Spot, beyond, follows_grid, is_clear, is_site, reflected, spot, thickness }
 
 // The number of cells along each side of the sheet. A smaller grid has too few ways to fold, and a
 // larger one is hard to read in print.
@@ -12,11 +12,6 @@ pub fn cell_centers(grid: Grid) -> List<Point> {
     x: 2 * (at % grid) + 1 - grid,
     y: 2 * (at / grid) + 1 - grid,
   })
-}
-
-// Whether a point that's on the sheet is the center of a cell.
-pub fn is_cell_center(grid: Grid, point: Point) -> Bool {
-  (point.x + grid) % 2 == 1 and (point.y + grid) % 2 == 1
 }
 
 pub data Layer { piece: Piece, is_face_up: Bool }
@@ -39,6 +34,7 @@ pub type Stack {
   // From the bottom up. Each fold doubles the list, so a layer that it missed leaves an empty one.
   pub readonly layers: List<Layer>,
 }
+  claim every fold in @folds { follows_grid(@grid, fold) }
   // The layers are where real paper would be, and none of its creases or edges is lost.
   claim every at: Spot { depth(@layers, at) == thickness(@grid, @folds, at) }
   claim every at: Spot {
@@ -50,6 +46,7 @@ pub fn Stack.flat(grid: Grid) -> Stack {
 }
 
 pub fn Stack.of(grid: Grid, folds: [Fold]) -> Stack {
+  proved require every fold in folds { follows_grid(grid, fold) }
   claim result.grid == grid and result.folds == folds
 
   var stack = Stack.flat(grid)
@@ -59,6 +56,7 @@ pub fn Stack.of(grid: Grid, folds: [Fold]) -> Stack {
 }
 
 pub fn Stack.folded(take self, fold: Fold) -> Stack {
+  proved require follows_grid(@grid, fold)
   claim result.grid == old @grid and result.folds == old @folds + [fold]
 
   staying = @layers.map(layer => Layer { ..layer, piece: layer.piece.staying_part(fold) })
@@ -132,13 +130,14 @@ pub fn Stack.layers_at(self, point: Point) -> Int {
   @layers.count(layer => layer.piece.surrounds(point))
 }
 
-// Whether there's paper at this point, and no layer has a crease or an edge there.
+// Whether this is the center of a cell, there's paper at it, and no layer has a crease or an edge
+// there.
 pub fn Stack.can_punch(self, point: Point) -> Bool {
-  claim if result {
-    thickness(@grid, @folds, spot(point)) > 0 and is_clear(@grid, @folds, spot(point))
-  }
+  claim if result { is_site(@grid, @folds, spot(point)) }
 
-  @layers_at(point) > 0
+  (point.x + @grid) % 2 != 0
+    and (point.y + @grid) % 2 != 0
+    and @layers_at(point) > 0
     and @layers.all(layer => layer.piece.surrounds(point) or not layer.piece.touches(point))
 }
 

@@ -1,7 +1,7 @@
 // Deals puzzles in a random order until there are none left. Nothing is dealt twice, so running out
 // means that every puzzle has been dealt, and not that a search was unlucky.
 import random { Rng }
-import ./folding
+import ./folding { is_sequence }
 import ./geometry { Fold, Point }
 import ./puzzle { Puzzle, is_of_kind }
 import ./stack { Grid, Stack }
@@ -15,7 +15,7 @@ pub type Supply {
   pub readonly punch_count: Size,
   sequences: List<Sequence>,
 }
-  claim every sequence in @sequences { sequence.folds.size == @fold_count }
+  claim every sequence in @sequences { is_sequence(@grid, @fold_count, sequence.folds) }
 
 pub spec fn deals_kind(supply: Supply, grid: Int, fold_count: Int, punch_count: Int) -> Bool {
   supply.grid == grid and supply.fold_count == fold_count and supply.punch_count == punch_count
@@ -43,6 +43,7 @@ pub fn Supply.deal(edit self, edit rng: Rng) -> Puzzle? {
 }
 
 fn Sequence.deal(edit self, grid: Grid, punch_count: Size, edit rng: Rng) -> Puzzle? {
+  proved require is_sequence(grid, @folds.size, @folds)
   claim @folds == old @folds
   claim if result is some(puzzle) { is_of_kind(puzzle, grid, @folds.size, punch_count) }
 

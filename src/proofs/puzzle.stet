@@ -28,6 +28,7 @@ proof fn opening_is_exact(puzzle: Puzzle, images: [Point], holes: [Point]) {
     is_clear(puzzle.stack.grid, earlier_folds(puzzle), spot(hole))
   }
 
+  claim every hole in holes { is_center(puzzle.stack.grid, spot(hole)) }
   claim holes.sum(hole => thickness(puzzle.stack.grid, earlier_folds(puzzle), spot(hole)))
     == punched_thickness(puzzle)
   claim every home: Spot {
@@ -43,6 +44,10 @@ proof fn opening_is_exact(puzzle: Puzzle, images: [Point], holes: [Point]) {
   folds = earlier_folds(puzzle)
   fold = last_fold(puzzle)
   prove every punch in puzzle.punches { beyond(fold, spot(punch)) < 0 }
+  prove every i in 0..images.size { is_center(grid, spot(images[i])) } by {
+    centers_reflect_to_centers(grid, fold, spot(puzzle.punches[i]))
+  }
+
   images_are_new(fold, puzzle.punches, images)
   prove folds + [fold] == puzzle.stack.folds
   layers_split(grid, folds, fold, puzzle.punches, images)
