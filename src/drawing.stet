@@ -71,12 +71,17 @@ pub fn circles(grid: Grid, holes: Set<Point>, class: Str) -> Html {
   var shapes = List<Html>()
   for hole in holes.keys().sorted_by(hole => (hole.y, hole.x)) {
     at = scaled(grid, hole)
-    shapes.push(
-      "<circle class=\"{class}\" cx=\"{at.x}\" cy=\"{at.y}\" r=\"{half_side * 3 / 5 / grid}\"/>"
-    )
+    shapes.push("<circle class=\"{class}\" cx=\"{at.x}\" cy=\"{at.y}\" r=\"{hole_radius(grid)}\"/>")
   }
 
   "{shapes}"
+}
+
+fn hole_radius(grid: Grid) -> Int {
+  // A hole lies inside its cell, which clearance.stet shows to be clear of creases and edges.
+  claim 0 < result * grid < half_side
+
+  half_side * 3 / 5 / grid
 }
 
 // Draws a fold's line from one edge of the stack to the other.
@@ -115,5 +120,8 @@ fn middle(grid: Grid, piece: Piece) -> Point {
 }
 
 fn scaled(grid: Grid, point: Point) -> Point {
+  // Nothing is rounded, so the picture has the same clearances as the paper.
+  claim result.x * grid == point.x * half_side and result.y * grid == point.y * half_side
+
   Point { x: point.x * half_side / grid, y: point.y * half_side / grid }
 }

@@ -87,6 +87,17 @@ def layers_drawn_at(picture, point):
     return sum(all(side(edge, point) > 0 for edge in zip(p, p[1:] + p[:1])) for p in polygons)
 
 
+def is_clear_of_lines(picture, punch, radius):
+    """Whether the whole circle misses the edge of every layer that's drawn, even a hidden one."""
+    for polygon in map(pairs, re.findall(r'points="(.*?)"', picture)):
+        for a, b in zip(polygon, polygon[1:] + polygon[:1]):
+            start, along = complex(*a) - complex(*punch), complex(*b) - complex(*a)
+            nearest = min(max((-start / along).real, 0), 1)
+            if abs(start + nearest * along) <= radius:
+                return False
+    return True
+
+
 def free_cells(cells, folds):
     """Returns the cells that have paper after these folds, and no crease."""
     landings = [follow(folds, cell) for cell in cells]
@@ -155,6 +166,8 @@ def check_question(cells, asked, key, seen):
     assert f": {LETTERS[answer]}</h2>" in key, "the key names another choice"
     assert len(right) == sum(layers_drawn_at(punch_picture, punch) for punch in punches)
     assert not any(follow(folds, cell)[1] for cell in right), "a punch is on a crease"
+    [radius] = {int(size) for size in re.findall(r' r="(.*?)"', asked)}
+    assert all(is_clear_of_lines(punch_picture, punch, radius) for punch in punches), "a hole is cut"
     assert seen.isdisjoint(all_orientations(folds, punches)), "the question is a repeat"
     seen.add((folds, punches))
 
