@@ -155,6 +155,33 @@ fn Piece.mirrored(self, fold: Fold) -> Piece {
   Piece { limits }
 }
 
+// Returns how far the piece goes in a direction. That's short of its limit if the sides on either
+// hand meet first.
+pub fn Piece.extent(self, direction: Direction) -> Int {
+  claim every at: Spot {
+    if is_inside_or_on(self, at) { along(at, direction) <= result }
+  }
+
+  (far_left, left) = (@limit(direction.turned(-2)), @limit(direction.turned(-1)))
+  (right, far_right) = (@limit(direction.turned(1)), @limit(direction.turned(2)))
+  meeting = if direction.is_diagonal() {
+    min(left + right, min(2 * left + far_right, far_left + 2 * right))
+  } else {
+    min((left + right).floor_div(2), min(left + far_right, far_left + right))
+  }
+
+  min(@limit(direction), meeting)
+}
+
+// Whether all of another piece lies on this one.
+pub fn Piece.covers(self, other: Piece) -> Bool {
+  claim every at: Spot {
+    if result and is_inside_or_on(other, at) { is_inside_or_on(self, at) }
+  }
+
+  Direction.all.all(direction => other.extent(direction) <= @limit(direction))
+}
+
 // Returns the corners in clockwise order. An empty piece has fewer than three. They're exact as
 // long as every crease runs through corners of the grid.
 pub fn Piece.corners(self) -> List<Point> {

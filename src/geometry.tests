@@ -50,3 +50,12 @@ test "corners and areas" {
   expect square.landed_flap(corner_in).area() == 2 * 8
   expect square.landed_flap(Fold { flap: :right, offset: 6 }).corners() == []
 }
+
+test "a piece's extent is that of its furthest corner" {
+  piece = Piece.square(4)
+    .staying_part(Fold { flap: each(Direction.all), offset: 2 })
+    .staying_part(Fold { flap: each(Direction.all), offset: each(0, 2) })
+  for direction in Direction.all {
+    expect piece.extent(direction) == piece.corners().map(corner => corner.reach(direction)).max()
+  }
+}

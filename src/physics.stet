@@ -81,6 +81,32 @@ pub spec fn is_site(grid: Int, folds: [Fold], at: Spot) -> Bool {
   is_center(grid, at) and thickness(grid, folds, at) > 0 and is_clear(grid, folds, at)
 }
 
+// Whether a place is on the part of the sheet that no fold has lifted, counting its edge.
+pub spec fn is_on_base(grid: Int, folds: [Fold], at: Spot) -> Bool {
+  is_on_sheet(grid, at) and every fold in folds { beyond(fold, at) <= 0 }
+}
+
+// Whether each flap lands wholly on the paper that has never been lifted.
+pub spec fn has_no_overhang(grid: Int, folds: [Fold]) -> Bool {
+  last = folds.last() else return true
+  earlier = folds[..folds.size - 1]
+  has_no_overhang(grid, earlier) and every at: Spot {
+    if is_on_base(grid, earlier, at) and beyond(last, at) > 0 {
+      is_on_base(grid, earlier, reflected(last, at))
+    }
+  }
+}
+
+// Without an overhang, the base is the outline of the folded sheet: all the paper lands on it, and
+// there's paper all over it.
+pub proof fn base_is_outline(grid: Int, folds: [Fold], home: Spot) {
+  require has_no_overhang(grid, folds)
+  claim if is_on_sheet(grid, home) { is_on_base(grid, folds, landing(folds, home)) }
+  claim if is_on_base(grid, folds, home) { landing(folds, home) == home }
+
+  if folds.size > 0 { base_is_outline(grid, folds[..folds.size - 1], home) }
+}
+
 pub proof fn reflection_swaps_sides(fold: Fold, at: Spot) {
   about reflected(fold, at)
   claim beyond(fold, reflected(fold, at)) == -beyond(fold, at)

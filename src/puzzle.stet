@@ -3,8 +3,8 @@ part proofs/puzzle
 
 import ./geometry { Fold, Point }
 import ./physics {
-  Spot, beyond, centers_reflect_to_centers, clear_means_flat, is_center, is_site, is_clear,
-  is_creased, is_on_rim, is_on_sheet, landing, reflected, spot, thickness,
+  Spot, beyond, centers_reflect_to_centers, clear_means_flat, has_no_overhang, is_center, is_site,
+  is_clear, is_creased, is_on_rim, is_on_sheet, landing, reflected, spot, thickness,
 }
 import ./stack { Stack }
 
@@ -26,6 +26,11 @@ pub spec fn is_of_kind(puzzle: Puzzle, grid: Int, fold_count: Int, punch_count: 
   puzzle.stack.grid == grid
     and puzzle.stack.folds.size == fold_count
     and puzzle.punches.size == punch_count
+}
+
+// Whether no flap overhangs, so that the folded paper stays within the place of the flat sheet.
+pub spec fn is_tidy(puzzle: Puzzle) -> Bool {
+  has_no_overhang(puzzle.stack.grid, puzzle.stack.folds)
 }
 
 // No punch goes through paper that any fold has bent, or through the rim of the sheet.

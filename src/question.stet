@@ -3,7 +3,7 @@ import random { Rng }
 import ./geometry { Point }
 import ./mistakes { Choice, Mistake, is_explained }
 import ./physics { spot }
-import ./puzzle { Puzzle, is_pierced, punched_thickness }
+import ./puzzle { Puzzle, is_pierced, is_tidy, punched_thickness }
 import ./tricks { Pattern, Tally, choice_count, pattern }
 
 // Whether these are just the holes that a real sheet would have.
@@ -27,6 +27,7 @@ pub type Question {
   pub readonly choices: List<Choice>,
   pub readonly answer: Size,  // The position of the right choice.
 }
+  claim is_tidy(@puzzle)
   claim @choices.size == choice_count and @answer < choice_count
   // Exactly one choice is right, and each of the others shows the holes that its mistakes lead to.
   claim every at, choice in @choices { is_right(@puzzle, choice.holes) == (at == @answer) }
@@ -40,6 +41,7 @@ pub type Question {
 // Returns none if the puzzle wouldn't make a fair question. That doesn't depend on `earlier` or
 // `rng`, which only pick among the wrong choices and put them in order.
 pub fn Question.of(puzzle: Puzzle, earlier: Tally, edit rng: Rng) -> Question? {
+  proved require is_tidy(puzzle)
   claim if result is some(question) { question.puzzle == puzzle }
 
   if not needs_every_fold(puzzle) { return none }

@@ -3,7 +3,7 @@
 import random { Rng }
 import ./folding { is_sequence }
 import ./geometry { Fold, Point }
-import ./puzzle { Puzzle, is_of_kind }
+import ./puzzle { Puzzle, is_of_kind, is_tidy }
 import ./stack { Grid, Stack }
 
 // One way to fold the sheet, and the punches that have been dealt with it, in reading order.
@@ -31,7 +31,9 @@ pub fn Supply.new(grid: Grid, fold_count: Size, punch_count: Size) -> Supply {
 // Picks the folds first, so that those with more room for punches aren't favored.
 pub fn Supply.deal(edit self, edit rng: Rng) -> Puzzle? {
   claim deals_kind(self, old @grid, old @fold_count, old @punch_count)
-  claim if result is some(puzzle) { is_of_kind(puzzle, @grid, @fold_count, @punch_count) }
+  claim if result is some(puzzle) {
+    is_tidy(puzzle) and is_of_kind(puzzle, @grid, @fold_count, @punch_count)
+  }
 
   while not @sequences.is_empty() {
     at = rng.below(@sequences.size)
@@ -45,7 +47,9 @@ pub fn Supply.deal(edit self, edit rng: Rng) -> Puzzle? {
 fn Sequence.deal(edit self, grid: Grid, punch_count: Size, edit rng: Rng) -> Puzzle? {
   proved require is_sequence(grid, @folds.size, @folds)
   claim @folds == old @folds
-  claim if result is some(puzzle) { is_of_kind(puzzle, grid, @folds.size, punch_count) }
+  claim if result is some(puzzle) {
+    is_tidy(puzzle) and is_of_kind(puzzle, grid, @folds.size, punch_count)
+  }
 
   stack = Stack.of(grid, @folds)
   sites = stack.punch_sites()
