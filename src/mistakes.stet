@@ -1,9 +1,12 @@
 // The mistakes that a candidate can make while unfolding, and the holes that each one leads to.
 import ./geometry { Direction, Fold, Piece, Point }
-import ./physics { Spot, reflected, spot, thickness }
-import ./puzzle { Puzzle }
+import ./patterns { are_in_cells, pattern }
+import ./physics {
+  Spot, centers_reflect_to_centers, earlier_folds_have_no_overhang, follows_grid, has_no_overhang,
+  is_cell, is_site, layers_lie_on_base, reflected, spot, thickness,
+}
+import ./puzzle { Puzzle, is_tidy }
 import ./stack { Stack }
-import ./tricks { pattern }
 
 // What goes wrong with one fold: its holes aren't mirrored at all, or are mirrored in another line.
 pub type Slip = forgot | mirrored_in(Fold)
@@ -65,12 +68,15 @@ fn slip_at(mistakes: [Mistake], step: Size) -> Slip? {
 
 // A puzzle is unfolded in many ways, so this keeps the paper as it was before each fold.
 type Unfolder { puzzle: Puzzle, papers: List<Stack> }
+  claim is_tidy(@puzzle)
   claim @papers.size == @puzzle.fold_count()
   claim every step, paper in @papers {
     paper.grid == @puzzle.stack.grid and paper.folds == @puzzle.stack.folds[..step]
   }
 
 fn Unfolder.new(puzzle: Puzzle) -> Unfolder {
+  proved require is_tidy(puzzle)
+
   Unfolder {
     puzzle,
     papers: List.filled_by(puzzle.fold_count(), step => puzzle.stack.rewound(step)),
@@ -80,7 +86,9 @@ fn Unfolder.new(puzzle: Puzzle) -> Unfolder {
 // Returns each wrong set of holes that one mistake leads to, or two on different folds. If there
 // are several ways to reach one, it has the first that was tried.
 pub fn wrong_choices(puzzle: Puzzle) -> List<Choice> {
+  proved require is_tidy(puzzle)
   claim every choice in result { is_explained(puzzle, choice) }
+  claim every choice in result { are_in_cells(puzzle.stack.grid, choice.holes) }
 
   unfolder = Unfolder.new(puzzle)
   var seen = Set.of([pattern(puzzle.stack.grid, puzzle.holes())]), wrong = List<Choice>()
@@ -144,15 +152,23 @@ fn Unfolder.choice(self, mistakes: [Mistake]) -> Choice? {
     }
   }
 
+  claim if result is some(choice) { are_in_cells(@puzzle.stack.grid, choice.holes) }
+
   var holes = @puzzle.punches
   for step, fold in reverse @puzzle.stack.folds {
     invariant every at: Spot {
       has_hole(holes, at) == is_imagined(@puzzle, mistakes, step, at)
     }
 
+    invariant every hole in holes { is_cell(@puzzle.stack.grid, spot(hole)) }
+
     paper = @papers[step]
+    proof earlier_folds_have_no_overhang(paper.grid, @puzzle.stack.folds, step)
     match slip_at(mistakes, step) {
-      none => holes.append(images(paper, fold, holes, fold))
+      none => {
+        proof copies_are_in_cells(paper, fold, holes)
+        holes.append(images(paper, fold, holes, fold))
+      }
       some(:forgot) => {}
       some(:mirrored_in(line)) => {
         copies = images(paper, fold, holes, line)
@@ -175,6 +191,18 @@ fn images(paper: Stack, fold: Fold, holes: [Point], line: Fold) -> List<Point> {
   }
 
   holes.filter(hole => paper.layers_at(fold.mirror(hole)) > 0).map(hole => line.mirror(hole))
+}
+
+proof fn copies_are_in_cells(paper: Stack, fold: Fold, holes: [Point]) {
+  require has_no_overhang(paper.grid, paper.folds), follows_grid(paper.grid, fold)
+  require every hole in holes { is_cell(paper.grid, spot(hole)) }
+  claim every at: Spot {
+    if has_hole(holes, reflected(fold, at)) and thickness(paper.grid, paper.folds, at) > 0 {
+      is_cell(paper.grid, at)
+    }
+  } by {
+    centers_reflect_to_centers(paper.grid, fold, reflected(fold, at))
+  }
 }
 
 // Nobody imagines a new hole off the paper, on a crease, off the grid or on top of another.

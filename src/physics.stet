@@ -40,6 +40,8 @@ pub spec fn is_center(grid: Int, at: Spot) -> Bool {
   (at.x + grid) % 2 != 0 and (at.y + grid) % 2 != 0
 }
 
+pub spec fn is_cell(grid: Int, at: Spot) -> Bool { is_center(grid, at) and is_on_sheet(grid, at) }
+
 // Where the folds carry the paper that started at `home`.
 pub spec fn landing(folds: [Fold], home: Spot) -> Spot {
   last = folds.last() else return home
@@ -107,6 +109,19 @@ pub proof fn base_is_outline(grid: Int, folds: [Fold], home: Spot) {
   if folds.size > 0 { base_is_outline(grid, folds[..folds.size - 1], home) }
 }
 
+pub proof fn layers_lie_on_base(grid: Int, folds: [Fold], at: Spot) {
+  about has_no_overhang(grid, folds), thickness(grid, folds, at)
+
+  require has_no_overhang(grid, folds), thickness(grid, folds, at) > 0
+
+  claim is_on_base(grid, folds, at)
+}
+
+pub proof fn earlier_folds_have_no_overhang(grid: Int, folds: [Fold], count: Int) {
+  require has_no_overhang(grid, folds), 0 <= count <= folds.size
+  claim has_no_overhang(grid, folds[..count])
+}
+
 pub proof fn reflection_swaps_sides(fold: Fold, at: Spot) {
   about reflected(fold, at)
   claim beyond(fold, reflected(fold, at)) == -beyond(fold, at)
@@ -123,6 +138,9 @@ pub proof fn clear_means_flat(grid: Int, folds: [Fold], home: Spot) {
 }
 
 pub proof fn centers_reflect_to_centers(grid: Int, fold: Fold, at: Spot) {
+  about follows_grid(grid, fold), reflected(fold, at)
+
   require follows_grid(grid, fold), is_center(grid, at)
+
   claim is_center(grid, reflected(fold, at))
 }

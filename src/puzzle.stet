@@ -3,8 +3,8 @@ part proofs/puzzle
 
 import ./geometry { Fold, Point }
 import ./physics {
-  Spot, beyond, centers_reflect_to_centers, clear_means_flat, has_no_overhang, is_center, is_site,
-  is_clear, is_creased, is_on_rim, is_on_sheet, landing, reflected, spot, thickness,
+  Spot, beyond, centers_reflect_to_centers, clear_means_flat, has_no_overhang, is_cell, is_center,
+  is_site, is_clear, is_creased, is_on_rim, is_on_sheet, landing, reflected, spot, thickness,
 }
 import ./stack { Stack }
 
@@ -63,7 +63,7 @@ pub fn Puzzle.layers_punched(self) -> Int {
 // can be seen in it.
 pub fn Puzzle.opened(self) -> Puzzle {
   require @fold_count() > 0
-  claim result.fold_count() == @fold_count() - 1
+  claim result.stack.grid == @stack.grid and result.fold_count() == @fold_count() - 1
   claim every home: Spot { is_pierced(result, home) == is_pierced(self, home) }
   claim punched_thickness(result) == punched_thickness(self)
 
@@ -78,7 +78,7 @@ pub fn Puzzle.opened(self) -> Puzzle {
 
 // Opens folds, from the last one back, until only `count` are left.
 pub fn Puzzle.opened_to(self, count: Size) -> Puzzle {
-  claim result.fold_count() == min(count, @fold_count())
+  claim result.stack.grid == @stack.grid and result.fold_count() == min(count, @fold_count())
   claim every home: Spot { is_pierced(result, home) == is_pierced(self, home) }
   claim punched_thickness(result) == punched_thickness(self)
 
@@ -89,6 +89,7 @@ pub fn Puzzle.opened_to(self, count: Size) -> Puzzle {
 pub fn Puzzle.holes(self) -> Set<Point> {
   claim every point: Point { result.has(point) == is_pierced(self, spot(point)) }
   claim result.size == punched_thickness(self)
+  claim every hole in result { is_cell(@stack.grid, spot(hole)) }
 
   Set.of(@opened_to(0).punches)
 }

@@ -2,9 +2,10 @@
 import random { Rng }
 import ./geometry { Point }
 import ./mistakes { Choice, Mistake, is_explained }
+import ./patterns { Pattern, are_in_cells, pattern }
 import ./physics { spot }
 import ./puzzle { Puzzle, is_pierced, is_tidy, punched_thickness }
-import ./tricks { Pattern, Tally, choice_count, pattern }
+import ./tricks { Tally, choice_count }
 
 // Whether these are just the holes that a real sheet would have.
 pub spec fn is_right(puzzle: Puzzle, holes: Set<Point>) -> Bool {
@@ -33,6 +34,7 @@ pub type Question {
   claim every at, choice in @choices { is_right(@puzzle, choice.holes) == (at == @answer) }
   claim every at, choice in @choices { choice.mistakes.is_empty() == (at == @answer) }
   claim every at, choice in @choices { at == @answer or is_explained(@puzzle, choice) }
+  claim every choice in @choices { are_in_cells(@puzzle.stack.grid, choice.holes) }
   // No two choices show the same holes.
   claim are_all_different(@choices)
   // There's a hole for each layer that was punched.
@@ -49,6 +51,7 @@ pub fn Question.of(puzzle: Puzzle, earlier: Tally, edit rng: Rng) -> Question? {
   var choices = List<Choice>()
   for proposal in propose_wrong_choices(puzzle, right, earlier, edit rng) {
     invariant every choice in choices { is_explained(puzzle, choice) and choice.holes != right }
+    invariant every choice in choices { are_in_cells(puzzle.stack.grid, choice.holes) }
     invariant are_all_different(choices) and choices.size < choice_count
 
     is_new = proposal.holes != right and choices.all(choice => choice.holes != proposal.holes)
@@ -86,7 +89,9 @@ fn propose_wrong_choices(
   earlier: Tally,
   edit rng: Rng,
 ) -> List<Choice> {
+  proved require is_tidy(puzzle), are_in_cells(puzzle.stack.grid, right)
   claim every choice in result { is_explained(puzzle, choice) }
+  claim every choice in result { are_in_cells(puzzle.stack.grid, choice.holes) }
 
   wrong = mistakes.wrong_choices(puzzle)
   var lookalikes = List<Size>(), forgetful = List<Size>()

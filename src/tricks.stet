@@ -1,22 +1,9 @@
 // The tricks that pick a choice without looking at any fold, and how well they do.
 //
 // A trick scores each choice by one measure, and picks the highest or the lowest.
-import ./geometry { Point }
-import ./stack { Grid }
+import ./patterns { Pattern }
 
 pub const choice_count = 5
-
-// The holes of a choice, as a bit for each cell.
-pub type Pattern = u64
-
-pub fn pattern(grid: Grid, holes: Set<Point>) -> Pattern {
-  var bits: Pattern = 0
-  for hole in holes {
-    bits |= u64(1) << ((hole.y + grid) / 2 * grid + (hole.x + grid) / 2)
-  }
-
-  bits
-}
 
 // The tricks of the first three have to stay within a limit. The last is only worked against, since
 // a choice that forgets a fold always lies inside the right one.

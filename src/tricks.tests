@@ -1,9 +1,4 @@
-import ./stack { cell_centers }
-
-test "each cell has a bit of its own" {
-  grid = each(4..=8)
-  for at, center in cell_centers(grid) { expect pattern(grid, Set.of([center])) == u64(1) << at }
-}
+import ./patterns { Pattern }
 
 const sample: [Pattern; 5] = [0b00111, 0b00011, 0b01011, 0b10101, 0b11110]
 

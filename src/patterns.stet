@@ -1,0 +1,87 @@
+// The holes of a choice as a bit for each cell, which is quick to compare and to score.
+import ./geometry { Point }
+import ./physics { is_cell, spot }
+import ./stack { Grid }
+
+pub type Pattern = u64
+
+pub spec fn are_in_cells(grid: Int, holes: Set<Point>) -> Bool {
+  every hole in holes { is_cell(grid, spot(hole)) }
+}
+
+spec fn bit_of(grid: Int, cell: Point) -> Int {
+  opaque
+
+  (cell.y + grid) / 2 * grid + (cell.x + grid) / 2
+}
+
+// Whether a pattern has the bit of each of these holes, and no other.
+pub spec fn encodes(grid: Int, holes: Set<Point>, bits: Pattern) -> Bool {
+  are_in_cells(grid, holes) and every at in 0..64 {
+    has_bit(bits, at) == any hole in holes { bit_of(grid, hole) == at }
+  }
+}
+
+pub fn pattern(grid: Grid, holes: Set<Point>) -> Pattern {
+  proved require are_in_cells(grid, holes)
+  claim encodes(grid, holes, result)
+
+  var bits: Pattern = 0
+  for hole in holes {
+    invariant every at in 0..64 {
+      has_bit(bits, at) == any done in holes { not _rest.has(done) and bit_of(grid, done) == at }
+    }
+
+    proof cells_have_own_bits(grid, hole, hole)
+    proof set_bit_if(bits, bit_of(grid, hole), true)
+    bits |= u64(1) << ((hole.y + grid) / 2 * grid + (hole.x + grid) / 2)
+  }
+
+  bits
+}
+
+// Two choices have the same pattern just when they have the same holes.
+pub proof fn patterns_match_holes(
+  grid: Grid,
+  a: Set<Point>,
+  a_bits: Pattern,
+  b: Set<Point>,
+  b_bits: Pattern,
+) {
+  require encodes(grid, a, a_bits), encodes(grid, b, b_bits)
+  claim (a_bits == b_bits) == (a == b)
+
+  if a_bits == b_bits {
+    prove every hole in a { b.has(hole) } by {
+      bit_shows_hole(grid, a, a_bits, hole)
+      bit_shows_hole(grid, b, b_bits, hole)
+    }
+
+    prove every hole in b { a.has(hole) } by {
+      bit_shows_hole(grid, a, a_bits, hole)
+      bit_shows_hole(grid, b, b_bits, hole)
+    }
+  }
+
+  if a == b {
+    prove every at in 0..64 { has_bit(a_bits, at) == has_bit(b_bits, at) }
+  }
+}
+
+proof fn bit_shows_hole(grid: Grid, holes: Set<Point>, bits: Pattern, cell: Point) {
+  require encodes(grid, holes, bits), is_cell(grid, spot(cell))
+  claim has_bit(bits, bit_of(grid, cell)) == holes.has(cell)
+
+  cells_have_own_bits(grid, cell, cell)
+  prove every hole in holes {
+    if bit_of(grid, hole) == bit_of(grid, cell) { hole == cell }
+  } by {
+    cells_have_own_bits(grid, hole, cell)
+  }
+}
+
+proof fn cells_have_own_bits(grid: Grid, a: Point, b: Point) {
+  require is_cell(grid, spot(a)), is_cell(grid, spot(b))
+  claim 0 <= bit_of(grid, a) < 64 by { cases grid }
+  claim if bit_of(grid, a) == bit_of(grid, b) { a == b } by { cases grid }
+}
