@@ -173,6 +173,26 @@ pub fn Piece.extent(self, direction: Direction) -> Int {
   min(@limit(direction), meeting)
 }
 
+// A piece that isn't empty does go as far as its extent, across or up and down.
+pub proof fn extent_is_reached(piece: Piece, inside: Spot, direction: Direction, extent: Int) {
+  require is_inside_or_on(piece, inside), not direction.is_diagonal()
+  require extent == piece.extent(direction)
+  claim any at: Spot {
+    is_inside_or_on(piece, at) and along(at, direction) == extent
+  }
+
+  // It's as far to one side as the limits on that side allow.
+  aside = min(
+    piece.limit(direction.turned(2)),
+    min(piece.limit(direction.turned(1)) - extent, piece.limit(direction.turned(3)) + extent),
+  )
+  step = direction.step()
+  furthest = Spot { x: extent * step.x - aside * step.y, y: extent * step.y + aside * step.x }
+  prove is_inside_or_on(piece, furthest) and along(furthest, direction) == extent by {
+    cases direction
+  }
+}
+
 // Whether all of another piece lies on this one.
 pub fn Piece.covers(self, other: Piece) -> Bool {
   claim every at: Spot {

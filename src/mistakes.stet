@@ -1,12 +1,12 @@
 // The mistakes that a candidate can make while unfolding, and the holes that each one leads to.
-import ./geometry { Direction, Fold, Piece, Point }
+import ./geometry { Direction, Fold, Point }
 import ./patterns { are_in_cells, pattern }
 import ./physics {
   Spot, centers_reflect_to_centers, earlier_folds_have_no_overhang, follows_grid, has_no_overhang,
-  is_cell, is_site, layers_lie_on_base, reflected, spot, thickness,
+  is_cell, is_middle_line, is_site, layers_lie_on_base, reflected, spot, thickness,
 }
 import ./puzzle { Puzzle, is_tidy }
-import ./stack { Stack }
+import ./stack { Stack, is_first_name }
 
 // What goes wrong with one fold: its holes aren't mirrored at all, or are mirrored in another line.
 pub type Slip = forgot | mirrored_in(Fold)
@@ -37,20 +37,57 @@ spec fn is_imagined(puzzle: Puzzle, mistakes: [Mistake], count: Size, at: Spot) 
     and thickness(puzzle.stack.grid, folds[..count], reflected(folds[count], original)) > 0
 }
 
+spec fn is_same_line(a: Fold, b: Fold) -> Bool {
+  a == b or (a.offset == -b.offset and (Int(a.flap) - Int(b.flap)).abs() == 4)
+}
+
+// Whether a mistake forgets one of the folds, or takes another line for its crease. That line goes
+// through the middle of the paper as it was before the fold.
+spec fn is_plausible(puzzle: Puzzle, mistake: Mistake) -> Bool {
+  folds = puzzle.stack.folds
+  if mistake.step >= folds.size { return false }
+  :mirrored_in(line) = mistake.slip else return true
+  is_first_name(line)
+    and is_middle_line(puzzle.stack.grid, folds[..mistake.step], line)
+    and not is_same_line(line, folds[mistake.step])
+}
+
+// Whether each hole that's wrongly mirrored at this step lands in a free cell that could be
+// punched.
+spec fn has_room(puzzle: Puzzle, mistakes: [Mistake], step: Size) -> Bool {
+  require step < puzzle.stack.folds.size
+
+  some(:mirrored_in(line)) = slip_at(mistakes, step) else return true
+  (grid, folds) = (puzzle.stack.grid, puzzle.stack.folds)
+  every at: Spot {
+    if is_imagined(puzzle, mistakes, step + 1, reflected(line, at))
+        and thickness(grid, folds[..step], reflected(folds[step], reflected(line, at))) > 0 {
+      is_site(grid, folds[..step], at) and not is_imagined(puzzle, mistakes, step + 1, at)
+    }
+  }
+}
+
+spec fn is_possible(puzzle: Puzzle, mistakes: [Mistake]) -> Bool {
+  every step in 0..puzzle.stack.folds.size { has_room(puzzle, mistakes, step) }
+}
+
 // Whether this is one mistake, or two on different folds in the order of unfolding.
-spec fn is_one_or_two(mistakes: [Mistake], fold_count: Int) -> Bool {
+spec fn is_one_or_two(puzzle: Puzzle, mistakes: [Mistake]) -> Bool {
   match mistakes {
-    [only] => only.step < fold_count
-    [first, second] => second.step < first.step < fold_count
+    [only] => is_plausible(puzzle, only)
+    [first, second] =>
+      is_plausible(puzzle, first) and is_plausible(puzzle, second) and second.step < first.step
     else => false
   }
 }
 
-// Whether a choice shows just the holes that its mistakes lead to.
+// Whether someone could make a choice's mistakes, and it shows just the holes that they lead to.
 pub spec fn is_explained(puzzle: Puzzle, choice: Choice) -> Bool {
-  is_one_or_two(choice.mistakes, puzzle.fold_count()) and every point: Point {
-    choice.holes.has(point) == is_imagined(puzzle, choice.mistakes, 0, spot(point))
-  }
+  is_one_or_two(puzzle, choice.mistakes)
+    and is_possible(puzzle, choice.mistakes)
+    and every point: Point {
+      choice.holes.has(point) == is_imagined(puzzle, choice.mistakes, 0, spot(point))
+    }
 }
 
 spec fn has_hole(holes: [Point], at: Spot) -> Bool {
@@ -103,7 +140,7 @@ pub fn wrong_choices(puzzle: Puzzle) -> List<Choice> {
 // Returns each mistake by itself, and then each pair. That order keeps the key from giving two
 // mistakes where one would do.
 fn Unfolder.attempts(self) -> List<List<Mistake>> {
-  claim every mistakes in result { is_one_or_two(mistakes, @puzzle.fold_count()) }
+  claim every mistakes in result { is_one_or_two(@puzzle, mistakes) }
 
   candidates = @candidates()
   var attempts: List<List<Mistake>> = candidates.map(mistake => [mistake])
@@ -118,12 +155,13 @@ fn Unfolder.attempts(self) -> List<List<Mistake>> {
 
 // Returns the mistakes to try. Some of them may turn out to be impossible, or harmless.
 fn Unfolder.candidates(self) -> List<Mistake> {
-  claim every mistake in result { mistake.step < @puzzle.fold_count() }
+  claim every mistake in result { is_plausible(@puzzle, mistake) }
 
   var mistakes = List<Mistake>()
   for step, fold in @puzzle.stack.folds {
+    proof earlier_folds_have_no_overhang(@puzzle.stack.grid, @puzzle.stack.folds, step)
     mistakes.push(Mistake { step, slip: :forgot })
-    for line in middle_lines(@papers[step].base()) {
+    for line in @papers[step].middle_lines() {
       if line != fold and line != fold.reversed() {
         mistakes.push(Mistake { step, slip: :mirrored_in(line) })
       }
@@ -133,19 +171,9 @@ fn Unfolder.candidates(self) -> List<Mistake> {
   mistakes
 }
 
-// Returns the vertical, horizontal and diagonal lines through the middle of a shape's bounding box.
-fn middle_lines(shape: Piece) -> List<Fold> {
-  corners = shape.corners()
-  xs = corners.map(corner => corner.x).sorted()
-  ys = corners.map(corner => corner.y).sorted()
-  twice_middle = Point { x: xs[0] + xs[xs.size - 1], y: ys[0] + ys[ys.size - 1] }
-  Direction.all[..4]
-    .filter(flap => twice_middle.reach(flap) % 2 == 0)
-    .map(flap => Fold { flap, offset: twice_middle.reach(flap) / 2 })
-}
-
 // Unfolds the whole sheet with these mistakes. Returns none if one of them is impossible.
 fn Unfolder.choice(self, mistakes: [Mistake]) -> Choice? {
+  claim (result is not none) == is_possible(@puzzle, mistakes)
   claim if result is some(choice) {
     choice.mistakes == mistakes and every point: Point {
       choice.holes.has(point) == is_imagined(@puzzle, mistakes, 0, spot(point))
@@ -160,6 +188,7 @@ fn Unfolder.choice(self, mistakes: [Mistake]) -> Choice? {
       has_hole(holes, at) == is_imagined(@puzzle, mistakes, step, at)
     }
 
+    invariant every later in step..@puzzle.stack.folds.size { has_room(@puzzle, mistakes, later) }
     invariant every hole in holes { is_cell(@puzzle.stack.grid, spot(hole)) }
 
     paper = @papers[step]
@@ -172,7 +201,9 @@ fn Unfolder.choice(self, mistakes: [Mistake]) -> Choice? {
       some(:forgot) => {}
       some(:mirrored_in(line)) => {
         copies = images(paper, fold, holes, line)
-        if not copies.all(image => is_free(paper, holes, image)) { return none }
+        fits = are_free(paper, holes, copies)
+        prove fits == has_room(@puzzle, mistakes, step)
+        if not fits { return none }
         holes.append(copies)
       }
     }
@@ -206,8 +237,15 @@ proof fn copies_are_in_cells(paper: Stack, fold: Fold, holes: [Point]) {
 }
 
 // Nobody imagines a new hole off the paper, on a crease, off the grid or on top of another.
-fn is_free(paper: Stack, holes: [Point], point: Point) -> Bool {
-  paper.can_punch(point) and not holes.has(point)
+fn are_free(paper: Stack, holes: [Point], copies: [Point]) -> Bool {
+  claim result == every at: Spot {
+    if has_hole(copies, at) {
+      is_site(paper.grid, paper.folds, at) and not has_hole(holes, at)
+    }
+  }
+
+  prove every point in copies { has_hole(copies, spot(point)) }
+  copies.all(point => paper.can_punch(point) and not holes.has(point))
 }
 
 // Explains the mistake for the key.

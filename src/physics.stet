@@ -99,6 +99,34 @@ pub spec fn has_no_overhang(grid: Int, folds: [Fold]) -> Bool {
   }
 }
 
+// Whether the base goes just this far in a direction.
+pub spec fn is_extent(grid: Int, folds: [Fold], direction: Direction, extent: Int) -> Bool {
+  (any at: Spot {
+    is_on_base(grid, folds, at) and along(at, direction) == extent
+  })
+    and every at: Spot {
+      if is_on_base(grid, folds, at) { along(at, direction) <= extent }
+    }
+}
+
+pub spec data Extents { left: Int, right: Int, up: Int, down: Int }
+
+pub spec fn are_extents(grid: Int, folds: [Fold], box: Extents) -> Bool {
+  is_extent(grid, folds, :left, box.left)
+    and is_extent(grid, folds, :right, box.right)
+    and is_extent(grid, folds, :up, box.up)
+    and is_extent(grid, folds, :down, box.down)
+}
+
+// Whether a line goes through the middle of the smallest upright box that holds the base.
+pub spec fn is_middle_line(grid: Int, folds: [Fold], line: Fold) -> Bool {
+  any box: Extents {
+    are_extents(grid, folds, box)
+      and 2 * line.offset
+        == along(Spot { x: box.right - box.left, y: box.down - box.up }, line.flap)
+  }
+}
+
 // Without an overhang, the base is the outline of the folded sheet: all the paper lands on it, and
 // there's paper all over it.
 pub proof fn base_is_outline(grid: Int, folds: [Fold], home: Spot) {

@@ -1,6 +1,9 @@
 // A square sheet after some folds, with every layer tracked.
-import ./geometry { Fold, Piece, Point, is_inside, is_inside_or_on }
-import ./physics { Spot, beyond, follows_grid, is_clear, is_site, reflected, spot, thickness }
+import ./geometry { Direction, Fold, Piece, Point, extent_is_reached, is_inside, is_inside_or_on }
+import ./physics {
+  Extents, Spot, are_extents, base_is_outline, has_no_overhang, is_extent, is_middle_line, landing,
+  beyond, follows_grid, is_clear, is_on_base, is_site, reflected, spot, thickness,
+}
 
 // The number of cells along each side of the sheet. A smaller grid has too few ways to fold, and a
 // larger one is hard to read in print.
@@ -37,8 +40,10 @@ pub type Stack {
   claim every fold in @folds { follows_grid(@grid, fold) }
   // The layers are where real paper would be, and none of its creases or edges is lost.
   claim every at: Spot { depth(@layers, at) == thickness(@grid, @folds, at) }
+  claim every at: Spot { has_no_edge(@layers, at) == is_clear(@grid, @folds, at) }
+  claim @layers.size > 0
   claim every at: Spot {
-    if has_no_edge(@layers, at) { is_clear(@grid, @folds, at) }
+    is_inside_or_on(@layers[0].piece, at) == is_on_base(@grid, @folds, at)
   }
 
 pub fn Stack.flat(grid: Grid) -> Stack {
@@ -84,19 +89,11 @@ pub fn Stack.folded(take self, fold: Fold) -> Stack {
 
   // Every old edge is kept, and wherever the crease crosses paper it makes a new one.
   prove every at: Spot {
-    if has_no_edge(staying + flaps.reversed(), at) { is_clear(@grid, @folds + [fold], at) }
+    has_no_edge(staying + flaps.reversed(), at) == is_clear(@grid, @folds + [fold], at)
   } by {
-    if beyond(fold, at) <= 0 {
-      prove every i in 0..@layers.size { is_off_edge(@layers[i].piece, at) }
-    }
-
-    if beyond(fold, at) < 0 {
-      prove every i in 0..@layers.size { is_off_edge(@layers[i].piece, reflected(fold, at)) }
-    }
-
-    if beyond(fold, at) == 0 {
-      prove every i in 0..@layers.size { not is_inside(@layers[i].piece, at) }
-    }
+    edges_of_both(staying, flaps, at)
+    edges_of_half(fold, staying, at, @layers, at)
+    edges_of_half(fold, flaps, at, @layers, reflected(fold, at))
   }
 
   // The flap turns over as one, so what was its top layer lands first.
@@ -111,6 +108,24 @@ proof fn same_depth(a: [Layer], in_a: Spot, b: [Layer], in_b: Spot) {
   if a.size > 0 { same_depth(a[..a.size - 1], in_a, b[..b.size - 1], in_b) }
 }
 
+proof fn edges_of_both(a: [Layer], b: [Layer], at: Spot) {
+  claim has_no_edge(a + b.reversed(), at) == (has_no_edge(a, at) and has_no_edge(b, at))
+}
+
+// `half` is what stayed of each layer, or what was lifted, and its paper at `at` was at `source`.
+proof fn edges_of_half(fold: Fold, half: [Layer], at: Spot, layers: [Layer], source: Spot) {
+  require half.size == layers.size
+  require every i in 0..half.size {
+    is_inside(half[i].piece, at) == (beyond(fold, at) < 0 and is_inside(layers[i].piece, source))
+      and is_inside_or_on(half[i].piece, at)
+        == (beyond(fold, at) <= 0 and is_inside_or_on(layers[i].piece, source))
+  }
+
+  claim has_no_edge(half, at)
+    == (beyond(fold, at) > 0
+      or (has_no_edge(layers, source) and (beyond(fold, at) < 0 or depth(layers, source) == 0)))
+}
+
 // Returns the stack as it was when only the first `count` folds had been made.
 pub fn Stack.rewound(self, count: Size) -> Stack {
   require count <= @folds.size
@@ -121,7 +136,44 @@ pub fn Stack.rewound(self, count: Size) -> Stack {
 
 // Returns the part of the sheet that no fold has lifted. Unless a flap overhangs, that's the
 // outline of the whole stack.
-pub fn Stack.base(self) -> Piece { @layers[0].piece }
+pub fn Stack.base(self) -> Piece {
+  claim every at: Spot { is_inside_or_on(result, at) == is_on_base(@grid, @folds, at) }
+
+  @layers[0].piece
+}
+
+// Returns how far the base goes, across or up and down.
+fn Stack.extent(self, direction: Direction) -> Int {
+  proved require has_no_overhang(@grid, @folds), not direction.is_diagonal()
+  claim is_extent(@grid, @folds, direction, result)
+
+  extent = @base().extent(direction)
+  proof base_is_outline(@grid, @folds, Spot { x: 0, y: 0 })
+  proof extent_is_reached(@base(), landing(@folds, Spot { x: 0, y: 0 }), direction, extent)
+  extent
+}
+
+// A line is the crease of two folds, which lift opposite sides. This picks one of the two.
+pub spec fn is_first_name(line: Fold) -> Bool { Int(line.flap) < 4 }
+
+// Returns the vertical, horizontal and diagonal lines through the middle of the paper.
+pub fn Stack.middle_lines(self) -> List<Fold> {
+  proved require has_no_overhang(@grid, @folds)
+  claim every line: Fold {
+    result.has(line) == (is_first_name(line) and is_middle_line(@grid, @folds, line))
+  }
+
+  (left, right, up, down) = (@extent(:left), @extent(:right), @extent(:up), @extent(:down))
+  prove are_extents(@grid, @folds, Extents { left, right, up, down })
+  prove every box: Extents {
+    if are_extents(@grid, @folds, box) { box == Extents { left, right, up, down } }
+  }
+
+  twice_middle = Point { x: right - left, y: down - up }
+  Direction.all[..4]
+    .filter(flap => twice_middle.reach(flap) % 2 == 0)
+    .map(flap => Fold { flap, offset: twice_middle.reach(flap) / 2 })
+}
 
 // Counts the layers that a punch at this point would go through.
 pub fn Stack.layers_at(self, point: Point) -> Int {
@@ -133,7 +185,7 @@ pub fn Stack.layers_at(self, point: Point) -> Int {
 // Whether this is the center of a cell, there's paper at it, and no layer has a crease or an edge
 // there.
 pub fn Stack.can_punch(self, point: Point) -> Bool {
-  claim if result { is_site(@grid, @folds, spot(point)) }
+  claim result == is_site(@grid, @folds, spot(point))
 
   (point.x + @grid) % 2 != 0
     and (point.y + @grid) % 2 != 0
