@@ -1,11 +1,13 @@
 // The mistakes that a candidate can make while unfolding, and the holes that each one leads to.
+part proofs/mistakes
+
 import ./geometry { Direction, Fold, Point }
-import ./patterns { are_in_cells, pattern }
+import ./patterns { PatternSet, are_in_cells, includes }
 import ./physics {
   Spot, centers_reflect_to_centers, earlier_folds_have_no_overhang, follows_grid, has_no_overhang,
   is_cell, is_middle_line, is_site, layers_lie_on_base, reflected, spot, thickness,
 }
-import ./puzzle { Puzzle, is_tidy }
+import ./puzzle { Puzzle, is_right, is_tidy, one_set_is_right }
 import ./stack { Stack, is_first_name }
 
 // What goes wrong with one fold: its holes aren't mirrored at all, or are mirrored in another line.
@@ -83,11 +85,41 @@ spec fn is_one_or_two(puzzle: Puzzle, mistakes: [Mistake]) -> Bool {
 
 // Whether someone could make a choice's mistakes, and it shows just the holes that they lead to.
 pub spec fn is_explained(puzzle: Puzzle, choice: Choice) -> Bool {
+  opaque
+
   is_one_or_two(puzzle, choice.mistakes)
     and is_possible(puzzle, choice.mistakes)
     and every point: Point {
       choice.holes.has(point) == is_imagined(puzzle, choice.mistakes, 0, spot(point))
     }
+}
+
+pub spec fn is_wrong_choice(puzzle: Puzzle, choice: Choice) -> Bool {
+  is_explained(puzzle, choice)
+    and not is_right(puzzle, choice.holes)
+    and are_in_cells(puzzle.stack.grid, choice.holes)
+}
+
+// Whether a choice has two mistakes only if no single one leads to the same holes.
+pub spec fn has_fewest_mistakes(puzzle: Puzzle, choice: Choice) -> Bool {
+  every other: Choice {
+    if is_explained(puzzle, other) and other.holes == choice.holes {
+      choice.mistakes.size <= other.mistakes.size
+    }
+  }
+}
+
+pub spec fn are_all_different(choices: [Choice]) -> Bool {
+  every i, a in choices {
+    every j, b in choices { i == j or a.holes != b.holes }
+  }
+}
+
+// Whether one of the choices has the same holes, with no more mistakes.
+pub spec fn is_among(other: Choice, choices: [Choice]) -> Bool {
+  any choice in choices {
+    choice.holes == other.holes and choice.mistakes.size <= other.mistakes.size
+  }
 }
 
 spec fn has_hole(holes: [Point], at: Spot) -> Bool {
@@ -124,51 +156,118 @@ fn Unfolder.new(puzzle: Puzzle) -> Unfolder {
 // are several ways to reach one, it has the first that was tried.
 pub fn wrong_choices(puzzle: Puzzle) -> List<Choice> {
   proved require is_tidy(puzzle)
-  claim every choice in result { is_explained(puzzle, choice) }
-  claim every choice in result { are_in_cells(puzzle.stack.grid, choice.holes) }
-
-  unfolder = Unfolder.new(puzzle)
-  var seen = Set.of([pattern(puzzle.stack.grid, puzzle.holes())]), wrong = List<Choice>()
-  for mistakes in unfolder.attempts() {
-    choice = unfolder.choice(mistakes) else continue
-    if seen.add(pattern(puzzle.stack.grid, choice.holes)) { wrong.push(choice) }
+  claim every choice in result { is_wrong_choice(puzzle, choice) }
+  claim are_all_different(result)
+  claim every other: Choice {
+    if is_explained(puzzle, other) and not is_right(puzzle, other.holes) { is_among(other, result) }
   }
 
+  claim every choice in result { has_fewest_mistakes(puzzle, choice) }
+
+  unfolder = Unfolder.new(puzzle)
+  (right, attempts) = (puzzle.holes(), unfolder.attempts())
+  var seen = PatternSet.new(puzzle.stack.grid), wrong = List<Choice>()
+  _ = seen.add(right)
+  proof one_set_is_right(puzzle, right)
+  for at, mistakes in attempts {
+    invariant seen.grid == puzzle.stack.grid
+    invariant every holes: Set<Point> {
+      includes(seen, holes) == (holes == right or any choice in wrong { choice.holes == holes })
+    }
+
+    invariant every choice in wrong { is_wrong_choice(puzzle, choice) }
+    invariant are_all_different(wrong)
+    invariant every choice in wrong { attempts[..at].has(choice.mistakes) }
+    invariant every other: Choice {
+      if attempts[..at].has(other.mistakes)
+          and is_explained(puzzle, other)
+          and other.holes != right {
+        is_among(other, wrong)
+      }
+    }
+
+    choice = unfolder.choice(mistakes) else continue
+    prove every other: Choice {
+      if other.mistakes == mistakes and is_explained(puzzle, other) { other.holes == choice.holes }
+    } by {
+      same_mistakes_same_holes(puzzle, other, choice)
+    }
+
+    prove every earlier in wrong { earlier.mistakes.size <= mistakes.size }
+    if seen.add(choice.holes) { wrong.push(choice) }
+  }
+
+  proof first_ways_are_shortest(puzzle, wrong)
   wrong
 }
 
 // Returns each mistake by itself, and then each pair. That order keeps the key from giving two
 // mistakes where one would do.
 fn Unfolder.attempts(self) -> List<List<Mistake>> {
-  claim every mistakes in result { is_one_or_two(@puzzle, mistakes) }
-
-  candidates = @candidates()
-  var attempts: List<List<Mistake>> = candidates.map(mistake => [mistake])
-  for first in candidates {
-    for second in candidates {
-      if second.step < first.step { attempts.push([first, second]) }
-    }
+  claim every mistakes: List<Mistake> { result.has(mistakes) == is_one_or_two(@puzzle, mistakes) }
+  claim every j in 0..result.size {
+    every i in 0..j { result[i].size <= result[j].size }
   }
 
-  attempts
+  candidates = @candidates()
+  singles: List<List<Mistake>> = candidates.map(mistake => [mistake])
+  singles + pairs_of(candidates)
+}
+
+fn pairs_of(candidates: [Mistake]) -> List<List<Mistake>> {
+  claim every pair: List<Mistake> {
+    result.has(pair)
+      == (pair is [first, second]
+        and candidates.has(first)
+        and candidates.has(second)
+        and second.step < first.step)
+  }
+
+  var pairs = List<List<Mistake>>()
+  for at, first in candidates {
+    invariant every pair: List<Mistake> {
+      pairs.has(pair)
+        == (pair is [a, b] and candidates[..at].has(a) and candidates.has(b) and b.step < a.step)
+    }
+
+    pairs.append(candidates
+      .filter(second => second.step < first.step)
+      .map(second => [first, second]))
+  }
+
+  pairs
 }
 
 // Returns the mistakes to try. Some of them may turn out to be impossible, or harmless.
 fn Unfolder.candidates(self) -> List<Mistake> {
-  claim every mistake in result { is_plausible(@puzzle, mistake) }
+  claim every mistake: Mistake { result.has(mistake) == is_plausible(@puzzle, mistake) }
 
   var mistakes = List<Mistake>()
-  for step, fold in @puzzle.stack.folds {
-    proof earlier_folds_have_no_overhang(@puzzle.stack.grid, @puzzle.stack.folds, step)
-    mistakes.push(Mistake { step, slip: :forgot })
-    for line in @papers[step].middle_lines() {
-      if line != fold and line != fold.reversed() {
-        mistakes.push(Mistake { step, slip: :mirrored_in(line) })
-      }
+  for step in 0..@papers.size {
+    invariant every mistake: Mistake {
+      mistakes.has(mistake) == (mistake.step < step and is_plausible(@puzzle, mistake))
     }
+
+    mistakes.append(@candidates_at(step))
   }
 
   mistakes
+}
+
+fn Unfolder.candidates_at(self, step: Size) -> List<Mistake> {
+  require step < @papers.size
+  claim every mistake: Mistake {
+    result.has(mistake) == (mistake.step == step and is_plausible(@puzzle, mistake))
+  }
+
+  proof earlier_folds_have_no_overhang(@puzzle.stack.grid, @puzzle.stack.folds, step)
+  fold = @puzzle.stack.folds[step]
+  lines = @papers[step].middle_lines().filter(line => line != fold and line != fold.reversed())
+  prove every line: Fold {
+    lines.has(line) == is_plausible(@puzzle, Mistake { step, slip: :mirrored_in(line) })
+  }
+
+  [Mistake { step, slip: :forgot }] + lines.map(line => Mistake { step, slip: :mirrored_in(line) })
 }
 
 // Unfolds the whole sheet with these mistakes. Returns none if one of them is impossible.
@@ -222,18 +321,6 @@ fn images(paper: Stack, fold: Fold, holes: [Point], line: Fold) -> List<Point> {
   }
 
   holes.filter(hole => paper.layers_at(fold.mirror(hole)) > 0).map(hole => line.mirror(hole))
-}
-
-proof fn copies_are_in_cells(paper: Stack, fold: Fold, holes: [Point]) {
-  require has_no_overhang(paper.grid, paper.folds), follows_grid(paper.grid, fold)
-  require every hole in holes { is_cell(paper.grid, spot(hole)) }
-  claim every at: Spot {
-    if has_hole(holes, reflected(fold, at)) and thickness(paper.grid, paper.folds, at) > 0 {
-      is_cell(paper.grid, at)
-    }
-  } by {
-    centers_reflect_to_centers(paper.grid, fold, reflected(fold, at))
-  }
 }
 
 // Nobody imagines a new hole off the paper, on a crease, off the grid or on top of another.

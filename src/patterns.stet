@@ -40,6 +40,43 @@ pub fn pattern(grid: Grid, holes: Set<Point>) -> Pattern {
   bits
 }
 
+// A set of sets of holes.
+pub type PatternSet { pub readonly grid: Grid, patterns: Set<Pattern> }
+
+pub spec fn includes(set: PatternSet, holes: Set<Point>) -> Bool {
+  opaque
+
+  any bits in set.patterns { encodes(set.grid, holes, bits) }
+}
+
+pub fn PatternSet.new(grid: Grid) -> PatternSet {
+  claim result.grid == grid and every holes: Set<Point> { not includes(result, holes) }
+
+  PatternSet { grid, patterns: Set() }
+}
+
+// Returns false if it had these holes already.
+pub fn PatternSet.add(edit self, holes: Set<Point>) -> Bool {
+  proved require are_in_cells(@grid, holes)
+  claim @grid == old @grid and result == not includes(old self, holes)
+  claim every other: Set<Point> {
+    includes(self, other) == (other == holes or includes(old self, other))
+  }
+
+  bits = pattern(@grid, holes)
+  prove every other: Set<Point> { encodes(@grid, other, bits) == (other == holes) } by {
+    if encodes(@grid, other, bits) { patterns_match_holes(@grid, other, bits, holes, bits) }
+  }
+
+  prove every other in @patterns {
+    if encodes(@grid, holes, other) { other == bits }
+  } by {
+    patterns_match_holes(@grid, holes, other, holes, bits)
+  }
+
+  @patterns.add(bits)
+}
+
 // Two choices have the same pattern just when they have the same holes.
 pub proof fn patterns_match_holes(
   grid: Grid,

@@ -18,6 +18,16 @@ pub spec fn is_pierced(puzzle: Puzzle, home: Spot) -> Bool {
     and any punch in puzzle.punches { spot(punch) == landing(puzzle.stack.folds, home) }
 }
 
+// Whether these are just the holes that a real sheet would have.
+pub spec fn is_right(puzzle: Puzzle, holes: Set<Point>) -> Bool {
+  every point: Point { holes.has(point) == is_pierced(puzzle, spot(point)) }
+}
+
+pub proof fn one_set_is_right(puzzle: Puzzle, right: Set<Point>) {
+  require is_right(puzzle, right)
+  claim every other: Set<Point> { is_right(puzzle, other) == (other == right) }
+}
+
 pub spec fn punched_thickness(puzzle: Puzzle) -> Int {
   puzzle.punches.sum(punch => thickness(puzzle.stack.grid, puzzle.stack.folds, spot(punch)))
 }
@@ -87,7 +97,7 @@ pub fn Puzzle.opened_to(self, count: Size) -> Puzzle {
 
 // Returns the holes in the sheet once it's flat again.
 pub fn Puzzle.holes(self) -> Set<Point> {
-  claim every point: Point { result.has(point) == is_pierced(self, spot(point)) }
+  claim is_right(self, result)
   claim result.size == punched_thickness(self)
   claim every hole in result { is_cell(@stack.grid, spot(hole)) }
 

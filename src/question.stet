@@ -1,27 +1,10 @@
 // A puzzle with its choices: the right one, and wrong ones that each come from a mistake or two.
 import random { Rng }
 import ./geometry { Point }
-import ./mistakes { Choice, Mistake, is_explained }
+import ./mistakes { Choice, Mistake, are_all_different, has_fewest_mistakes, is_explained }
 import ./patterns { Pattern, are_in_cells, pattern }
-import ./physics { spot }
-import ./puzzle { Puzzle, is_pierced, is_tidy, punched_thickness }
+import ./puzzle { Puzzle, is_right, is_tidy, one_set_is_right, punched_thickness }
 import ./tricks { Tally, choice_count }
-
-// Whether these are just the holes that a real sheet would have.
-pub spec fn is_right(puzzle: Puzzle, holes: Set<Point>) -> Bool {
-  every point: Point { holes.has(point) == is_pierced(puzzle, spot(point)) }
-}
-
-proof fn others_are_wrong(puzzle: Puzzle, right: Set<Point>, other: Set<Point>) {
-  require is_right(puzzle, right), other != right
-  claim not is_right(puzzle, other)
-}
-
-pub spec fn are_all_different(choices: [Choice]) -> Bool {
-  every i, a in choices {
-    every j, b in choices { i == j or a.holes != b.holes }
-  }
-}
 
 pub type Question {
   pub readonly puzzle: Puzzle,
@@ -34,6 +17,7 @@ pub type Question {
   claim every at, choice in @choices { is_right(@puzzle, choice.holes) == (at == @answer) }
   claim every at, choice in @choices { choice.mistakes.is_empty() == (at == @answer) }
   claim every at, choice in @choices { at == @answer or is_explained(@puzzle, choice) }
+  claim every choice in @choices { has_fewest_mistakes(@puzzle, choice) }
   claim every choice in @choices { are_in_cells(@puzzle.stack.grid, choice.holes) }
   // No two choices show the same holes.
   claim are_all_different(@choices)
@@ -48,10 +32,12 @@ pub fn Question.of(puzzle: Puzzle, earlier: Tally, edit rng: Rng) -> Question? {
 
   if not needs_every_fold(puzzle) { return none }
   right = puzzle.holes()
+  proof one_set_is_right(puzzle, right)
   var choices = List<Choice>()
   for proposal in propose_wrong_choices(puzzle, right, earlier, edit rng) {
     invariant every choice in choices { is_explained(puzzle, choice) and choice.holes != right }
     invariant every choice in choices { are_in_cells(puzzle.stack.grid, choice.holes) }
+    invariant every choice in choices { has_fewest_mistakes(puzzle, choice) }
     invariant are_all_different(choices) and choices.size < choice_count
 
     is_new = proposal.holes != right and choices.all(choice => choice.holes != proposal.holes)
@@ -60,10 +46,6 @@ pub fn Question.of(puzzle: Puzzle, earlier: Tally, edit rng: Rng) -> Question? {
 
   if choices.size < choice_count - 1 { return none }
   rng.shuffle(edit choices)
-  prove every choice in choices { not is_right(puzzle, choice.holes) } by {
-    others_are_wrong(puzzle, right, choice.holes)
-  }
-
   answer = rng.below(choice_count)
   choices.insert(answer, Choice { holes: right, mistakes: [] })
   Question { puzzle, choices, answer }
@@ -90,7 +72,10 @@ fn propose_wrong_choices(
   edit rng: Rng,
 ) -> List<Choice> {
   proved require is_tidy(puzzle), are_in_cells(puzzle.stack.grid, right)
-  claim every choice in result { is_explained(puzzle, choice) }
+  claim every choice in result {
+    is_explained(puzzle, choice) and has_fewest_mistakes(puzzle, choice)
+  }
+
   claim every choice in result { are_in_cells(puzzle.stack.grid, choice.holes) }
 
   wrong = mistakes.wrong_choices(puzzle)
