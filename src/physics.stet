@@ -56,6 +56,11 @@ pub spec fn is_creased(folds: [Fold], home: Spot) -> Bool {
   is_creased(earlier, home) or beyond(last, landing(earlier, home)) == 0
 }
 
+// Whether the paper that started at `home` is on the flap of the fold at this position.
+pub spec fn is_lifted(folds: [Fold], step: Int, home: Spot) -> Bool {
+  0 <= step < folds.size and beyond(folds[step], landing(folds[..step], home)) > 0
+}
+
 // How many layers of paper lie at a place after the folds.
 pub spec fn thickness(grid: Int, folds: [Fold], at: Spot) -> Int {
   claim result >= 0
@@ -171,4 +176,21 @@ pub proof fn centers_reflect_to_centers(grid: Int, fold: Fold, at: Spot) {
   require follows_grid(grid, fold), is_center(grid, at)
 
   claim is_center(grid, reflected(fold, at))
+}
+
+// Wherever there's a layer, some paper of the flat sheet has landed.
+pub proof fn layers_come_from_sheet(grid: Int, folds: [Fold], at: Spot) {
+  require thickness(grid, folds, at) > 0
+  claim any home: Spot { is_on_sheet(grid, home) and landing(folds, home) == at }
+
+  if folds.last() is some(last) {
+    earlier = folds[..folds.size - 1]
+    source = if thickness(grid, earlier, at) > 0 { at } else { reflected(last, at) }
+    layers_come_from_sheet(grid, earlier, source)
+    prove every home: Spot {
+      if landing(earlier, home) == source { landing(folds, home) == at }
+    }
+  } else {
+    prove landing(folds, at) == at
+  }
 }

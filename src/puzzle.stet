@@ -4,7 +4,8 @@ part proofs/puzzle
 import ./geometry { Fold, Point }
 import ./physics {
   Spot, beyond, centers_reflect_to_centers, clear_means_flat, has_no_overhang, is_cell, is_center,
-  is_site, is_clear, is_creased, is_on_rim, is_on_sheet, landing, reflected, spot, thickness,
+  is_lifted, layers_come_from_sheet, is_site, is_clear, is_creased, is_on_rim, is_on_sheet, landing,
+  reflected, spot, thickness,
 }
 import ./stack { Stack }
 
@@ -43,6 +44,17 @@ pub spec fn is_tidy(puzzle: Puzzle) -> Bool {
   has_no_overhang(puzzle.stack.grid, puzzle.stack.folds)
 }
 
+// Whether a punch goes through the flap of the fold at this position.
+pub spec fn fold_matters(puzzle: Puzzle, step: Int) -> Bool {
+  any home: Spot {
+    is_pierced(puzzle, home) and is_lifted(puzzle.stack.folds, step, home)
+  }
+}
+
+pub spec fn every_fold_matters(puzzle: Puzzle) -> Bool {
+  every step in 0..puzzle.stack.folds.size { fold_matters(puzzle, step) }
+}
+
 // No punch goes through paper that any fold has bent, or through the rim of the sheet.
 pub proof fn no_crease_is_punched(puzzle: Puzzle, home: Spot) {
   require is_pierced(puzzle, home)
@@ -73,7 +85,7 @@ pub fn Puzzle.layers_punched(self) -> Int {
 // can be seen in it.
 pub fn Puzzle.opened(self) -> Puzzle {
   require @fold_count() > 0
-  claim result.stack.grid == @stack.grid and result.fold_count() == @fold_count() - 1
+  claim result.stack.grid == @stack.grid and result.stack.folds == @stack.folds[..@fold_count() - 1]
   claim every home: Spot { is_pierced(result, home) == is_pierced(self, home) }
   claim punched_thickness(result) == punched_thickness(self)
 
@@ -93,6 +105,24 @@ pub fn Puzzle.opened_to(self, count: Size) -> Puzzle {
   claim punched_thickness(result) == punched_thickness(self)
 
   if @fold_count() <= count { self } else { @opened().opened_to(count) }
+}
+
+// A fold whose flap no punch goes through is only decoration, and can be forgotten without harm.
+pub fn Puzzle.needs_every_fold(self) -> Bool {
+  claim result == every_fold_matters(self)
+
+  var opened = self
+  for step, fold in reverse @stack.folds {
+    invariant opened.stack.grid == @stack.grid and opened.stack.folds == @stack.folds[..step]
+    invariant every home: Spot { is_pierced(opened, home) == is_pierced(self, home) }
+    invariant every later in step..@stack.folds.size { fold_matters(self, later) }
+
+    opened = opened.opened()
+    proof flap_shows_its_holes(self, step, opened)
+    if not opened.punches.any(hole => fold.overshoot(hole) > 0) { return false }
+  }
+
+  true
 }
 
 // Returns the holes in the sheet once it's flat again.

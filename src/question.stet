@@ -3,7 +3,9 @@ import random { Rng }
 import ./geometry { Point }
 import ./mistakes { Choice, Mistake, are_all_different, has_fewest_mistakes, is_explained }
 import ./patterns { Pattern, are_in_cells, pattern }
-import ./puzzle { Puzzle, is_right, is_tidy, one_set_is_right, punched_thickness }
+import ./puzzle {
+  Puzzle, every_fold_matters, is_right, is_tidy, one_set_is_right, punched_thickness,
+}
 import ./tricks { Tally, choice_count }
 
 pub type Question {
@@ -11,7 +13,7 @@ pub type Question {
   pub readonly choices: List<Choice>,
   pub readonly answer: Size,  // The position of the right choice.
 }
-  claim is_tidy(@puzzle)
+  claim is_tidy(@puzzle) and every_fold_matters(@puzzle)
   claim @choices.size == choice_count and @answer < choice_count
   // Exactly one choice is right, and each of the others shows the holes that its mistakes lead to.
   claim every at, choice in @choices { is_right(@puzzle, choice.holes) == (at == @answer) }
@@ -30,7 +32,7 @@ pub fn Question.of(puzzle: Puzzle, earlier: Tally, edit rng: Rng) -> Question? {
   proved require is_tidy(puzzle)
   claim if result is some(question) { question.puzzle == puzzle }
 
-  if not needs_every_fold(puzzle) { return none }
+  if not puzzle.needs_every_fold() { return none }
   right = puzzle.holes()
   proof one_set_is_right(puzzle, right)
   var choices = List<Choice>()
@@ -49,18 +51,6 @@ pub fn Question.of(puzzle: Puzzle, earlier: Tally, edit rng: Rng) -> Question? {
   answer = rng.below(choice_count)
   choices.insert(answer, Choice { holes: right, mistakes: [] })
   Question { puzzle, choices, answer }
-}
-
-// A fold whose flap no punch goes through is only decoration, and can be forgotten without harm.
-fn needs_every_fold(puzzle: Puzzle) -> Bool {
-  var folded = puzzle
-  while folded.fold_count() > 0 {
-    opened = folded.opened()
-    if opened.punches.size == folded.punches.size { return false }
-    folded = opened
-  }
-
-  true
 }
 
 // Returns the four wrong choices that best hide the right one, given where it ranked in the earlier

@@ -168,6 +168,8 @@ def check_question(cells, asked, key, seen):
     assert not any(follow(folds, cell)[1] for cell in right), "a punch is on a crease"
     [radius] = {int(size) for size in re.findall(r' r="(.*?)"', asked)}
     assert all(is_clear_of_lines(punch_picture, punch, radius) for punch in punches), "a hole is cut"
+    for step, fold in enumerate(folds):
+        assert any(side(fold, follow(folds[:step], cell)[0]) > 0 for cell in right), "a fold is idle"
     assert seen.isdisjoint(all_orientations(folds, punches)), "the question is a repeat"
     seen.add((folds, punches))
 

@@ -92,3 +92,21 @@ proof fn same_paper_is_pierced(puzzle: Puzzle, images: [Point], holes: [Point], 
     clear_means_flat(puzzle.stack.grid, earlier_folds(puzzle), home)
   }
 }
+
+proof fn flap_shows_its_holes(puzzle: Puzzle, step: Size, opened: Puzzle) {
+  require step < puzzle.stack.folds.size
+  require opened.stack.grid == puzzle.stack.grid, opened.stack.folds == puzzle.stack.folds[..step]
+  require every home: Spot { is_pierced(opened, home) == is_pierced(puzzle, home) }
+  claim fold_matters(puzzle, step)
+    == any hole in opened.punches { beyond(puzzle.stack.folds[step], spot(hole)) > 0 }
+
+  if opened.punches.first_where(hole => beyond(puzzle.stack.folds[step], spot(hole)) > 0)
+      is some(hole) {
+    layers_come_from_sheet(opened.stack.grid, opened.stack.folds, spot(hole))
+    prove every home: Spot {
+      if is_on_sheet(opened.stack.grid, home) and landing(opened.stack.folds, home) == spot(hole) {
+        is_pierced(opened, home) and is_lifted(puzzle.stack.folds, step, home)
+      }
+    }
+  }
+}
