@@ -5,9 +5,13 @@ import ./geometry { Direction, Fold, Point }
 import ./patterns { PatternSet, are_in_cells, includes }
 import ./physics {
   Spot, centers_reflect_to_centers, earlier_folds_have_no_overhang, follows_grid, has_no_overhang,
+  base_is_outline, beyond, flat_paper_is_a_layer, is_on_base, landing, layers_stay_together,
   is_cell, is_middle_line, is_site, layers_lie_on_base, reflected, spot, thickness,
 }
-import ./puzzle { Puzzle, is_right, is_tidy, one_set_is_right }
+import ./puzzle {
+  Puzzle, fold_matters, is_pierced, no_crease_is_punched, punched_thickness, is_right, is_tidy,
+  one_set_is_right,
+}
 import ./stack { Stack, is_first_name }
 
 // What goes wrong with one fold: its holes aren't mirrored at all, or are mirrored in another line.
@@ -122,6 +126,32 @@ pub spec fn is_among(other: Choice, choices: [Choice]) -> Bool {
   }
 }
 
+pub spec fn only_forgets(choice: Choice) -> Bool {
+  choice.mistakes is [Mistake { slip: :forgot, .. }]
+}
+
+// Someone who makes no mistake imagines just the holes that a real sheet has.
+pub proof fn no_mistakes_is_right(puzzle: Puzzle, at: Spot) {
+  require is_tidy(puzzle)
+  claim is_imagined(puzzle, [], 0, at) == is_pierced(puzzle, at)
+
+  opening_shows_holes(puzzle, 0, at)
+}
+
+// Forgetting a fold leaves out some of the right holes, and adds none.
+pub proof fn forgetting_loses_holes(puzzle: Puzzle, choice: Choice, right: Set<Point>) {
+  require is_tidy(puzzle), is_right(puzzle, right)
+  require is_wrong_choice(puzzle, choice), only_forgets(choice)
+  claim right.has_all(choice.holes) and choice.holes.size < right.size
+
+  prove every hole in choice.holes { right.has(hole) } by {
+    forgetting_adds_nothing(puzzle, choice.mistakes[0].step, 0, spot(hole))
+    no_mistakes_is_right(puzzle, spot(hole))
+  }
+
+  prove choice.holes != right
+}
+
 spec fn has_hole(holes: [Point], at: Spot) -> Bool {
   any hole in holes { spot(hole) == at }
 }
@@ -163,6 +193,7 @@ pub fn wrong_choices(puzzle: Puzzle) -> List<Choice> {
   }
 
   claim every choice in result { has_fewest_mistakes(puzzle, choice) }
+  claim if fold_matters(puzzle, 0) { result.size > 0 and only_forgets(result[0]) }
 
   unfolder = Unfolder.new(puzzle)
   (right, attempts) = (puzzle.holes(), unfolder.attempts())
@@ -177,6 +208,7 @@ pub fn wrong_choices(puzzle: Puzzle) -> List<Choice> {
 
     invariant every choice in wrong { is_wrong_choice(puzzle, choice) }
     invariant are_all_different(wrong)
+    invariant if at > 0 and fold_matters(puzzle, 0) { wrong.size > 0 and only_forgets(wrong[0]) }
     invariant every choice in wrong { attempts[..at].has(choice.mistakes) }
     invariant every other: Choice {
       if attempts[..at].has(other.mistakes)
@@ -193,6 +225,10 @@ pub fn wrong_choices(puzzle: Puzzle) -> List<Choice> {
       same_mistakes_same_holes(puzzle, other, choice)
     }
 
+    prove if at == 0 and fold_matters(puzzle, 0) { choice.holes != right } by {
+      forgetting_first_fold_is_wrong(puzzle, choice)
+    }
+
     prove every earlier in wrong { earlier.mistakes.size <= mistakes.size }
     if seen.add(choice.holes) { wrong.push(choice) }
   }
@@ -207,6 +243,10 @@ fn Unfolder.attempts(self) -> List<List<Mistake>> {
   claim every mistakes: List<Mistake> { result.has(mistakes) == is_one_or_two(@puzzle, mistakes) }
   claim every j in 0..result.size {
     every i in 0..j { result[i].size <= result[j].size }
+  }
+
+  claim if @papers.size > 0 {
+    result.first() is some([first]) and first == forgot_first_fold
   }
 
   candidates = @candidates()
@@ -242,8 +282,11 @@ fn pairs_of(candidates: [Mistake]) -> List<List<Mistake>> {
 fn Unfolder.candidates(self) -> List<Mistake> {
   claim every mistake: Mistake { result.has(mistake) == is_plausible(@puzzle, mistake) }
 
+  claim if @papers.size > 0 { result.first() == forgot_first_fold }
+
   var mistakes = List<Mistake>()
   for step in 0..@papers.size {
+    invariant if step == 0 { mistakes.is_empty() } else { mistakes.first() == forgot_first_fold }
     invariant every mistake: Mistake {
       mistakes.has(mistake) == (mistake.step < step and is_plausible(@puzzle, mistake))
     }
@@ -256,6 +299,7 @@ fn Unfolder.candidates(self) -> List<Mistake> {
 
 fn Unfolder.candidates_at(self, step: Size) -> List<Mistake> {
   require step < @papers.size
+  claim result.first() == Mistake { step, slip: :forgot }
   claim every mistake: Mistake {
     result.has(mistake) == (mistake.step == step and is_plausible(@puzzle, mistake))
   }

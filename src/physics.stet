@@ -194,3 +194,22 @@ pub proof fn layers_come_from_sheet(grid: Int, folds: [Fold], at: Spot) {
     prove landing(folds, at) == at
   }
 }
+
+// Paper that's neither creased nor on the rim is a layer wherever it lands, after any of the folds.
+pub proof fn flat_paper_is_a_layer(grid: Int, folds: [Fold], count: Int, home: Spot) {
+  require is_on_sheet(grid, home), not is_on_rim(grid, home), not is_creased(folds, home)
+  require 0 <= count <= folds.size
+  claim thickness(grid, folds[..count], landing(folds[..count], home)) > 0
+
+  if folds.size > 0 {
+    flat_paper_is_a_layer(grid, folds[..folds.size - 1], min(count, folds.size - 1), home)
+  }
+}
+
+// Paper that one fold has brought together is never parted by a later one.
+pub proof fn layers_stay_together(folds: [Fold], count: Int, a: Spot, b: Spot) {
+  require 0 <= count <= folds.size, landing(folds[..count], a) == landing(folds[..count], b)
+  claim landing(folds, a) == landing(folds, b)
+
+  if count < folds.size { layers_stay_together(folds[..folds.size - 1], count, a, b) }
+}

@@ -111,15 +111,16 @@ pub fn Puzzle.opened_to(self, count: Size) -> Puzzle {
 pub fn Puzzle.needs_every_fold(self) -> Bool {
   claim result == every_fold_matters(self)
 
-  var opened = self
+  var folded = self
   for step, fold in reverse @stack.folds {
-    invariant opened.stack.grid == @stack.grid and opened.stack.folds == @stack.folds[..step]
-    invariant every home: Spot { is_pierced(opened, home) == is_pierced(self, home) }
+    invariant folded.stack.grid == @stack.grid and folded.stack.folds == @stack.folds[..step]
+    invariant every home: Spot { is_pierced(folded, home) == is_pierced(self, home) }
     invariant every later in step..@stack.folds.size { fold_matters(self, later) }
 
-    opened = opened.opened()
+    opened = folded.opened()
     proof flap_shows_its_holes(self, step, opened)
     if not opened.punches.any(hole => fold.overshoot(hole) > 0) { return false }
+    folded = opened
   }
 
   true
