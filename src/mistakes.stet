@@ -126,6 +126,17 @@ pub spec fn is_among(other: Choice, choices: [Choice]) -> Bool {
   }
 }
 
+// Whether the list has each wrong set of holes once, and nothing else.
+pub spec fn are_all_wrong_choices(puzzle: Puzzle, choices: [Choice]) -> Bool {
+  are_all_different(choices)
+    and (every choice in choices { is_wrong_choice(puzzle, choice) })
+    and every other: Choice {
+      if is_explained(puzzle, other) and not is_right(puzzle, other.holes) {
+        is_among(other, choices)
+      }
+    }
+}
+
 pub spec fn only_forgets(choice: Choice) -> Bool {
   choice.mistakes is [Mistake { slip: :forgot, .. }]
 }
@@ -186,12 +197,7 @@ fn Unfolder.new(puzzle: Puzzle) -> Unfolder {
 // are several ways to reach one, it has the first that was tried.
 pub fn wrong_choices(puzzle: Puzzle) -> List<Choice> {
   proved require is_tidy(puzzle)
-  claim every choice in result { is_wrong_choice(puzzle, choice) }
-  claim are_all_different(result)
-  claim every other: Choice {
-    if is_explained(puzzle, other) and not is_right(puzzle, other.holes) { is_among(other, result) }
-  }
-
+  claim are_all_wrong_choices(puzzle, result)
   claim every choice in result { has_fewest_mistakes(puzzle, choice) }
   claim if fold_matters(puzzle, 0) { result.size > 0 and only_forgets(result[0]) }
 

@@ -21,11 +21,7 @@ proof fn same_mistakes_same_holes(puzzle: Puzzle, a: Choice, b: Choice) {
 }
 
 proof fn first_ways_are_shortest(puzzle: Puzzle, wrong: [Choice]) {
-  require are_all_different(wrong), every choice in wrong { not is_right(puzzle, choice.holes) }
-  require every other: Choice {
-    if is_explained(puzzle, other) and not is_right(puzzle, other.holes) { is_among(other, wrong) }
-  }
-
+  require are_all_wrong_choices(puzzle, wrong)
   claim every choice in wrong { has_fewest_mistakes(puzzle, choice) }
 }
 
