@@ -1,5 +1,8 @@
 // The holes of a choice as a bit for each cell, which is quick to compare and to score.
+part proofs/patterns
+
 import ./geometry { Point }
+import ./guessing { holes_in_both, holes_in_just_one }
 import ./physics { is_cell, spot }
 import ./stack { Grid }
 
@@ -105,20 +108,27 @@ pub proof fn patterns_match_holes(
   }
 }
 
-proof fn bit_shows_hole(grid: Grid, holes: Set<Point>, bits: Pattern, cell: Point) {
-  require encodes(grid, holes, bits), is_cell(grid, spot(cell))
-  claim has_bit(bits, bit_of(grid, cell)) == holes.has(cell)
+// Counting the bits of patterns is the same as counting holes.
+pub proof fn bits_count_holes(
+  grid: Grid,
+  a: Set<Point>,
+  a_bits: Pattern,
+  b: Set<Point>,
+  b_bits: Pattern,
+) {
+  require encodes(grid, a, a_bits), encodes(grid, b, b_bits)
+  claim a_bits.count_ones() == a.size
+  claim (a_bits & b_bits).count_ones() == holes_in_both(a, b)
+  claim (a_bits ^ b_bits).count_ones() == holes_in_just_one(a, b)
 
-  cells_have_own_bits(grid, cell, cell)
-  prove every hole in holes {
-    if bit_of(grid, hole) == bit_of(grid, cell) { hole == cell }
-  } by {
-    cells_have_own_bits(grid, hole, cell)
-  }
-}
-
-proof fn cells_have_own_bits(grid: Grid, a: Point, b: Point) {
-  require is_cell(grid, spot(a)), is_cell(grid, spot(b))
-  claim 0 <= bit_of(grid, a) < 64 by { cases grid }
-  claim if bit_of(grid, a) == bit_of(grid, b) { a == b } by { cases grid }
+  shared_bits_count_holes(grid, a, a_bits, a, a_bits)
+  shared_bits_count_holes(grid, a, a_bits, b, b_bits)
+  shared_bits_count_holes(grid, b, b_bits, a, a_bits)
+  shared_bits_count_holes(grid, b, b_bits, b, b_bits)
+  differing_bits(a_bits, b_bits)
+  holes_are_shared_or_not(a, b)
+  holes_are_shared_or_not(b, a)
+  prove (a_bits & b_bits) == (b_bits & a_bits)
+    and (a_bits & a_bits) == a_bits
+    and (b_bits & b_bits) == b_bits
 }
