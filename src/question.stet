@@ -7,7 +7,7 @@ import ./mistakes {
   Choice, Mistake, are_all_different, are_all_wrong_choices, forgetting_loses_holes,
   has_fewest_mistakes, is_among, is_explained, is_wrong_choice, only_forgets,
 }
-import ./patterns { Pattern, are_in_cells, pattern }
+import ./patterns { Pattern, are_in_cells, encodes, pattern }
 import ./puzzle {
   Puzzle, every_fold_matters, is_right, is_tidy, one_set_is_right, punched_thickness,
 }
@@ -191,7 +191,14 @@ fn draw(
   }
 }
 
+pub spec fn with_folds(questions: [Question], count: Int) -> [Question] {
+  questions.filter(question => question.puzzle.stack.folds.size == count)
+}
+
 pub fn Question.patterns(self) -> List<Pattern> {
+  claim result.size == @choices.size
+  claim every at, choice in @choices { encodes(@puzzle.stack.grid, choice.holes, result[at]) }
+
   @choices.map(choice => pattern(@puzzle.stack.grid, choice.holes))
 }
 

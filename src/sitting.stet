@@ -1,11 +1,12 @@
 // The papers for one sitting, none of which repeats a question from any of them.
 import random { Rng }
+import ./guessing { resists_tricks }
 import ./puzzle { Puzzle, is_of_kind }
-import ./question { Question }
+import ./question { Question, with_folds }
 import ./repeats { History, is_repeat, remembers }
 import ./stack { Grid }
 import ./supply { Supply, deals_kind }
-import ./tricks { Tally }
+import ./tricks { Tally, reward_a_trick }
 
 pub type Count = Int where it >= 1
 
@@ -49,21 +50,25 @@ pub spec fn has_no_repeat(questions: [Question]) -> Bool {
   }
 }
 
-// Whether a trick gets over 30% where none may, which is in a long run on a large grid. The run is
-// judged as a whole, and so is each number of folds above one, since a candidate can tell them
-// apart.
-fn is_guessable(grid: Grid, questions: [Question]) -> Bool {
-  if grid < 6 or questions.size < 1000 { return false }
-  var whole = Tally.new(), parts = Map<Size, Tally>()
-  for question in questions {
-    (choices, fold_count) = (question.patterns(), question.puzzle.fold_count())
-    whole.add(choices, question.answer)
-    if fold_count > 1 {
-      parts.get_or_insert(fold_count, Tally.new()).add(choices, question.answer)
-    }
-  }
+// No trick may get over 30% of a long run on a large grid, unless all its questions have one fold.
+// The run is judged as a whole, and so is each number of folds above one, since a candidate can
+// tell them apart.
+spec fn keeps_guessing_limit(grid: Int, questions: [Question]) -> Bool {
+  is_covered = grid >= 6
+    and questions.size >= 1000
+    and any question in questions { question.puzzle.stack.folds.size > 1 }
+  if not is_covered { return true }
+  resists_tricks(questions)
+    and every count in 2..=4 { resists_tricks(with_folds(questions, count)) }
+}
 
-  parts.any((_, tally) => tally.rewards_a_trick() or whole.rewards_a_trick())
+fn is_guessable(grid: Grid, questions: [Question]) -> Bool {
+  claim result == not keeps_guessing_limit(grid, questions)
+
+  if grid < 6 or questions.size < 1000 { return false }
+  if questions.all(question => question.puzzle.fold_count() <= 1) { return false }
+  if reward_a_trick(questions, none) { return true }
+  [2, 3, 4].any(count => reward_a_trick(questions, count))
 }
 
 pub type Sitting {
@@ -75,7 +80,7 @@ pub type Sitting {
   questions: List<Question>,
 }
   claim has_no_repeat(@questions)
-  claim not is_guessable(@request.grid, @questions)
+  claim keeps_guessing_limit(@request.grid, @questions)
   claim @questions.size == @request.paper_count * @request.questions_per_paper
   claim every at, question in @questions {
     is_as_asked(@request, at % @request.questions_per_paper, question)
@@ -109,7 +114,7 @@ pub fn Sitting.compose(request: Request, seed: Int) -> Sitting {
       fail TooFewQuestions { fold_count, available }
     }
 
-    tally.add(question.patterns(), question.answer)
+    tally.record(question)
     history.add(question.puzzle)
     questions.push(question)
   }

@@ -1,7 +1,15 @@
 // The tricks that pick a choice without looking at any fold, and how well they do.
 //
 // A trick scores each choice by one measure, and picks the highest or the lowest.
-import ./patterns { Pattern }
+part proofs/tricks
+
+import ./guessing {
+  Score, Trick, holes_in_both, holes_in_just_one, resists_tricks, score_of, sixtieths_for, winnings,
+}
+import ./mistakes { Choice }
+import ./patterns { Pattern, bits_count_holes, encodes }
+import ./question { Question, with_folds }
+import ./stack { Grid }
 
 pub const choice_count = 5
 
@@ -26,35 +34,108 @@ fn Measure.score(self, choices: [Pattern], at: Size) -> Int {
   }
 }
 
+fn Measure.scores(self, choices: [Pattern]) -> [Int; choice_count] {
+  require choices.size == choice_count
+
+  var scores = [0; choice_count]
+  for at in 0..choice_count { scores[at] = @score(choices, at) }
+  scores
+}
+
 // What a question is worth. Any number of tied choices can share it evenly.
 const full_marks = 60
 
 // Where the right choices of some questions ranked among their wrong ones.
 pub type Tally {
-  question_count: Int,
+  question_count: Size,
   // For each measure, the marks for always picking the lowest score, the next lowest, and so on.
   marks: [[Int; choice_count]; measure_count],
 }
 
+// Whether a tally has what each trick gets for these questions.
+spec fn is_tally_of(tally: Tally, questions: [Question]) -> Bool {
+  tally.question_count == questions.size and every trick: Trick {
+    marks_won(tally, trick) == questions.sum(question => winnings(trick, question))
+  }
+}
+
 pub fn Tally.new() -> Tally {
+  claim is_tally_of(result, [])
+
   Tally { question_count: 0, marks: [[0; choice_count]; measure_count] }
 }
 
 pub fn Tally.add(edit self, choices: [Pattern], answer: Size) {
   require choices.size == choice_count, answer < choice_count
+  claim @question_count == old @question_count + 1
+  claim every trick: Trick {
+    marks_won(self, trick)
+      == marks_won(old self, trick)
+        + sixtieths_for(trick.picks_highest, measure_for(trick.score).scores(choices), answer)
+  }
 
   @question_count += 1
   for measure in Measure.all {
-    right = measure.score(choices, answer)
-    var lower = 0, tied = 0
-    for at in 0..choice_count {
-      score = measure.score(choices, at)
-      lower += Int(score < right)
-      tied += Int(score == right)
-    }
-
-    for rank in lower..lower + tied { @marks[Int(measure)][rank] += full_marks / tied }
+    share_marks(edit @marks[Int(measure)], measure.scores(choices), answer)
   }
+}
+
+// Shares a question's marks among the ranks of the choices that tie with the right one.
+fn share_marks(edit by_rank: [Int; choice_count], scores: [Int; choice_count], answer: Size) {
+  require answer < choice_count
+  claim by_rank[0] == old by_rank[0] + sixtieths_for(false, scores, answer)
+  claim by_rank[choice_count - 1]
+    == old by_rank[choice_count - 1] + sixtieths_for(true, scores, answer)
+
+  lower = scores.count(score => score < scores[answer])
+  tied = scores.count(score => score == scores[answer])
+  for rank in lower..lower + tied { by_rank[rank] += full_marks / tied }
+}
+
+spec fn counted(questions: [Question], fold_count: Size?) -> [Question] {
+  if fold_count is some(count) { with_folds(questions, count) } else { questions }
+}
+
+fn Tally.of(questions: [Question], fold_count: Size?) -> Tally {
+  claim is_tally_of(result, counted(questions, fold_count))
+
+  var tally = Tally.new()
+  for at, question in questions {
+    invariant is_tally_of(tally, counted(questions[..at], fold_count))
+
+    proof one_more_question(questions, at, fold_count)
+    if fold_count is none or fold_count == question.puzzle.fold_count() { tally.record(question) }
+  }
+
+  tally
+}
+
+pub fn Tally.record(edit self, question: Question) {
+  claim @question_count == old @question_count + 1
+  claim every trick: Trick {
+    marks_won(self, trick) == marks_won(old self, trick) + winnings(trick, question)
+  }
+
+  patterns = question.patterns()
+  prove every trick: Trick {
+    winnings(trick, question) == sixtieths_for(
+      trick.picks_highest,
+      measure_for(trick.score).scores(patterns),
+      question.answer,
+    )
+  } by {
+    patterns_score_like_holes(trick.score, question.puzzle.stack.grid, question.choices, patterns)
+  }
+
+  @add(patterns, question.answer)
+}
+
+// Whether any of the six tricks gets over 30% of the questions that have this many folds, or of all
+// of them if it's none.
+pub fn reward_a_trick(questions: [Question], fold_count: Size?) -> Bool {
+  claim result == not resists_tricks(counted(questions, fold_count))
+
+  Tally.of(questions, fold_count).rewards_a_trick()
 }
 
 // Measures how unevenly the marks would be spread after one more question. Keeping this low puts
@@ -67,7 +148,10 @@ pub fn Tally.unevenness_after(self, choices: [Pattern], answer: Size) -> i128 {
 }
 
 // Whether any trick that has a limit gets over 30% of the questions.
-pub fn Tally.rewards_a_trick(self) -> Bool {
+fn Tally.rewards_a_trick(self) -> Bool {
+  claim result == any trick: Trick { is_over_limit(self, trick) }
+
+  proof there_are_six_tricks(self)
   limit = @question_count * full_marks * 30 / 100
   Measure.all.any(measure => {
     by_rank = @marks[Int(measure)]
