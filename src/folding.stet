@@ -56,6 +56,11 @@ pub fn sequences(grid: Grid, count: Size) -> List<List<Fold>> {
   sequences_after(grid, [], Piece.square(grid), count)
 }
 
+// Whether `sequences` lists these folds. Only tests show that it lists all that it should.
+pub spec fn is_listed(grid: Grid, count: Size, folds: List<Fold>) -> Bool {
+  sequences(grid, count).has(folds)
+}
+
 // Returns every way to go on from the folds that are `done`, until there are `count` in all.
 fn sequences_after(grid: Grid, done: [Fold], outline: Piece, count: Size) -> List<List<Fold>> {
   proved require is_sequence(grid, done.size, done)

@@ -39,6 +39,10 @@ pub spec fn is_of_kind(puzzle: Puzzle, grid: Int, fold_count: Int, punch_count: 
     and puzzle.punches.size == punch_count
 }
 
+pub spec fn is_same(a: Puzzle, b: Puzzle) -> Bool {
+  a.stack.grid == b.stack.grid and a.stack.folds == b.stack.folds and a.punches == b.punches
+}
+
 // Whether no flap overhangs, so that the folded paper stays within the place of the flat sheet.
 pub spec fn is_tidy(puzzle: Puzzle) -> Bool {
   has_no_overhang(puzzle.stack.grid, puzzle.stack.folds)

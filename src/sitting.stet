@@ -5,7 +5,7 @@ import ./puzzle { Puzzle, is_of_kind }
 import ./question { Question, with_folds }
 import ./repeats { History, is_repeat, remembers }
 import ./stack { Grid }
-import ./supply { Supply, deals_kind }
+import ./supply { Kind, Supply, is_stocked }
 import ./tricks { Tally, reward_a_trick }
 
 pub type Count = Int where it >= 1
@@ -39,6 +39,10 @@ fn Request.folds_at(self, at: Size) -> FoldCount {
 
   if @fold_count is some(count) { return count }
   if 3 * at < @questions_per_paper { 1 } else if 3 * at / 2 < @questions_per_paper { 2 } else { 3 }
+}
+
+fn Request.kind(self, fold_count: FoldCount) -> Kind {
+  Kind { grid: @grid, fold_count, punch_count: @punch_count }
 }
 
 // There are only `available` different questions with that many folds.
@@ -99,15 +103,10 @@ pub fn Sitting.compose(request: Request, seed: Int) -> Sitting {
       is_as_asked(request, at % request.questions_per_paper, question)
     }
 
-    invariant every count, dealer in supplies {
-      deals_kind(dealer, request.grid, count, request.punch_count)
-    }
+    invariant every count, dealer in supplies { dealer.kind == request.kind(count) }
 
     fold_count = request.folds_at(questions.size % request.questions_per_paper)
-    edit supply = supplies.get_or_insert_by(
-      fold_count,
-      () => Supply.new(request.grid, fold_count, request.punch_count),
-    )
+    edit supply = supplies.get_or_insert_by(fold_count, () => Supply.new(request.kind(fold_count)))
     edit tally = tallies.get_or_insert(fold_count, Tally.new())
     question = next_question(edit supply, history, tally, edit rng) else {
       available = questions.count(made => made.puzzle.fold_count() == fold_count)
@@ -133,10 +132,8 @@ fn next_question(
   earlier_ranks: Tally,
   edit rng: Rng,
 ) -> Question? {
-  claim deals_kind(supply, old supply.grid, old supply.fold_count, old supply.punch_count)
-  claim if result is some(question) {
-    is_of_kind(question.puzzle, supply.grid, supply.fold_count, supply.punch_count)
-  }
+  claim supply.kind == old supply.kind
+  claim if result is some(question) { is_stocked(supply.kind, question.puzzle) }
 
   claim if result is some(question) {
     every earlier: Puzzle {

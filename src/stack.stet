@@ -1,8 +1,10 @@
 // A square sheet after some folds, with every layer tracked.
+import ./combinations { is_in_reading_order, reads_before }
 import ./geometry { Direction, Fold, Piece, Point, extent_is_reached, is_inside, is_inside_or_on }
 import ./physics {
-  Extents, Spot, are_extents, base_is_outline, has_no_overhang, is_extent, is_middle_line, landing,
-  beyond, follows_grid, is_clear, is_on_base, is_site, reflected, spot, thickness,
+  Extents, Spot, are_extents, base_is_outline, has_no_overhang, is_cell, is_extent, is_middle_line,
+  landing, beyond, follows_grid, is_clear, is_on_base, is_on_sheet, is_site, reflected, spot,
+  thickness,
 }
 
 // The number of cells along each side of the sheet. A smaller grid has too few ways to fold, and a
@@ -11,10 +13,29 @@ pub type Grid = Int where 4 <= it <= 8
 
 // Returns the centers of the cells, in reading order.
 pub fn cell_centers(grid: Grid) -> List<Point> {
-  List.filled_by(grid * grid, at => Point {
+  claim is_in_reading_order(result)
+  claim every point: Point { result.has(point) == is_cell(grid, spot(point)) }
+
+  centers = List.filled_by(grid * grid, at => Point {
     x: 2 * (at % grid) + 1 - grid,
     y: 2 * (at / grid) + 1 - grid,
   })
+
+  prove every j in 0..centers.size {
+    every i in 0..j { reads_before(centers[i], centers[j]) }
+  } by {
+    cases grid
+  }
+
+  prove every point: Point {
+    if is_cell(grid, spot(point)) {
+      centers.get((point.y + grid) / 2 * grid + (point.x + grid) / 2) == point
+    }
+  } by {
+    cases grid
+  }
+
+  centers
 }
 
 pub data Layer { piece: Piece, is_face_up: Bool }
@@ -195,5 +216,10 @@ pub fn Stack.can_punch(self, point: Point) -> Bool {
 
 // Returns the cell centers that can be punched, in reading order.
 pub fn Stack.punch_sites(self) -> List<Point> {
+  claim is_in_reading_order(result)
+  claim every point: Point {
+    result.has(point) == (is_on_sheet(@grid, spot(point)) and is_site(@grid, @folds, spot(point)))
+  }
+
   cell_centers(@grid).filter(center => @can_punch(center))
 }

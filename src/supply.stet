@@ -1,64 +1,116 @@
 // Deals puzzles in a random order until there are none left. Nothing is dealt twice, so running out
 // means that every puzzle has been dealt, and not that a search was unlucky.
 import random { Rng }
-import ./folding { is_sequence }
+import ./combinations {
+  combination_count, enough_sites, is_combination, is_in_reading_order, none_is_missing,
+}
+import ./folding { is_listed, is_sequence }
 import ./geometry { Fold, Point }
-import ./puzzle { Puzzle, is_of_kind, is_tidy }
+import ./physics { is_site, spot }
+import ./puzzle { Puzzle, is_of_kind, is_same, is_tidy }
 import ./stack { Grid, Stack }
 
 // One way to fold the sheet, and the punches that have been dealt with it, in reading order.
 type Sequence { folds: List<Fold>, dealt: Set<List<Point>> = Set() }
 
-pub type Supply {
-  pub readonly grid: Grid,
-  pub readonly fold_count: Size,
-  pub readonly punch_count: Size,
-  sequences: List<Sequence>,
-}
-  claim every sequence in @sequences { is_sequence(@grid, @fold_count, sequence.folds) }
+pub data Kind { grid: Grid, fold_count: Size, punch_count: Size }
 
-pub spec fn deals_kind(supply: Supply, grid: Int, fold_count: Int, punch_count: Int) -> Bool {
-  supply.grid == grid and supply.fold_count == fold_count and supply.punch_count == punch_count
+// Whether a full supply of this kind has a puzzle. It has each set of punches in one order only.
+pub spec fn is_stocked(kind: Kind, puzzle: Puzzle) -> Bool {
+  is_of_kind(puzzle, kind.grid, kind.fold_count, kind.punch_count)
+    and is_tidy(puzzle)
+    and is_listed(kind.grid, kind.fold_count, puzzle.stack.folds)
+    and is_in_reading_order(puzzle.punches)
 }
 
-pub fn Supply.new(grid: Grid, fold_count: Size, punch_count: Size) -> Supply {
-  claim deals_kind(result, grid, fold_count, punch_count)
+spec fn is_sound(kind: Kind, sequence: Sequence) -> Bool {
+  is_sequence(kind.grid, kind.fold_count, sequence.folds)
+    and is_listed(kind.grid, kind.fold_count, sequence.folds)
+    and every punches in sequence.dealt {
+      punches.size == kind.punch_count
+        and is_in_reading_order(punches)
+        and every punch in punches { is_site(kind.grid, sequence.folds, spot(punch)) }
+    }
+}
 
-  sequences = folding.sequences(grid, fold_count).map(folds => Sequence { folds })
-  Supply { grid, fold_count, punch_count, sequences }
+pub type Supply { pub readonly kind: Kind, sequences: List<Sequence> }
+  claim every sequence in @sequences { is_sound(@kind, sequence) }
+
+spec fn holds(sequence: Sequence, puzzle: Puzzle) -> Bool {
+  sequence.folds == puzzle.stack.folds and not sequence.dealt.has(puzzle.punches)
+}
+
+// Whether a puzzle is still to be dealt.
+pub spec fn is_left(supply: Supply, puzzle: Puzzle) -> Bool {
+  is_stocked(supply.kind, puzzle) and any sequence in supply.sequences { holds(sequence, puzzle) }
+}
+
+pub fn Supply.new(kind: Kind) -> Supply {
+  claim result.kind == kind
+  claim every puzzle: Puzzle { is_left(result, puzzle) == is_stocked(kind, puzzle) }
+
+  sequences = folding.sequences(kind.grid, kind.fold_count).map(folds => Sequence { folds })
+  Supply { kind, sequences }
 }
 
 // Picks the folds first, so that those with more room for punches aren't favored.
 pub fn Supply.deal(edit self, edit rng: Rng) -> Puzzle? {
-  claim deals_kind(self, old @grid, old @fold_count, old @punch_count)
-  claim if result is some(puzzle) {
-    is_tidy(puzzle) and is_of_kind(puzzle, @grid, @fold_count, @punch_count)
+  claim @kind == old @kind
+  claim if result is some(puzzle) { is_stocked(@kind, puzzle) }
+
+  // It only runs out when no puzzle is left, and none is lost without being dealt.
+  claim every other: Puzzle {
+    if is_left(old self, other) {
+      result is some(puzzle) and (is_left(self, other) or is_same(puzzle, other))
+    }
   }
 
   while not @sequences.is_empty() {
+    invariant every sequence in @sequences { is_sound(@kind, sequence) }
+    invariant every other: Puzzle {
+      if is_left(old self, other) {
+        any sequence in @sequences { holds(sequence, other) }
+      }
+    }
+
     at = rng.below(@sequences.size)
-    if @sequences[at].deal(@grid, @punch_count, edit rng) is some(puzzle) { return puzzle }
+    if @sequences[at].deal(@kind, edit rng) is some(puzzle) { return puzzle }
     _ = @sequences.swap_remove(at)
   }
 
   none
 }
 
-fn Sequence.deal(edit self, grid: Grid, punch_count: Size, edit rng: Rng) -> Puzzle? {
-  proved require is_sequence(grid, @folds.size, @folds)
-  claim @folds == old @folds
-  claim if result is some(puzzle) {
-    is_tidy(puzzle) and is_of_kind(puzzle, grid, @folds.size, punch_count)
+fn Sequence.deal(edit self, kind: Kind, edit rng: Rng) -> Puzzle? {
+  proved require is_sound(kind, self)
+  claim is_sound(kind, self)
+  claim if result is some(puzzle) { is_stocked(kind, puzzle) }
+  claim every other: Puzzle {
+    if is_stocked(kind, other) and holds(old self, other) {
+      result is some(puzzle) and (holds(self, other) or is_same(puzzle, other))
+    }
   }
 
-  stack = Stack.of(grid, @folds)
+  stack = Stack.of(kind.grid, @folds)
   sites = stack.punch_sites()
-  if sites.size < punch_count or @dealt.size == combination_count(sites.size, punch_count) {
+  prove every point: Point { sites.has(point) == is_site(kind.grid, @folds, spot(point)) }
+  if @dealt.size == combination_count(sites.size, kind.punch_count) {
+    prove every other: Puzzle {
+      if is_stocked(kind, other) { not holds(self, other) }
+    } by {
+      if other.stack.folds == @folds {
+        none_is_missing(sites, kind.punch_count, @dealt, other.punches)
+      }
+    }
+
     return none
   }
 
+  proof enough_sites(sites, kind.punch_count, @dealt)
   loop {
-    punches = rng.sample(sites, punch_count).sorted_by(punch => (punch.y, punch.x))
+    invariant identical(self, old self)
+
+    punches = draw_punches(sites, kind.punch_count, edit rng)
     if @dealt.add(punches) {
       puzzle = Puzzle.of(stack, punches) else panic("different punch sites can be punched together")
       return puzzle
@@ -66,9 +118,11 @@ fn Sequence.deal(edit self, grid: Grid, punch_count: Size, edit rng: Rng) -> Puz
   }
 }
 
-// Returns the number of ways to choose `chosen` things out of `total`.
-fn combination_count(total: Size, chosen: Size) -> Int {
-  var count = 1
-  for at in 0..chosen { count = count * (total - at) / (at + 1) }
-  count
+fn draw_punches(sites: [Point], count: Size, edit rng: Rng) -> List<Point> {
+  proved require is_in_reading_order(sites), count <= sites.size
+  claim is_combination(sites, count, result)
+
+  sample = rng.sample(sites, count)
+  prove sample.all_distinct(punch => punch)
+  sample.sorted_by(punch => (punch.y, punch.x))
 }
