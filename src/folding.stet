@@ -58,7 +58,9 @@ pub fn sequences(grid: Grid, count: Size) -> List<List<Fold>> {
 
 // Whether `sequences` lists these folds. Only tests show that it lists all that it should.
 pub spec fn is_listed(grid: Grid, count: Size, folds: List<Fold>) -> Bool {
-  sequences(grid, count).has(folds)
+  opaque
+
+  sequences(grid, count) returns _ and sequences(grid, count).has(folds)
 }
 
 // Returns every way to go on from the folds that are `done`, until there are `count` in all.

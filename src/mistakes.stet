@@ -9,8 +9,8 @@ import ./physics {
   is_cell, is_middle_line, is_site, layers_lie_on_base, reflected, spot, thickness,
 }
 import ./puzzle {
-  Puzzle, fold_matters, is_pierced, no_crease_is_punched, punched_thickness, is_right, is_tidy,
-  one_set_is_right,
+  Puzzle, fold_matters, is_pierced, no_crease_is_punched, punched_thickness, is_right, is_same,
+  is_tidy, one_set_is_right,
 }
 import ./stack { Stack, is_first_name }
 

@@ -4,12 +4,15 @@ part proofs/question
 import random { Rng }
 import ./geometry { Point }
 import ./mistakes {
-  Choice, Mistake, are_all_different, are_all_wrong_choices, forgetting_loses_holes,
-  has_fewest_mistakes, is_among, is_explained, is_wrong_choice, only_forgets,
+  Choice, Mistake, same_puzzle_same_choices, are_all_different, are_all_wrong_choices,
+  forgetting_loses_holes, has_fewest_mistakes, is_among, is_explained, is_wrong_choice,
+  only_forgets,
 }
 import ./patterns { Pattern, are_in_cells, encodes, pattern }
+import ./physics { Spot }
 import ./puzzle {
-  Puzzle, every_fold_matters, is_right, is_tidy, one_set_is_right, punched_thickness,
+  Puzzle, is_pierced, is_same, every_fold_matters, is_right, is_tidy, one_set_is_right,
+  punched_thickness,
 }
 import ./tricks { Tally, choice_count }
 
@@ -41,7 +44,7 @@ pub type Question {
   pub readonly choices: List<Choice>,
   pub readonly answer: Size,  // The position of the right choice.
 }
-  claim is_tidy(@puzzle) and every_fold_matters(@puzzle)
+  claim is_tidy(@puzzle) and every_fold_matters(@puzzle) and is_fair(@puzzle)
   claim @choices.size == choice_count and @answer < choice_count
   // Exactly one choice is right, and each of the others shows the holes that its mistakes lead to.
   claim every at, choice in @choices { is_right(@puzzle, choice.holes) == (at == @answer) }

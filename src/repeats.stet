@@ -1,7 +1,7 @@
 // Recognizes a puzzle that has been used before, even if it's rotated or mirrored.
 import ./geometry { Direction, Fold, Point }
 import ./physics { Spot, beyond, spot }
-import ./puzzle { Puzzle }
+import ./puzzle { Puzzle, is_same }
 
 // A way to put the square back on itself: mirror it left to right or don't, and then turn it
 // clockwise.
@@ -35,6 +35,14 @@ pub spec fn is_repeat(earlier: Puzzle, later: Puzzle) -> Bool {
   any symmetry: Symmetry { is_copy(earlier, later, symmetry) }
 }
 
+pub proof fn same_is_a_repeat(a: Puzzle, b: Puzzle) {
+  require is_same(a, b)
+  claim is_repeat(a, b)
+  claim every earlier: Puzzle { is_repeat(earlier, a) == is_repeat(earlier, b) }
+
+  prove is_copy(a, b, Symmetry { is_mirrored: false, quarter_turns: 0 })
+}
+
 pub fn Symmetry.move_point(self, point: Point) -> Point {
   claim spot(result) == moved(self, spot(point))
 
@@ -57,33 +65,45 @@ pub fn Symmetry.move_fold(self, fold: Fold) -> Fold {
 
 // The puzzles that have been used, as the punches that went with each sequence of folds.
 pub type History { punches_by_folds: Map<List<Fold>, List<List<Point>>> }
+  claim every folds, used in @punches_by_folds {
+    every punches in used {
+      any puzzle: Puzzle { puzzle.stack.folds == folds and puzzle.punches == punches }
+    }
+  }
 
 pub spec fn remembers(history: History, puzzle: Puzzle) -> Bool {
   history.punches_by_folds.get(puzzle.stack.folds) is some(used) and used.has(puzzle.punches)
 }
 
-pub fn History.new() -> History { History { punches_by_folds: Map() } }
+pub spec fn has_seen(history: History, puzzle: Puzzle) -> Bool {
+  any earlier: Puzzle { remembers(history, earlier) and is_repeat(earlier, puzzle) }
+}
+
+pub fn History.new() -> History {
+  claim every puzzle: Puzzle { not remembers(result, puzzle) }
+
+  History { punches_by_folds: Map() }
+}
 
 pub fn History.add(edit self, puzzle: Puzzle) {
-  claim remembers(self, puzzle)
   claim every other: Puzzle {
-    if remembers(old self, other) { remembers(self, other) }
+    remembers(self, other)
+      == (remembers(old self, other)
+        or (other.stack.folds == puzzle.stack.folds and other.punches == puzzle.punches))
   }
 
   @punches_by_folds.get_or_insert(puzzle.stack.folds, []).push(puzzle.punches)
 }
 
 pub fn History.would_repeat(self, puzzle: Puzzle) -> Bool {
-  claim every earlier: Puzzle {
-    if remembers(self, earlier) and is_repeat(earlier, puzzle) { result }
-  }
+  claim result == has_seen(self, puzzle)
 
   symmetries.any(symmetry => @has_copy(puzzle, symmetry))
 }
 
 fn History.has_copy(self, puzzle: Puzzle, symmetry: Symmetry) -> Bool {
-  claim every earlier: Puzzle {
-    if remembers(self, earlier) and is_copy(earlier, puzzle, symmetry) { result }
+  claim result == any earlier: Puzzle {
+    remembers(self, earlier) and is_copy(earlier, puzzle, symmetry)
   }
 
   folds = puzzle.stack.folds.map(fold => symmetry.move_fold(fold))

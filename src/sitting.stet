@@ -1,11 +1,13 @@
 // The papers for one sitting, none of which repeats a question from any of them.
+part proofs/sitting
+
 import random { Rng }
 import ./guessing { resists_tricks }
-import ./puzzle { Puzzle, is_of_kind }
-import ./question { Question, with_folds }
-import ./repeats { History, is_repeat, remembers }
+import ./puzzle { Puzzle, is_of_kind, is_same }
+import ./question { Question, is_fair, same_puzzle_is_as_fair, with_folds }
+import ./repeats { History, has_seen, is_repeat, remembers, same_is_a_repeat }
 import ./stack { Grid }
-import ./supply { Kind, Supply, is_stocked }
+import ./supply { Kind, Supply, is_left, is_stocked }
 import ./tricks { Tally, reward_a_trick }
 
 pub type Count = Int where it >= 1
@@ -26,6 +28,12 @@ pub data Request {
 // A question of a rising paper has a fold for each third of the paper that has begun.
 pub spec fn folds_asked(request: Request, at: Int) -> Int {
   request.fold_count else (1 + 3 * at / request.questions_per_paper)
+}
+
+// How many questions with this many folds are on all the papers together.
+spec fn questions_asked(request: Request, fold_count: Int) -> Int {
+  range_list(0, request.paper_count * request.questions_per_paper)
+    .count(at => folds_asked(request, at % request.questions_per_paper) == fold_count)
 }
 
 // Whether the question at this position on a paper has the grid, folds and punches of the request.
@@ -52,6 +60,20 @@ pub spec fn has_no_repeat(questions: [Question]) -> Bool {
   every j, later in questions {
     every i in 0..j { not is_repeat(questions[i].puzzle, later.puzzle) }
   }
+}
+
+spec fn is_used(questions: [Question], puzzle: Puzzle) -> Bool {
+  any question in questions { is_repeat(question.puzzle, puzzle) }
+}
+
+// Whether these are all the different questions of a kind: every fair puzzle repeats one of them,
+// and none repeats another.
+spec fn is_census(kind: Kind, questions: [Question]) -> Bool {
+  has_no_repeat(questions)
+    and (every question in questions { is_stocked(kind, question.puzzle) })
+    and every puzzle: Puzzle {
+      if is_stocked(kind, puzzle) and is_fair(puzzle) { is_used(questions, puzzle) }
+    }
 }
 
 // No trick may get over 30% of a long run on a large grid, unless all its questions have one fold.
@@ -93,27 +115,42 @@ pub type Sitting {
 pub fn Sitting.compose(request: Request, seed: Int) -> Sitting {
   claim if succeeds { result.request == request }
 
+  // It only fails if the request needs more questions than exist, and it says how many do.
+  claim if fails TooFewQuestions { fold_count, available } {
+    available < questions_asked(request, fold_count) and any all: List<Question> {
+      all.size == available and is_census(request.kind(fold_count), all)
+    }
+  }
+
   var rng = random.new(seed), history = History.new(), questions = List<Question>()
   var supplies = Map<FoldCount, Supply>(), tallies = Map<FoldCount, Tally>()
   while questions.size / request.questions_per_paper < request.paper_count {
     invariant questions.size <= request.paper_count * request.questions_per_paper
     invariant has_no_repeat(questions)
-    invariant every question in questions { remembers(history, question.puzzle) }
+    invariant is_history_of(history, questions)
+    invariant are_stocked(request, questions)
     invariant every at, question in questions {
       is_as_asked(request, at % request.questions_per_paper, question)
     }
 
-    invariant every count, dealer in supplies { dealer.kind == request.kind(count) }
+    invariant every count, dealer in supplies {
+      dealer.kind == request.kind(count) and loses_nothing(dealer, questions)
+    }
 
     fold_count = request.folds_at(questions.size % request.questions_per_paper)
     edit supply = supplies.get_or_insert_by(fold_count, () => Supply.new(request.kind(fold_count)))
     edit tally = tallies.get_or_insert(fold_count, Tally.new())
+    prove loses_nothing(supply, questions)
+    spec stock = supply
     question = next_question(edit supply, history, tally, edit rng) else {
       available = questions.count(made => made.puzzle.fold_count() == fold_count)
+      proof shortage_is_real(request, fold_count, questions, stock, history)
+      proof more_were_asked(request, fold_count, questions)
       fail TooFewQuestions { fold_count, available }
     }
 
     tally.record(question)
+    proof nothing_was_lost(stock, supply, history, questions, question)
     history.add(question.puzzle)
     questions.push(question)
   }
@@ -141,8 +178,22 @@ fn next_question(
     }
   }
 
+  claim every other: Puzzle {
+    if is_left(old supply, other) and is_fair(other) and not has_seen(history, other) {
+      result is some(question) and (is_left(supply, other) or is_repeat(question.puzzle, other))
+    }
+  }
+
   loop {
+    invariant supply.kind == old supply.kind
+    invariant every other: Puzzle {
+      if is_left(old supply, other) and is_fair(other) and not has_seen(history, other) {
+        is_left(supply, other)
+      }
+    }
+
     puzzle = try supply.deal(edit rng)
+    proof same_puzzles_fare_alike(history, puzzle)
     if history.would_repeat(puzzle) { continue }
     if Question.of(puzzle, earlier_ranks, edit rng) is some(question) { return question }
   }

@@ -87,3 +87,25 @@ proof fn forgetting_first_fold_is_wrong(puzzle: Puzzle, choice: Choice) {
     prove not choice.holes.has(point) and is_pierced(puzzle, spot(point))
   }
 }
+
+pub proof fn same_puzzle_same_choices(a: Puzzle, b: Puzzle, choice: Choice) {
+  require is_same(a, b)
+  claim is_wrong_choice(a, choice) == is_wrong_choice(b, choice)
+
+  prove every count: Size {
+    every at: Spot {
+      is_imagined(a, choice.mistakes, count, at) == is_imagined(b, choice.mistakes, count, at)
+    }
+  } by {
+    same_puzzle_same_holes(a, b, choice.mistakes, count, at)
+  }
+
+  prove is_possible(a, choice.mistakes) == is_possible(b, choice.mistakes)
+  prove is_explained(a, choice) == is_explained(b, choice)
+  prove is_right(a, choice.holes) == is_right(b, choice.holes)
+}
+
+proof fn same_puzzle_same_holes(a: Puzzle, b: Puzzle, mistakes: [Mistake], count: Size, at: Spot) {
+  require is_same(a, b)
+  claim is_imagined(a, mistakes, count, at) == is_imagined(b, mistakes, count, at)
+}

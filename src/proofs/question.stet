@@ -67,3 +67,18 @@ proof fn right_choice_differs(puzzle: Puzzle, wrong: [Choice], right: Choice, at
 
   prove every choice in wrong { choice.holes != right.holes and right.holes != choice.holes }
 }
+
+pub proof fn same_puzzle_is_as_fair(a: Puzzle, b: Puzzle) {
+  require is_same(a, b), is_fair(b)
+  claim is_fair(a)
+
+  prove every home: Spot { is_pierced(a, home) == is_pierced(b, home) }
+  prove every_fold_matters(a)
+  prove every singles: List<Choice> {
+    if are_enough(b, singles) { are_enough(a, singles) }
+  } by {
+    prove every choice in singles { is_wrong_choice(a, choice) } by {
+      same_puzzle_same_choices(a, b, choice)
+    }
+  }
+}

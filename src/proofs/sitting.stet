@@ -1,0 +1,126 @@
+// Why the questions that were made are all that exist, once a supply runs out.
+part of sitting
+
+spec fn is_history_of(history: History, questions: [Question]) -> Bool {
+  every puzzle: Puzzle {
+    remembers(history, puzzle) == any question in questions {
+      question.puzzle.stack.folds == puzzle.stack.folds
+        and question.puzzle.punches == puzzle.punches
+    }
+  }
+}
+
+spec fn are_stocked(request: Request, questions: [Question]) -> Bool {
+  every question in questions {
+    is_stocked(
+      Kind {
+        grid: request.grid,
+        fold_count: question.puzzle.fold_count(),
+        punch_count: request.punch_count,
+      },
+      question.puzzle,
+    )
+  }
+}
+
+// Whether each fair puzzle of the supply's kind is still to be dealt, or else has been used.
+spec fn loses_nothing(supply: Supply, questions: [Question]) -> Bool {
+  every puzzle: Puzzle {
+    if is_stocked(supply.kind, puzzle) and is_fair(puzzle) {
+      is_left(supply, puzzle) or is_used(questions, puzzle)
+    }
+  }
+}
+
+proof fn same_puzzles_fare_alike(history: History, puzzle: Puzzle) {
+  claim every other: Puzzle {
+    if is_same(puzzle, other) and is_fair(other) {
+      is_fair(puzzle)
+        and is_repeat(puzzle, other)
+        and has_seen(history, puzzle) == has_seen(history, other)
+    }
+  } by {
+    same_puzzle_is_as_fair(puzzle, other)
+    same_is_a_repeat(puzzle, other)
+  }
+}
+
+proof fn seen_means_used(history: History, questions: [Question]) {
+  require is_history_of(history, questions)
+  claim every puzzle: Puzzle {
+    if has_seen(history, puzzle) { is_used(questions, puzzle) }
+  }
+}
+
+proof fn nothing_was_lost(
+  before: Supply,
+  after: Supply,
+  history: History,
+  questions: [Question],
+  question: Question,
+) {
+  require is_history_of(history, questions),
+    loses_nothing(before, questions),
+    after.kind == before.kind
+  require every other: Puzzle {
+    if is_left(before, other) and is_fair(other) and not has_seen(history, other) {
+      is_left(after, other) or is_repeat(question.puzzle, other)
+    }
+  }
+
+  claim loses_nothing(after, questions + [question])
+
+  seen_means_used(history, questions)
+}
+
+proof fn shortage_is_real(
+  request: Request,
+  fold_count: FoldCount,
+  questions: [Question],
+  supply: Supply,
+  history: History,
+) {
+  require has_no_repeat(questions),
+    are_stocked(request, questions),
+    is_history_of(history, questions)
+  require supply.kind == request.kind(fold_count), loses_nothing(supply, questions)
+  require every other: Puzzle {
+    if is_left(supply, other) and is_fair(other) { has_seen(history, other) }
+  }
+
+  claim is_census(request.kind(fold_count), with_folds(questions, fold_count))
+
+  seen_means_used(history, questions)
+}
+
+proof fn more_were_asked(request: Request, fold_count: Int, questions: [Question]) {
+  require questions.size < request.paper_count * request.questions_per_paper
+  require every at, question in questions {
+    is_as_asked(request, at % request.questions_per_paper, question)
+  }
+
+  require folds_asked(request, questions.size % request.questions_per_paper) == fold_count
+  claim with_folds(questions, fold_count).size < questions_asked(request, fold_count)
+
+  places = range_list(0, request.paper_count * request.questions_per_paper)
+  (made, rest) = (places[..questions.size], places[questions.size..])
+  as_many_as_asked(request, fold_count, questions)
+  prove made == range_list(0, questions.size)
+    and places == made + rest
+    and rest[0] == questions.size
+  prove rest.count(at => folds_asked(request, at % request.questions_per_paper) == fold_count) > 0
+  count_join(made, rest, at => folds_asked(request, at % request.questions_per_paper) == fold_count)
+}
+
+proof fn as_many_as_asked(request: Request, fold_count: Int, questions: [Question]) {
+  require every at, question in questions {
+    is_as_asked(request, at % request.questions_per_paper, question)
+  }
+
+  claim with_folds(questions, fold_count).size == range_list(0, questions.size)
+    .count(at => folds_asked(request, at % request.questions_per_paper) == fold_count)
+
+  if questions.size > 0 {
+    as_many_as_asked(request, fold_count, questions[..questions.size - 1])
+  }
+}
