@@ -208,5 +208,13 @@ pub fn Sitting.paper(self, number: Count) -> [Question] {
   @questions[(number - 1) * @request.questions_per_paper..number * @request.questions_per_paper]
 }
 
+// No question on one paper repeats a question on an earlier one.
+pub proof fn papers_share_nothing(sitting: Sitting, earlier: Count, later: Count) {
+  require earlier < later <= sitting.request.paper_count
+  claim every a in sitting.paper(earlier) {
+    every b in sitting.paper(later) { not is_repeat(a.puzzle, b.puzzle) }
+  }
+}
+
 // Returns the label that's printed on a paper and on its key.
 pub fn Sitting.paper_code(self, number: Count) -> Text { "{@code}-{number}" }
