@@ -77,6 +77,7 @@ RUNS = [
     "--papers 104 --seed 6",
     # Half of these questions have one fold.
     "--grid 8 --punches 3 --papers 250 --questions 4 --seed 7",
+    "--grid 7 --papers 500 --questions 2 --seed 8",
 ]
 
 # Every kind of question follows. These kinds have fewer than 1,000, so their runs use them all.

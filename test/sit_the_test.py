@@ -154,11 +154,30 @@ def all_orientations(folds, punches):
             yield tuple(creases), frozenset(dots)
 
 
-def check_question(cells, asked, key, seen):
+def check_no_hints(choice_pictures):
+    """Someone who reads the file learns no more than someone who sees the holes."""
+    blanks = {re.sub(r'<circle class="hole"[^>]*>|translate\(.*?\)|\w</text>', "", p) for p in choice_pictures}
+    assert len(blanks) == 1, "a choice is drawn differently"
+    for picture in choice_pictures:
+        holes = [(int(y), int(x)) for x, y in re.findall(r'cx="(.*?)" cy="(.*?)"', picture)]
+        assert holes == sorted(set(holes)), "the holes aren't in reading order"
+
+
+def kind_asked(options, at, questions):
+    """Returns how many folds and punches the question at this position should have."""
+    given = {name: int(value) for name, value in re.findall(r"--(\w+) (\d+)", options)}
+    return given.get("folds", 1 + 3 * at // questions), given.get("punches", 2)
+
+
+def check_question(cells, kind, asked, key, seen):
     (*fold_pictures, punch_picture), choice_pictures = rows(asked)
     folds, punches = tuple(map(read_fold, fold_pictures)), circles(punch_picture)
     choices = [circles(picture) for picture in choice_pictures]
     assert "".join(re.search(r">(\w)</text>", picture)[1] for picture in choice_pictures) == LETTERS
+
+    assert (len(folds), len(punches)) == kind, "it isn't what was asked for"
+    assert punches.union(*choices) <= set(cells), "a hole isn't at the center of a cell"
+    check_no_hints(choice_pictures)
 
     right = pierced(cells, folds, punches)
     assert len(set(choices)) == 5, "two choices are the same"
@@ -207,7 +226,10 @@ def check_sitting(grid, papers, questions, options, seed=1):
     for number in range(1, papers + 1):
         paper_path, key_path = f"{folder}/paper-{number}.html", f"{folder}/key-{number}.html"
         both = zip(sections(paper_path), sections(key_path))
-        answers = [check_question(cells, asked, key, seen) for asked, key in both]
+        answers = [
+            check_question(cells, kind_asked(options, at, questions), asked, key, seen)
+            for at, (asked, key) in enumerate(both)
+        ]
         with open(key_path) as file:
             assert re.findall(r'"answer">\d+\. <b>(\w)', file.read()) == answers
     assert len(seen) == papers * questions
