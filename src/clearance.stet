@@ -4,8 +4,8 @@
 // its folds.
 import ./geometry { Fold, Point }
 import ./physics {
-  Spot, beyond, centers_reflect_to_centers, clear_means_flat, follows_grid, is_center, is_clear,
-  is_creased, is_on_rim, is_on_sheet, landing, reflected, spot, thickness,
+  Spot, beyond, clear_means_flat, follows_grid, is_center, is_clear, is_creased, is_on_rim,
+  is_on_sheet, landing, reflected, spot, thickness,
 }
 import ./puzzle { Puzzle }
 
@@ -54,13 +54,10 @@ proof fn cell_is_like_center(
   claim is_clear(zoom * grid, large, at)
   claim thickness(zoom * grid, large, at) == thickness(grid, folds, center)
 
-  if folds.size == 0 {
-    rim_misses_cell(grid, center, zoom, at)
-  } else {
+  if folds.size > 0 {
     last = folds.size - 1
     crease_misses_cell(grid, folds[last], center, zoom, large[last], at)
     if beyond(folds[last], center) <= 0 {
-      centers_reflect_to_centers(grid, folds[last], center)
       cell_is_like_center(grid, folds[..last], center, zoom, large[..last], at)
       cell_is_like_center(
         grid,
@@ -74,17 +71,11 @@ proof fn cell_is_like_center(
   }
 }
 
-proof fn rim_misses_cell(grid: Int, center: Spot, zoom: Int, at: Spot) {
-  require is_center(grid, center), zoom >= 1, is_in_cell(center, zoom, at)
-  claim not is_on_rim(zoom * grid, at)
-  claim is_on_sheet(zoom * grid, at) == is_on_sheet(grid, center)
-}
-
 // A crease that follows the grid goes through the center of a cell, or else stays out of the cell.
 proof fn crease_misses_cell(grid: Int, fold: Fold, center: Spot, zoom: Int, large: Fold, at: Spot) {
   require follows_grid(grid, fold), is_center(grid, center)
   require zoom >= 1, is_magnified(fold, zoom, large), is_in_cell(center, zoom, at)
-  claim if beyond(fold, center) > 0 { beyond(large, at) > 0 } by { cases fold.flap }
-  claim if beyond(fold, center) < 0 { beyond(large, at) < 0 } by { cases fold.flap }
-  claim is_in_cell(reflected(fold, center), zoom, reflected(large, at)) by { cases fold.flap }
+  claim if beyond(fold, center) > 0 { beyond(large, at) > 0 }
+  claim if beyond(fold, center) < 0 { beyond(large, at) < 0 }
+  claim is_in_cell(reflected(fold, center), zoom, reflected(large, at))
 }

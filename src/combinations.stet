@@ -32,8 +32,6 @@ pub fn combination_count(total: Size, chosen: Size) -> Int {
 
   var count = 1
   for at in 0..chosen {
-    invariant count == binomial(total, at)
-
     proof next_binomial(total, at)
     count = count * (total - at) / (at + 1)
   }
@@ -52,10 +50,6 @@ pub proof fn none_is_missing(
   require every other in found { is_combination(sites, count, other) }
   require is_combination(sites, count, punches)
   claim found.has(punches)
-
-  prove every other in found { combinations(sites, count).has(other) } by {
-    is_listed(sites, count, other)
-  }
 
   is_listed(sites, count, punches)
   pigeonhole(found.keys(), other => other, combinations(sites, count))
@@ -97,11 +91,9 @@ proof fn is_listed(sites: [Point], count: Int, punches: [Point]) {
   claim combinations(sites, count).has(punches)
 
   if count > 0 {
-    prove sites.has(punches[count - 1])
     earlier = sites[..sites.size - 1]
     if punches[count - 1] == sites[sites.size - 1] {
       is_listed(earlier, count - 1, punches[..count - 1])
-      prove punches == punches[..count - 1] + [sites[sites.size - 1]]
     } else {
       is_listed(earlier, count, punches)
     }

@@ -4,13 +4,12 @@ part proofs/mistakes
 import ./geometry { Direction, Fold, Point }
 import ./patterns { PatternSet, are_in_cells, includes }
 import ./physics {
-  Spot, centers_reflect_to_centers, earlier_folds_have_no_overhang, follows_grid, has_no_overhang,
-  base_is_outline, beyond, flat_paper_is_a_layer, is_on_base, landing, layers_stay_together,
-  is_cell, is_middle_line, is_site, layers_lie_on_base, reflected, spot, thickness,
+  Spot, base_is_outline, beyond, earlier_folds_have_no_overhang, flat_paper_is_a_layer, is_cell,
+  is_middle_line, is_on_base, is_site, layers_stay_together, reflected, spot, thickness,
 }
 import ./puzzle {
-  Puzzle, fold_matters, is_pierced, no_crease_is_punched, punched_thickness, is_right, is_same,
-  is_tidy, one_set_is_right,
+  Puzzle, fold_matters, is_pierced, is_right, is_same, is_tidy, no_crease_is_punched,
+  one_set_is_right,
 }
 import ./stack { Stack, is_first_name }
 
@@ -215,7 +214,6 @@ pub fn wrong_choices(puzzle: Puzzle) -> List<Choice> {
     invariant every choice in wrong { is_wrong_choice(puzzle, choice) }
     invariant are_all_different(wrong)
     invariant if at > 0 and fold_matters(puzzle, 0) { wrong.size > 0 and only_forgets(wrong[0]) }
-    invariant every choice in wrong { attempts[..at].has(choice.mistakes) }
     invariant every other: Choice {
       if attempts[..at].has(other.mistakes)
           and is_explained(puzzle, other)
@@ -292,7 +290,6 @@ fn Unfolder.candidates(self) -> List<Mistake> {
 
   var mistakes = List<Mistake>()
   for step in 0..@papers.size {
-    invariant if step == 0 { mistakes.is_empty() } else { mistakes.first() == forgot_first_fold }
     invariant every mistake: Mistake {
       mistakes.has(mistake) == (mistake.step < step and is_plausible(@puzzle, mistake))
     }
@@ -343,10 +340,7 @@ fn Unfolder.choice(self, mistakes: [Mistake]) -> Choice? {
     paper = @papers[step]
     proof earlier_folds_have_no_overhang(paper.grid, @puzzle.stack.folds, step)
     match slip_at(mistakes, step) {
-      none => {
-        proof copies_are_in_cells(paper, fold, holes)
-        holes.append(images(paper, fold, holes, fold))
-      }
+      none => holes.append(images(paper, fold, holes, fold))
       some(:forgot) => {}
       some(:mirrored_in(line)) => {
         copies = images(paper, fold, holes, line)
@@ -381,7 +375,6 @@ fn are_free(paper: Stack, holes: [Point], copies: [Point]) -> Bool {
     }
   }
 
-  prove every point in copies { has_hole(copies, spot(point)) }
   copies.all(point => paper.can_punch(point) and not holes.has(point))
 }
 

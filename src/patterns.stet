@@ -92,19 +92,9 @@ pub proof fn patterns_match_holes(
   claim (a_bits == b_bits) == (a == b)
 
   if a_bits == b_bits {
-    prove every hole in a { b.has(hole) } by {
-      bit_shows_hole(grid, a, a_bits, hole)
-      bit_shows_hole(grid, b, b_bits, hole)
-    }
-
-    prove every hole in b { a.has(hole) } by {
-      bit_shows_hole(grid, a, a_bits, hole)
-      bit_shows_hole(grid, b, b_bits, hole)
-    }
-  }
-
-  if a == b {
-    prove every at in 0..64 { has_bit(a_bits, at) == has_bit(b_bits, at) }
+    // Each hole sets its bit, and in the other pattern only the same hole can have set that.
+    prove every hole in a { b.has(hole) } by { bit_shows_hole(grid, b, b_bits, hole) }
+    prove every hole in b { a.has(hole) } by { bit_shows_hole(grid, a, a_bits, hole) }
   }
 }
 

@@ -187,11 +187,6 @@ pub proof fn layers_come_from_sheet(grid: Int, folds: [Fold], at: Spot) {
     earlier = folds[..folds.size - 1]
     source = if thickness(grid, earlier, at) > 0 { at } else { reflected(last, at) }
     layers_come_from_sheet(grid, earlier, source)
-    prove every home: Spot {
-      if landing(earlier, home) == source { landing(folds, home) == at }
-    }
-  } else {
-    prove landing(folds, at) == at
   }
 }
 

@@ -3,9 +3,9 @@ part proofs/puzzle
 
 import ./geometry { Fold, Point }
 import ./physics {
-  Spot, beyond, centers_reflect_to_centers, clear_means_flat, has_no_overhang, is_cell, is_center,
-  is_lifted, layers_come_from_sheet, is_site, is_clear, is_creased, is_on_rim, is_on_sheet, landing,
-  reflected, spot, thickness,
+  Spot, beyond, clear_means_flat, has_no_overhang, is_cell, is_center, is_clear, is_creased,
+  is_lifted, is_on_rim, is_on_sheet, is_site, landing, layers_come_from_sheet, reflected, spot,
+  thickness,
 }
 import ./stack { Stack }
 
@@ -117,9 +117,9 @@ pub fn Puzzle.needs_every_fold(self) -> Bool {
 
   var folded = self
   for step, fold in reverse @stack.folds {
-    invariant folded.stack.grid == @stack.grid and folded.stack.folds == @stack.folds[..step]
-    invariant every home: Spot { is_pierced(folded, home) == is_pierced(self, home) }
+    // The folds that have been opened all matter, and opening them changed no hole.
     invariant every later in step..@stack.folds.size { fold_matters(self, later) }
+    invariant every home: Spot { is_pierced(folded, home) == is_pierced(self, home) }
 
     opened = folded.opened()
     proof flap_shows_its_holes(self, step, opened)

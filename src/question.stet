@@ -4,16 +4,11 @@ part proofs/question
 import random { Rng }
 import ./geometry { Point }
 import ./mistakes {
-  Choice, Mistake, same_puzzle_same_choices, are_all_different, are_all_wrong_choices,
-  forgetting_loses_holes, has_fewest_mistakes, is_among, is_explained, is_wrong_choice,
-  only_forgets,
+  Choice, Mistake, are_all_different, are_all_wrong_choices, forgetting_loses_holes,
+  has_fewest_mistakes, is_explained, is_wrong_choice, only_forgets, same_puzzle_same_choices,
 }
 import ./patterns { Pattern, are_in_cells, encodes, pattern }
-import ./physics { Spot }
-import ./puzzle {
-  Puzzle, is_pierced, is_same, every_fold_matters, is_right, is_tidy, one_set_is_right,
-  punched_thickness,
-}
+import ./puzzle { Puzzle, every_fold_matters, is_right, is_same, is_tidy, punched_thickness }
 import ./tricks { Tally, choice_count }
 
 // Whether a choice has as many holes as the right one.
@@ -78,9 +73,6 @@ pub fn Question.of(puzzle: Puzzle, earlier: Tally, edit rng: Rng) -> Question? {
 
   prove every choice in choices { not choice.mistakes.is_empty() }
   prove are_all_different(choices)
-  prove any choice in choices { is_lookalike(puzzle, choice) }
-  prove any choice in choices { only_forgets(choice) }
-  proof one_set_is_right(puzzle, right)
   answer = rng.below(choice_count)
   right_choice = Choice { holes: right, mistakes: [] }
   proof right_choice_differs(puzzle, choices, right_choice, answer)

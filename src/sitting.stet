@@ -185,7 +185,6 @@ fn next_question(
   }
 
   loop {
-    invariant supply.kind == old supply.kind
     invariant every other: Puzzle {
       if is_left(old supply, other) and is_fair(other) and not has_seen(history, other) {
         is_left(supply, other)

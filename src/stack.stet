@@ -1,9 +1,9 @@
 // A square sheet after some folds, with every layer tracked.
-import ./combinations { is_in_reading_order, reads_before }
+import ./combinations { is_in_reading_order }
 import ./geometry { Direction, Fold, Piece, Point, extent_is_reached, is_inside, is_inside_or_on }
 import ./physics {
-  Extents, Spot, are_extents, base_is_outline, has_no_overhang, is_cell, is_extent, is_middle_line,
-  landing, beyond, follows_grid, is_clear, is_on_base, is_on_sheet, is_site, reflected, spot,
+  Extents, Spot, are_extents, base_is_outline, beyond, follows_grid, has_no_overhang, is_cell,
+  is_clear, is_extent, is_middle_line, is_on_base, is_on_sheet, is_site, landing, reflected, spot,
   thickness,
 }
 
@@ -21,18 +21,10 @@ pub fn cell_centers(grid: Grid) -> List<Point> {
     y: 2 * (at / grid) + 1 - grid,
   })
 
-  prove every j in 0..centers.size {
-    every i in 0..j { reads_before(centers[i], centers[j]) }
-  } by {
-    cases grid
-  }
-
   prove every point: Point {
     if is_cell(grid, spot(point)) {
       centers.get((point.y + grid) / 2 * grid + (point.x + grid) / 2) == point
     }
-  } by {
-    cases grid
   }
 
   centers

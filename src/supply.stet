@@ -66,7 +66,6 @@ pub fn Supply.deal(edit self, edit rng: Rng) -> Puzzle? {
   }
 
   while not @sequences.is_empty() {
-    invariant every sequence in @sequences { is_sound(@kind, sequence) }
     invariant every other: Puzzle {
       if is_left(old self, other) {
         any sequence in @sequences { holds(sequence, other) }
@@ -93,7 +92,6 @@ fn Sequence.deal(edit self, kind: Kind, edit rng: Rng) -> Puzzle? {
 
   stack = Stack.of(kind.grid, @folds)
   sites = stack.punch_sites()
-  prove every point: Point { sites.has(point) == is_site(kind.grid, @folds, spot(point)) }
   if @dealt.size == combination_count(sites.size, kind.punch_count) {
     prove every other: Puzzle {
       if is_stocked(kind, other) { not holds(self, other) }
@@ -122,7 +120,5 @@ fn draw_punches(sites: [Point], count: Size, edit rng: Rng) -> List<Point> {
   proved require is_in_reading_order(sites), count <= sites.size
   claim is_combination(sites, count, result)
 
-  sample = rng.sample(sites, count)
-  prove sample.all_distinct(punch => punch)
-  sample.sorted_by(punch => (punch.y, punch.x))
+  rng.sample(sites, count).sorted_by(punch => (punch.y, punch.x))
 }

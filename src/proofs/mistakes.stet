@@ -1,23 +1,9 @@
 // Lemmas about the wrong choices.
 part of mistakes
 
-proof fn copies_are_in_cells(paper: Stack, fold: Fold, holes: [Point]) {
-  require has_no_overhang(paper.grid, paper.folds), follows_grid(paper.grid, fold)
-  require every hole in holes { is_cell(paper.grid, spot(hole)) }
-  claim every at: Spot {
-    if has_hole(holes, reflected(fold, at)) and thickness(paper.grid, paper.folds, at) > 0 {
-      is_cell(paper.grid, at)
-    }
-  } by {
-    centers_reflect_to_centers(paper.grid, fold, reflected(fold, at))
-  }
-}
-
 proof fn same_mistakes_same_holes(puzzle: Puzzle, a: Choice, b: Choice) {
   require is_explained(puzzle, a), is_explained(puzzle, b), a.mistakes == b.mistakes
   claim a.holes == b.holes
-
-  prove every point: Point { a.holes.has(point) == b.holes.has(point) }
 }
 
 proof fn first_ways_are_shortest(puzzle: Puzzle, wrong: [Choice]) {
@@ -49,9 +35,7 @@ proof fn opening_shows_holes(puzzle: Puzzle, count: Size, at: Spot) {
     }
 
     if is_on_base(grid, folds[..count], at) and beyond(folds[count], at) > 0 {
-      earlier_folds_have_no_overhang(grid, folds, count + 1)
       base_is_outline(grid, folds[..count + 1], at)
-      prove landing(folds[..count + 1], at) == image
       base_is_outline(grid, folds[..count + 1], image)
       layers_stay_together(folds, count + 1, at, image)
     }
@@ -92,20 +76,5 @@ pub proof fn same_puzzle_same_choices(a: Puzzle, b: Puzzle, choice: Choice) {
   require is_same(a, b)
   claim is_wrong_choice(a, choice) == is_wrong_choice(b, choice)
 
-  prove every count: Size {
-    every at: Spot {
-      is_imagined(a, choice.mistakes, count, at) == is_imagined(b, choice.mistakes, count, at)
-    }
-  } by {
-    same_puzzle_same_holes(a, b, choice.mistakes, count, at)
-  }
-
   prove is_possible(a, choice.mistakes) == is_possible(b, choice.mistakes)
-  prove is_explained(a, choice) == is_explained(b, choice)
-  prove is_right(a, choice.holes) == is_right(b, choice.holes)
-}
-
-proof fn same_puzzle_same_holes(a: Puzzle, b: Puzzle, mistakes: [Mistake], count: Size, at: Spot) {
-  require is_same(a, b)
-  claim is_imagined(a, mistakes, count, at) == is_imagined(b, mistakes, count, at)
 }

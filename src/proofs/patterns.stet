@@ -4,19 +4,12 @@ part of patterns
 proof fn bit_shows_hole(grid: Grid, holes: Set<Point>, bits: Pattern, cell: Point) {
   require encodes(grid, holes, bits), is_cell(grid, spot(cell))
   claim has_bit(bits, bit_of(grid, cell)) == holes.has(cell)
-
-  cells_have_own_bits(grid, cell, cell)
-  prove every hole in holes {
-    if bit_of(grid, hole) == bit_of(grid, cell) { hole == cell }
-  } by {
-    cells_have_own_bits(grid, hole, cell)
-  }
 }
 
 proof fn cells_have_own_bits(grid: Grid, a: Point, b: Point) {
   require is_cell(grid, spot(a)), is_cell(grid, spot(b))
-  claim 0 <= bit_of(grid, a) < 64 by { cases grid }
-  claim if bit_of(grid, a) == bit_of(grid, b) { a == b } by { cases grid }
+  claim 0 <= bit_of(grid, a) < 64
+  claim if bit_of(grid, a) == bit_of(grid, b) { a == b }
 }
 
 proof fn differing_bits(a: u64, b: u64) {
@@ -71,10 +64,6 @@ proof fn cells_count_bits(grid: Grid, cells: [Point]) {
   if cells.last() is some(last) {
     earlier = cells[..cells.size - 1]
     cells_count_bits(grid, earlier)
-    cells_have_own_bits(grid, last, last)
-    prove every cell in earlier { bit_of(grid, cell) != bit_of(grid, last) } by {
-      cells_have_own_bits(grid, cell, last)
-    }
 
     count_differs_at(
       range_list(0, 64),

@@ -43,10 +43,6 @@ proof fn opening_is_exact(puzzle: Puzzle, images: [Point], holes: [Point]) {
   grid = puzzle.stack.grid
   folds = earlier_folds(puzzle)
   fold = last_fold(puzzle)
-  prove every punch in puzzle.punches { beyond(fold, spot(punch)) < 0 }
-  prove every i in 0..images.size { is_center(grid, spot(images[i])) } by {
-    centers_reflect_to_centers(grid, fold, spot(puzzle.punches[i]))
-  }
 
   images_are_new(fold, puzzle.punches, images)
   prove folds + [fold] == puzzle.stack.folds
@@ -103,10 +99,5 @@ proof fn flap_shows_its_holes(puzzle: Puzzle, step: Size, opened: Puzzle) {
   if opened.punches.first_where(hole => beyond(puzzle.stack.folds[step], spot(hole)) > 0)
       is some(hole) {
     layers_come_from_sheet(opened.stack.grid, opened.stack.folds, spot(hole))
-    prove every home: Spot {
-      if is_on_sheet(opened.stack.grid, home) and landing(opened.stack.folds, home) == spot(hole) {
-        is_pierced(opened, home) and is_lifted(puzzle.stack.folds, step, home)
-      }
-    }
   }
 }

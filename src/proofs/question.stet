@@ -46,7 +46,6 @@ proof fn enough_singles_are_listed(puzzle: Puzzle, wrong: [Choice], singles: [Ch
 
   positions =
     singles.map(single => listed.find_where(choice => choice.holes == single.holes) else 0)
-  prove every i, at in positions { at < listed.size and listed[at].holes == singles[i].holes }
   prove every i in 0..singles.size {
     every j in 0..i { positions[i] != positions[j] }
   } by {
@@ -72,8 +71,6 @@ pub proof fn same_puzzle_is_as_fair(a: Puzzle, b: Puzzle) {
   require is_same(a, b), is_fair(b)
   claim is_fair(a)
 
-  prove every home: Spot { is_pierced(a, home) == is_pierced(b, home) }
-  prove every_fold_matters(a)
   prove every singles: List<Choice> {
     if are_enough(b, singles) { are_enough(a, singles) }
   } by {

@@ -102,14 +102,7 @@ proof fn more_were_asked(request: Request, fold_count: Int, questions: [Question
   require folds_asked(request, questions.size % request.questions_per_paper) == fold_count
   claim with_folds(questions, fold_count).size < questions_asked(request, fold_count)
 
-  places = range_list(0, request.paper_count * request.questions_per_paper)
-  (made, rest) = (places[..questions.size], places[questions.size..])
   as_many_as_asked(request, fold_count, questions)
-  prove made == range_list(0, questions.size)
-    and places == made + rest
-    and rest[0] == questions.size
-  prove rest.count(at => folds_asked(request, at % request.questions_per_paper) == fold_count) > 0
-  count_join(made, rest, at => folds_asked(request, at % request.questions_per_paper) == fold_count)
 }
 
 proof fn as_many_as_asked(request: Request, fold_count: Int, questions: [Question]) {

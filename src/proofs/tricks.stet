@@ -74,6 +74,9 @@ proof fn one_more_question(questions: [Question], at: Size, fold_count: Size?) {
     after.sum(question => winnings(trick, question))
       == before.sum(question => winnings(trick, question))
         + if is_counted { winnings(trick, questions[at]) } else { 0 }
+  } by {
+    // Taking the cases apart keeps the search short.
+    cases is_counted
   }
 
   prove identical(questions[..at + 1], questions[..at] + [questions[at]])
