@@ -11,7 +11,7 @@
 1. Exactly one choice is right: it shows the holes that a real sheet would have, and the key names it.
 2. No two choices of a question show the same holes.
 3. The unfolded sheet has as many holes as the layers that were punched.
-4. No punch lands on a crease or an edge, even one that's hidden inside the stack.
+4. No part of a hole lands on a crease or an edge, even one that's hidden inside the stack.
 5. A paper never repeats a question, even rotated or mirrored.
 6. Each wrong choice shows exactly the holes that the key's mistakes for it lead to.
 7. A candidate's paper doesn't give its answers away.
@@ -19,6 +19,8 @@
    tricks in README.md gets over 30%. That includes rising papers. Smaller grids come close.
 
 ## Other rules
+- A crease runs along a line of the grid, or diagonally through the corners of its cells. A punch is
+  at the center of a cell.
 - A flap is at least an eighth of the shape that's folded, and never overhangs the paper under it.
 - A fold lifts every layer beyond its crease, toward the viewer.
 - Every fold matters: at least one punch goes through its flap.
@@ -38,5 +40,6 @@
 - Questions are compared by their folds, in order, and their punches. Two that are folded differently
   may unfold to the same holes, and both may be on a paper.
 - If there are too few different questions, nothing is written, and the message says how many exist.
+  It counts a question and its rotations and mirror images as one.
 - The output folder has to be new or empty, and the folder above it has to exist.
 - A paper and its key show the same code. Only the key shows the seed.

@@ -73,32 +73,61 @@ most other choices. That score is worked against too, but it still gets 30% to 3
 ## What's proved
 
 These hold for every question that the program makes, against the definition of folded paper in
-src/physics.stet:
+src/physics.stet. They're about the questions before they're drawn, and they don't say that a run
+finishes.
 
-- Exactly one choice has the holes that a real sheet would have, and it's recorded as the answer.
-- No two choices have the same holes.
-- Each wrong choice has just the holes that its recorded mistakes lead to, as src/mistakes.stet
-  defines them. It has one mistake, or two on different folds in the order of unfolding.
-- The right choice has as many holes as the layers that were punched.
-- No punch is centered on a crease or an edge of any layer, even a hidden one.
+**The puzzle**
+
+- It has the grid, the number of folds and the number of punches that were asked for. On a rising
+  paper, each third has one fold more than the last.
+- Creases follow the grid, no flap overhangs, and a punch goes through the flap of every fold.
+- Each punch is at the center of a cell. No crease or edge of any layer, even a hidden one, passes
+  through the inside of that cell, and the radius that holes are drawn with is under half a cell.
 - No question has the same folds and punches as another on any paper of the run, even when it's
   rotated or mirrored.
+
+**The choices**
+
+- Exactly one has the holes that a real sheet would have, and it's recorded as the answer. It has as
+  many holes as the layers that were punched.
+- No two have the same holes, and every hole is in a cell of the sheet.
+- Each wrong choice has just the holes that its recorded mistakes lead to, as src/mistakes.stet
+  defines them. With no mistakes, that definition gives the real sheet's holes.
+- It has one mistake, or two on different folds in the order of unfolding.
+- A wrong mirror is a line through the middle of the paper as it was before that fold, and isn't the
+  crease. Each hole that it copies lands in a free cell that could be punched. The middle is that of
+  the smallest upright box that holds the paper.
+- A choice never has two mistakes where one such mistake gives the same holes.
+- One wrong choice has the right number of holes, and one only forgets a fold.
+
+**The run**
+
+- Two choices have the same bit pattern just when they have the same holes, and scoring the patterns
+  gives the scores that src/guessing.stet defines by the holes.
+- A run is only refused for too few questions if it asks for more than exist, and the count that it
+  gives is exact. That counts each puzzle that NOTES.md allows once, along with its rotations and
+  mirror images. The proof takes the list of ways to fold from the program. That the list is the
+  right one is only tested.
 
 ## What's checked on every run
 
 The 30% limit isn't proved of the way that choices are picked. Each run that it covers is scored
 before anything is written, and the program would stop with a panic if a trick got more. It's proved
-that no papers get past that check. The scoring itself is only tested.
+that no papers get past that check, and that it stops just the runs that break the limit. The limit
+is stated in src/guessing.stet and src/sitting.stet, without the code that scores and picks choices.
 
 ## What's only tested
 
-- That the pictures and the key show those questions and answers faithfully. test/sit_the_test.py
-  solves over 7,800 questions from their pictures alone, and checks each against its key.
-- That the key's words and lines give each wrong choice's mistakes, that those lines go through the
-  middle of the paper, and that it never gives two mistakes where one would do.
-- That each question has a wrong choice with the right number of holes, and one that forgets a fold.
-- The tricks' rates on grids 4 and 5, and that of the seventh trick.
-- That creases follow the grid, and punches are at the centers of cells, which keeps the whole of
-  each hole clear of the creases.
+- That the options reach the questions, and that the pictures and the key show those questions and
+  answers faithfully. test/sit_the_test.py solves over 7,800 questions from their pictures alone, and
+  checks each against its options and its key.
+- That the key's words and lines give each wrong choice's mistakes.
+- That the list of ways to fold leaves none out, and that each flap is at least an eighth of the
+  shape. The choice of the next fold is compared with a plain model for every shape that can come up.
+- That the message for too few questions prints the count. test/count_the_questions.py counts 30
+  kinds of question for itself, and compares.
+- That runs keep within the 30% limit and so don't panic, the tricks' rates on grids 4 and 5, and
+  that of the seventh trick.
 - That questions are found for every size of grid, and that answers are spread evenly over A to E.
-- That a paper has none of its key's marks, and that a folder is written whole or not at all.
+- That a paper has none of its key's marks, and draws its right choice just like its wrong ones.
+- That a folder is written whole or not at all.
