@@ -45,9 +45,15 @@ pub spec fn winnings(trick: Trick, question: Question) -> Int {
   sixtieths_for(trick.picks_highest, scores, question.answer)
 }
 
+pub spec fn total_winnings(trick: Trick, questions: [Question]) -> Int {
+  opaque
+
+  questions.sum(question => winnings(trick, question))
+}
+
 // Whether no trick gets over 30% of these questions.
 pub spec fn resists_tricks(questions: [Question]) -> Bool {
   every trick: Trick {
-    100 * questions.sum(question => winnings(trick, question)) <= 30 * 60 * questions.size
+    100 * total_winnings(trick, questions) <= 30 * 60 * questions.size
   }
 }

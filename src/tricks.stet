@@ -4,7 +4,8 @@
 part proofs/tricks
 
 import ./guessing {
-  Score, Trick, holes_in_both, holes_in_just_one, resists_tricks, score_of, sixtieths_for, winnings,
+  Score, Trick, holes_in_both, holes_in_just_one, resists_tricks, score_of, sixtieths_for,
+  total_winnings, winnings,
 }
 import ./mistakes { Choice }
 import ./patterns { Pattern, bits_count_holes, encodes }
@@ -54,9 +55,8 @@ pub type Tally {
 
 // Whether a tally has what each trick gets for these questions.
 spec fn is_tally_of(tally: Tally, questions: [Question]) -> Bool {
-  tally.question_count == questions.size and every trick: Trick {
-    marks_won(tally, trick) == questions.sum(question => winnings(trick, question))
-  }
+  tally.question_count == questions.size
+    and every trick: Trick { marks_won(tally, trick) == total_winnings(trick, questions) }
 }
 
 pub fn Tally.new() -> Tally {
@@ -104,6 +104,7 @@ fn Tally.of(questions: [Question], fold_count: Size?) -> Tally {
     invariant is_tally_of(tally, counted(questions[..at], fold_count))
 
     proof one_more_question(questions, at, fold_count)
+    proof total_grows(counted(questions[..at], fold_count), question)
     if fold_count is none or fold_count == question.puzzle.fold_count() { tally.record(question) }
   }
 

@@ -67,18 +67,18 @@ proof fn one_more_question(questions: [Question], at: Size, fold_count: Size?) {
   require at < questions.size
 
   spec before = counted(questions[..at], fold_count)
-  spec after = counted(questions[..at + 1], fold_count)
   spec is_counted = fold_count is none or fold_count == questions[at].puzzle.fold_count()
-  claim after.size == before.size + Int(is_counted)
-  claim every trick: Trick {
-    after.sum(question => winnings(trick, question))
-      == before.sum(question => winnings(trick, question))
-        + if is_counted { winnings(trick, questions[at]) } else { 0 }
-  } by {
-    // Taking the cases apart keeps the search short.
-    cases is_counted
-  }
+  claim identical(
+    counted(questions[..at + 1], fold_count),
+    if is_counted { before + [questions[at]] } else { before },
+  )
 
   prove identical(questions[..at + 1], questions[..at] + [questions[at]])
-  prove identical(after, if is_counted { before + [questions[at]] } else { before })
+}
+
+proof fn total_grows(earlier: [Question], question: Question) {
+  claim every trick: Trick {
+    total_winnings(trick, earlier + [question])
+      == total_winnings(trick, earlier) + winnings(trick, question)
+  }
 }
