@@ -9,13 +9,18 @@ import math
 import os
 import re
 import subprocess
+import sys
 import tempfile
+from itertools import product
+from multiprocessing import Pool
 
 from sit_the_test import lines, numbers, pairs, rows, sections
 
 INK = "#111"
 STEP = 10
-LONGEST_DASH = 200
+
+# In print, these are about half a millimeter and three millimeters.
+SHORTEST_DASH, LONGEST_DASH = 30, 200
 
 
 def points(text):
@@ -87,16 +92,39 @@ def dashes_seen(picture, style):
     return [STEP * len(dash) for dash in seen.split()]
 
 
-def check_creases(options):
-    with tempfile.TemporaryDirectory(dir=".") as parent:
-        subprocess.run([os.environ["PROGRAM"], f"{parent}/out", *options.split()], check=True)
-        path = f"{parent}/out/paper-1.html"
-        style = read_style(path)
-        for number, section in enumerate(sections(path), 1):
-            for fold, picture in enumerate(rows(section)[0][:-1], 1):
-                dashes = dashes_seen(picture, style)
-                assert max(dashes) <= LONGEST_DASH, f"question {number}, fold {fold} looks solid: {dashes}"
+def looks_dashed(dashes):
+    return max(dashes, default=0) <= LONGEST_DASH and sum(dash >= SHORTEST_DASH for dash in dashes) >= 2
 
+
+def is_clear_run(options):
+    """Whether every crease looks dashed, on the paper and on its key."""
+    with tempfile.TemporaryDirectory(dir=".") as parent:
+        command = [os.environ["PROGRAM"], f"{parent}/out", *options.split()]
+        subprocess.run(command, check=True, stdout=subprocess.DEVNULL)
+        unclear = []
+        for name in ("paper", "key"):
+            path = f"{parent}/out/{name}-1.html"
+            style = read_style(path)
+            for number, section in enumerate(sections(path), 1):
+                creased = [picture for picture in rows(section)[0] if lines(picture, "crease")]
+                assert creased, f"{options}: question {number} has no crease"
+                seen = [dashes_seen(picture, style) for picture in creased]
+                unclear += [(name, number, dashes) for dashes in seen if not looks_dashed(dashes)]
+    if unclear:
+        print(f"{options}: {len(unclear)} creases don't look dashed, such as {unclear[0]}", flush=True)
+    return not unclear
+
+
+RUNS = [
+    "--seed 5",
+    # These have the shortest creases, which an arrow could hide.
+    "--grid 8 --folds 4 --punches 1 --questions 1000 --seed 4",
+    "--grid 7 --folds 4 --punches 1 --questions 500 --seed 4",
+]
+for grid, folds in product(range(4, 9), range(1, 5)):
+    RUNS.append(f"--grid {grid} --folds {folds} --questions {30 * folds} --seed {grid}")
 
 if __name__ == "__main__":
-    check_creases("--seed 5")
+    with Pool() as pool:
+        verdicts = pool.map(is_clear_run, RUNS, chunksize=1)
+    sys.exit(0 if all(verdicts) else "a crease can't be made out")
