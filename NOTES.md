@@ -22,6 +22,7 @@
 - A crease runs along a line of the grid, or diagonally through the corners of its cells. A punch is
   at the center of a cell.
 - A flap is at least an eighth of the shape that's folded, and never overhangs the paper under it.
+- A crease is always seen as a dashed line, even along the edge of an earlier flap or under the arrow.
 - A fold lifts every layer beyond its crease, toward the viewer.
 - Every fold matters: at least one punch goes through its flap.
 - A wrong mirror uses the vertical, horizontal or a diagonal line through the middle of the paper as

@@ -121,6 +121,8 @@ is stated in src/guessing.stet and src/sitting.stet, without the code that score
 - That the options reach the questions, and that the pictures and the key show those questions and
   answers faithfully. test/sit_the_test.py solves over 7,800 questions from their pictures alone, and
   checks each against its options and its key.
+- That every crease looks dashed. test/see_the_creases.py works out the colors along each one. No
+  test opens the pages in a browser, so their layout in print is unchecked.
 - That the key's words and lines give each wrong choice's mistakes.
 - That the list of ways to fold leaves none out, and that each flap is at least an eighth of the
   shape. The choice of the next fold is compared with a plain model for every shape that can come up.

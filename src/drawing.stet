@@ -32,8 +32,7 @@ pub fn row(pictures: [Picture], description: Str) -> Html {
 
 // Draws the stack as it's about to be folded, with the crease and an arrow for the flap.
 pub fn folding(stack: Stack, fold: Fold) -> Html {
-  crease = line_across(stack, fold, "crease")
-  "{paper(stack)}{crease}{arrow(stack, fold)}"
+  "{paper(stack)}{crease(stack, fold, arrow(stack, fold))}"
 }
 
 pub fn punched(puzzle: Puzzle) -> Html {
@@ -82,6 +81,12 @@ fn hole_radius(grid: Grid) -> Int {
   claim 0 < result * grid < half_side
 
   half_side * 3 / 5 / grid
+}
+
+// Draws a crease, and whatever crosses it. A blank line goes first, so that a layer's edge can't
+// show through the gaps. The dashes go last, so that nothing hides those of a short crease.
+pub fn crease(stack: Stack, fold: Fold, crossing: Html = "") -> Html {
+  "{line_across(stack, fold, "under-crease")}{crossing}{line_across(stack, fold, "crease")}"
 }
 
 // Draws a fold's line from one edge of the stack to the other.

@@ -110,9 +110,8 @@ fn unfolding(puzzle: Puzzle) -> List<Picture> {
   var steps: List<Picture> = [Picture { shapes: drawing.punched(puzzle), caption: "Punched" }]
   for step, fold in reverse puzzle.stack.folds {
     opened = puzzle.opened_to(step)
-    crease = drawing.line_across(opened.stack, fold, "crease")
     steps.push(Picture {
-      shapes: "{drawing.punched(opened)}{crease}",
+      shapes: "{drawing.punched(opened)}{drawing.crease(opened.stack, fold)}",
       caption: "Open fold {step + 1}",
     })
   }

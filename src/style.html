@@ -16,6 +16,7 @@ svg text { font: 220px sans-serif; text-anchor: middle; fill: #111 }
 .back { fill: #c3d5ea }
 .grid { fill: none; stroke: #000; stroke-opacity: 0.3; stroke-width: 10 }
 .hole { fill: #111 }
+.under-crease { stroke: #fff; stroke-width: 40 }
 .crease { stroke: #111; stroke-width: 30; stroke-dasharray: 90 60 }
 .halo { fill: none; stroke: #fff; stroke-width: 80; stroke-linecap: round }
 .arrow { fill: none; stroke: #9a3412; stroke-width: 32; stroke-linecap: round }
