@@ -68,3 +68,19 @@ test "the default options don't have enough for 105 papers" with scenarios {
 test "whatever fails, the folder is whole or missing" with scenarios {
   with_tool(() => check_all_or_nothing("out --papers 2 --questions 1 --grid 4 --seed 1"))
 }
+
+// Returns the code that's printed at the top of a paper or a key.
+fn code_on(path: Str) -> Text {
+  page = contents(path)
+  (_, some(rest)) = page.cut_text("<p>Paper ") else panic("{path} has no code")
+  rest.cut(',').0
+}
+
+test "a paper doesn't have the code of another paper's key" with scenarios {
+  with_tool(() => {
+    expect run_command("a --seed 28 --grid 6 --punches 1").exit_code == 0
+    expect run_command("b --seed 28 --grid 7 --punches 2").exit_code == 0
+    expect code_on("a/paper-1.html") == code_on("a/key-1.html")
+    expect code_on("a/paper-1.html") != code_on("b/key-1.html")
+  })
+}
