@@ -78,3 +78,21 @@ test "a long run on a large grid is guessable if its right choices stand out" {
   expect not is_guessable(6, List.filled(999, obvious))
   expect not is_guessable(5, List.filled(1000, obvious))
 }
+
+test "papers only have the same code if they have the same questions" {
+  var questions_by_code = Map<Text, List<Question>>()
+  seed = each(9, 13)
+  for grid in 5..=8 {
+    for punch_count in 1..=3 {
+      for (paper_count, questions_per_paper) in [(1, 1), (1, 2), (2, 1), (1, 12), (2, 6), (3, 4)] {
+        request = Request { paper_count, questions_per_paper, grid, fold_count: 1, punch_count }
+        sitting = Sitting.compose(request, seed)
+        for number in 1..=paper_count {
+          (code, questions) = (sitting.paper_code(number), sitting.paper(number))
+          is_the_only_paper = questions_by_code.get_or_insert(code, questions) == questions
+          expect is_the_only_paper
+        }
+      }
+    }
+  }
+}
