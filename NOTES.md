@@ -43,4 +43,5 @@
 - If there are too few different questions, nothing is written, and the message says how many exist.
   It counts a question and its rotations and mirror images as one.
 - The output folder has to be new or empty, and the folder above it has to exist.
-- A paper and its key show the same code. Only the key shows the seed.
+- A paper and its key show the same code, which comes from the run's questions. Runs with different
+  papers share one only by a chance of 1 in 16 million, even with one seed. Only the key shows the seed.

@@ -132,4 +132,5 @@ is stated in src/guessing.stet and src/sitting.stet, without the code that score
   that of the seventh trick.
 - That questions are found for every size of grid, and that answers are spread evenly over A to E.
 - That a paper has none of its key's marks, and draws its right choice just like its wrong ones.
+- That a paper's code is on its own key, and not on the key to other questions.
 - That a folder is written whole or not at all.

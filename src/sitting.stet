@@ -2,6 +2,7 @@
 part proofs/sitting
 
 import random { Rng }
+import xxh { Xxh32 }
 import ./guessing { resists_tricks }
 import ./puzzle { Puzzle, is_of_kind, is_same }
 import ./question { Question, is_fair, same_puzzle_is_as_fair, with_folds }
@@ -160,7 +161,18 @@ pub fn Sitting.compose(request: Request, seed: Int) -> Sitting {
     panic("a guessing trick gets over 30% of these papers")
   }
 
-  Sitting { request, seed, code: rng.below(1 << 24).hex(6).upper_ascii(), questions }
+  Sitting { request, seed, code: code_for(request, questions), questions }
+}
+
+// Returns a checksum of what the candidates see, so it tells them nothing that their papers don't.
+fn code_for(request: Request, questions: [Question]) -> Text {
+  var checksum = Xxh32.new()
+  checksum.add("{request.grid} {request.questions_per_paper}")
+  for question in questions {
+    checksum.add("{question.puzzle.stack.folds}{question.puzzle.punches}{question.patterns()}")
+  }
+
+  (checksum.digest() >> 8).hex(6).upper_ascii()
 }
 
 fn next_question(
