@@ -1,4 +1,7 @@
-// These tests run the real main on a simulated machine.
+// These tests run the real main on a simulated machine, or its saving on a fake disk.
+import file_details
+import system { FakeDisk }
+import unix { FakeProcess }
 import server/scenarios { CommandResult, check_all_or_nothing, read_file, run_command }
 
 fn with_tool(scene: fn()) {
@@ -83,4 +86,22 @@ test "a paper doesn't have the code of another paper's key" with scenarios {
     expect code_on("a/paper-1.html") == code_on("a/key-1.html")
     expect code_on("a/paper-1.html") != code_on("b/key-1.html")
   })
+}
+
+fn small_sitting() -> Sitting {
+  Sitting.compose(
+    Request { paper_count: 2, questions_per_paper: 1, grid: 4, fold_count: 1, punch_count: 1 },
+    1,
+  )
+}
+
+const markers = 50
+
+test "keys in a folder for the markers' group aren't opened to another group"
+    with Fs, Disk, FileInfo, FileControl = FakeDisk.new(), Process = FakeProcess.new() {
+  file_details.make_folder("out", 0o750)
+  file_details.chown("out", none, markers)
+  save("out", small_sitting(), "Test")
+  expect io.exists("out/key-1.html")
+  expect file_details.metadata("out", follow: true)?.group == markers
 }
