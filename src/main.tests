@@ -105,3 +105,24 @@ test "keys in a folder for the markers' group aren't opened to another group"
   expect io.exists("out/key-1.html")
   expect file_details.metadata("out", follow: true)?.group == markers
 }
+
+// Returns what makes a folder the one that its owner set up.
+fn identity(folder: Path) -> (Int, Int, Int, Int) {
+  found = file_details.metadata(folder, follow: true) else panic("the folder is missing")
+  (found.inode, found.user, found.group, found.mode)
+}
+
+const small_sitting_files: List<Text> = ["key-1.html", "key-2.html", "paper-1.html", "paper-2.html"]
+
+test "an empty folder is filled and not replaced, whoever it's for and however it's named"
+    with Fs, Disk, FileInfo, FileControl = FakeDisk.new(), Process = FakeProcess.new() {
+  file_details.make_folder("out", 0o700)
+  file_details.make_symlink("out", "link")
+  file_details.chown("out", each(0, 1000), each(0, markers))
+  file_details.chmod("out", each(0o700, 0o750, 0o755, 0o2770, 0o1777))
+  before = identity("out")
+  names: List<Path> = ["out", "out/", "out/.", "link"]
+  save(names[each(0..4)], small_sitting(), "Test")
+  expect identity("out") == before
+  expect io.list_names("out") == small_sitting_files
+}
