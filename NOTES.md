@@ -42,6 +42,9 @@
   may unfold to the same holes, and both may be on a paper.
 - If there are too few different questions, nothing is written, and the message says how many exist.
   It counts a question and its rotations and mirror images as one.
-- The output folder has to be new or empty, and the folder above it has to exist.
+- The output folder has to be new or empty, and the folder above it has to exist. An empty one keeps
+  its owner, group and permissions, and may be named by a link or as `.`.
+- A new folder appears whole or not at all. An empty one only gets its files once they're all written,
+  but a crash or a disk fault while they're moved in can leave just some of them.
 - A paper and its key show the same code, which comes from the run's questions. Runs with different
   papers share one only by a chance of 1 in 16 million, even with one seed. Only the key shows the seed.

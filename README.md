@@ -12,7 +12,7 @@ or mirroring one the wrong way. A wrong choice may make two such mistakes, on di
     tmp/main finals --papers 4 --questions 20 --title "Graduate intake"
     tmp/main warm-up --grid 4 --folds 2 --punches 1 --seed 7
 
-Each run makes a new folder. Open its files in a browser to print them:
+Each run makes a new folder, or fills an empty one. Open its files in a browser to print them:
 
 - `paper-1.html`, `paper-2.html` and so on are for the candidates.
 - `key-1.html`, `key-2.html` and so on are for the marker. A key lists the answers, unfolds each
@@ -133,4 +133,6 @@ is stated in src/guessing.stet and src/sitting.stet, without the code that score
 - That questions are found for every size of grid, and that answers are spread evenly over A to E.
 - That a paper has none of its key's marks, and draws its right choice just like its wrong ones.
 - That a paper's code is on its own key, and not on the key to other questions.
-- That a folder is written whole or not at all.
+- That a new folder is written whole or not at all, and that an empty one keeps its permissions. A
+  crash can leave an empty one with only some of its files, so print nothing from a run that failed.
+- That two runs at once never mix their files.

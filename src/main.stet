@@ -2,14 +2,14 @@
 import cli
 import file_trees { TreeWriter }
 import io
-import system
+import system { FsError }
 import ./pages
 import ./sitting { Count, FoldCount, PunchCount, Request, Sitting, TooFewQuestions }
 import ./stack { Grid }
 
 // Writes fold-and-punch question papers and their keys to a new folder.
 data Options {
-  folder: cli.File,  // the folder to make
+  folder: cli.File,  // the folder to make, or an empty one to fill
   papers: Count = 1,  // how many papers, none of which share a question
   questions: Count = 12,  // how many questions on each paper
   folds: FoldCount?,  // folds in each question; without it, a paper rises from 1 to 3
@@ -47,22 +47,39 @@ fn main() -> u8 {
   0
 }
 
-// The folder appears whole or not at all, and never replaces one that has files. Those may be the
-// keys to papers that are already printed.
+// A new folder appears whole or not at all. One that's there already is never replaced, since its
+// group and its access list say who may read the keys.
 fn save(folder: Path, sitting: Sitting, title: Str) {
   options = system.TreeOptions {
     max_total_bytes: Size.largest(),
     max_entries: Size.largest(),
     mode: 0o666,
-    allow_empty_target: true,
   }
 
-  file_trees.save_tree_with(folder, options, (edit tree) => {
-    for number in 1..=sitting.request.paper_count {
-      add_file(edit tree, "paper-{number}.html", pages.paper(sitting, number, title).text())
-      add_file(edit tree, "key-{number}.html", pages.key(sitting, number, title).text())
-    }
+  if io.stat(folder)?.kind != :folder {
+    file_trees.save_tree_with(folder, options, (edit tree) => add_pages(edit tree, sitting, title))
+    return
+  }
+
+  // Any files in it may be the keys to papers that are already printed. The lock keeps another
+  // run's files from being mixed with these.
+  existing = io.Folder.open_to_edit(folder)
+  _lock = existing.lock(0s)
+  if not existing.list_names().all(name => file_trees.is_unfinished(name)) { fail FsError.exists }
+  _ = file_trees.save_tree_into(folder, options, :fail, none, (staging, name, _) => {
+    file_trees.save_tree_in_with(staging, name, options, (edit tree) => {
+      add_pages(edit tree, sitting, title)
+    })
+
+    []
   })
+}
+
+fn add_pages(edit tree: TreeWriter, sitting: Sitting, title: Str) {
+  for number in 1..=sitting.request.paper_count {
+    add_file(edit tree, "paper-{number}.html", pages.paper(sitting, number, title).text())
+    add_file(edit tree, "key-{number}.html", pages.key(sitting, number, title).text())
+  }
 }
 
 fn add_file(edit tree: TreeWriter, name: Str, contents: Str) {

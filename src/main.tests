@@ -2,7 +2,9 @@
 import file_details
 import system { FakeDisk }
 import unix { FakeProcess }
-import server/scenarios { CommandResult, check_all_or_nothing, read_file, run_command }
+import server/scenarios {
+  CommandResult, check_all_or_nothing, check_concurrent, main_host, read_file, run_command,
+}
 
 fn with_tool(scene: fn()) {
   scenarios.run(main, autostart: false, files: [("used/notes", "mine")], scene)
@@ -72,6 +74,32 @@ test "whatever fails, the folder is whole or missing" with scenarios {
   with_tool(() => check_all_or_nothing("out --papers 2 --questions 1 --grid 4 --seed 1"))
 }
 
+fn with_empty_folder(scene: fn()) {
+  with_tool(() => {
+    main_host().edit_disk(disk => { disk.folders["out"] = true })
+    scene()
+  })
+}
+
+test "whatever fails in an empty folder, each file is whole, and success means all" with scenarios {
+  with_empty_folder(() => {
+    options = "--papers 2 --questions 1 --grid 4 --seed 1"
+    expect run_command("model {options}").exit_code == 0
+    exit_code = simulate(() => run_command("out {options}").exit_code)
+    saved = small_sitting_files.filter(name => read_file("out/{name}") is not none)
+    for name in saved { expect contents("out/{name}") == contents("model/{name}") }
+    if exit_code == 0 { expect saved == small_sitting_files }
+    expect run_command("out {options}").exit_code == if saved.is_empty() { 0 } else { 1 }
+  })
+}
+
+test "two runs at once never mix their files" with scenarios {
+  with_empty_folder(() => {
+    command = "{each("new", "out")} --papers 2 --questions 1 --grid 4"
+    check_concurrent("{command} --seed 1", "{command} --seed 2", busy: ["busy"])
+  })
+}
+
 // Returns the code that's printed at the top of a paper or a key.
 fn code_on(path: Str) -> Text {
   page = contents(path)
@@ -125,4 +153,12 @@ test "an empty folder is filled and not replaced, whoever it's for and however i
   save(names[each(0..4)], small_sitting(), "Test")
   expect identity("out") == before
   expect io.list_names("out") == small_sitting_files
+}
+
+test "an empty folder stays empty if the disk has no room for every file"
+    with Fs, Disk, FileInfo, FileControl = FakeDisk.new(), Process = FakeProcess.new() {
+  io.make_folders("out")
+  Fs.free_bytes = each(0, 10_000, 20_000)
+  expect save("out", small_sitting(), "Test") fails _
+  expect io.list_names("out").is_empty()
 }
