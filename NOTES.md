@@ -1,6 +1,14 @@
 # Notes
 
 ## Open questions about the spec
+- **Should more guessing tricks have a limit?** Only the six do. README.md's "ruling out" gets up to
+  53%, because every question has to have a choice with the right number of holes and one that forgets
+  a fold. In a trial, picking wrong choices against it as well cut it from 40-50% to 33-36%, but every
+  seed would give new papers. "Least symmetry" gets up to 78% of one-fold questions with one punch,
+  since a wrong mirror there is always a middle line of the sheet. Curing that needs a new kind of mistake.
+- **May the output folder be there already?** It may if it's empty, and it's then filled in place, to
+  keep its permissions. A crash can leave it with only some of its files. Refusing every folder that
+  exists would rule that out.
 - **Which questions of a rising run count toward the 30%?** It's read strictly. Once a run has 1,000
   questions in all, the limit holds for the whole run, for its two-fold questions by themselves, and
   for its three-fold ones.

@@ -67,8 +67,17 @@ covers several runs, it has each trick's highest rate.
 A short run has less room to even out, and a trick can be lucky on any one paper. Over 600 runs of
 one default paper, the best of the six got 27% of all the questions, and 29% of the three-fold ones.
 
-**Other tricks aren't ruled out.** One that's known is to pick the choice that wholly contains the
-most other choices. That score is worked against too, but it still gets 30% to 35%.
+**Other tricks aren't ruled out,** and these three are known to beat 30%. The same script measures
+them.
+
+- **Containing:** pick the choice that wholly contains the most others. That score is worked against
+  too, but it still gets 30% to 35% with two to four folds.
+- **Ruling out:** cross off each choice that contains no other, and each whose number of holes no
+  other has, and guess among the rest. It gets 37% of the default papers, and 36% to 53% with two to
+  four folds.
+- **Least symmetry:** cross off the choices with the fewest holes, and pick the one with the fewest
+  lines of symmetry. It gets 28% of the default papers, and 35% of the one-fold questions that they
+  draw on. With `--punches 1` on grid 7, it gets 78% of one-fold questions and 46% of two-fold ones.
 
 ## What's proved
 
@@ -129,7 +138,7 @@ is stated in src/guessing.stet and src/sitting.stet, without the code that score
 - That the message for too few questions prints the count. test/count_the_questions.py counts 30
   kinds of question for itself, and compares.
 - That runs keep within the 30% limit and so don't panic, the tricks' rates on grids 4 and 5, and
-  that of the seventh trick.
+  that of the containing trick. Nothing limits ruling out or least symmetry.
 - That questions are found for every size of grid, and that answers are spread evenly over A to E.
 - That a paper has none of its key's marks, and draws its right choice just like its wrong ones.
 - That a paper's code is on its own key, and not on the key to other questions.

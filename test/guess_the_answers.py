@@ -3,7 +3,8 @@
 
 Each line that it prints has the percentage that each trick got, in this order: the most holes, the
 fewest, the most shared holes, the fewest, the greatest difference and the least. After those six
-comes the trick of picking the choice that contains the most others.
+comes the trick of picking the choice that contains the most others. The last two, ruling out and
+least symmetry, are only measured for README.md, which describes them.
 """
 import os
 import re
@@ -27,13 +28,22 @@ CONTAINING_LIMIT = Fraction(40, 100)
 CRAMPED, CLOSE = "--grid 4 --folds 4 --punches 3", Fraction(33, 100)
 
 
+def symmetries(choice):
+    """Counts the sheet's middle lines that mirror the holes onto themselves."""
+    images = zip(*(((-x, y), (x, -y), (y, x), (-y, -x)) for x, y in choice))
+    return sum(set(image) == choice for image in images)
+
+
 def trick_marks(choices, answer):
     """Returns what each trick gets for one question."""
     holes = [len(choice) for choice in choices]
     shared = [sum(len(choice & other) for other in choices if other != choice) for choice in choices]
     difference = [sum(len(choice ^ other) for other in choices) for choice in choices]
     contained = [sum(other < choice for other in choices) for choice in choices]
-    tricks = [*product((holes, shared, difference), (max, min)), (contained, max)]
+    not_ruled_out = [holes.count(count) > 1 and inner > 0 for count, inner in zip(holes, contained)]
+    asymmetry = [(len(choice) > min(holes), -symmetries(choice)) for choice in choices]
+    tricks = [*product((holes, shared, difference), (max, min))]
+    tricks += [(contained, max), (not_ruled_out, max), (asymmetry, max)]
     return [Fraction(scores[answer] == pick(scores), scores.count(pick(scores))) for scores, pick in tricks]
 
 
@@ -75,6 +85,9 @@ RUNS = [
     "--grid 7 --folds 3 --punches 1 --papers 50 --questions 20 --seed 3",
     "--grid 8 --folds 4 --punches 3 --papers 50 --questions 20 --seed 4",
     "--papers 104 --seed 6",
+    # These are all the one-fold questions of their kinds.
+    "--folds 1 --questions 418 --seed 1",
+    "--grid 7 --folds 1 --punches 1 --questions 44 --seed 1",
     # Half of these questions have one fold.
     "--grid 8 --punches 3 --papers 250 --questions 4 --seed 7",
     "--grid 7 --papers 500 --questions 2 --seed 8",
