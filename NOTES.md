@@ -1,19 +1,8 @@
 # Notes
 
 ## Open questions about the spec
-- **Should more guessing tricks have a limit?** Only the six do. README.md's "ruling out" gets up to
-  53%, because every question has to have a choice with the right number of holes and one that forgets
-  a fold. In a trial, picking wrong choices against it as well cut it from 40-50% to 33-36%, but every
-  seed would give new papers. "Least symmetry" gets up to 78% of one-fold questions with one punch,
-  since a wrong mirror there is always a middle line of the sheet. Curing that needs a new kind of mistake.
-- **May the output folder be there already?** It may if it's empty, and it's then filled in place, to
-  keep its permissions. A crash can leave it with only some of its files. Refusing every folder that
-  exists would rule that out.
-- **Which questions of a rising run count toward the 30%?** It's read strictly. Once a run has 1,000
-  questions in all, the limit holds for the whole run, for its two-fold questions by themselves, and
-  for its three-fold ones.
-- **Does a choice with two mistakes count as the one that forgets a fold?** It's taken not to, so
-  each question has a choice whose only mistake is to forget one.
+- **May the history be inside the output folder?** It's taken not to, and such a run exits with 1. A
+  run that fails has to leave the folder empty, and that would mean losing a recorded sitting.
 
 ## Rules that must always hold
 1. Exactly one choice is right: it shows the holes that a real sheet would have, and the key names it.
@@ -24,7 +13,14 @@
 6. Each wrong choice shows exactly the holes that the key's mistakes for it lead to.
 7. A candidate's paper doesn't give its answers away.
 8. On grids 6 to 8, in a run of 1,000 questions or more with two to four folds, none of the six
-   tricks in README.md gets over 30%. That includes rising papers. Smaller grids come close.
+   tricks in README.md gets over 30%. That holds with a history too. A rising run is held to it as a
+   whole, for its two-fold questions and for its three-fold ones. Smaller grids come close. No other
+   trick has a limit.
+9. No sitting shares a question, even rotated or mirrored, with a recorded sitting that it was to avoid.
+10. Every paper made with a history is recorded in it, and no recorded sitting is ever lost or changed.
+11. A reprint is exactly what was first written.
+12. Papers appear whole or not at all. A run that fails leaves an existing folder empty, and where a
+    crash prevents that, `UNFINISHED.txt` stands beside any pages that arrived.
 
 ## Other rules
 - A crease runs along a line of the grid, or diagonally through the corners of its cells. A punch is
@@ -41,18 +37,29 @@
 - If there are several ways to reach the same holes, the key gives one of them, and never two mistakes
   where one would do.
 - Each question has a wrong choice with as many holes as the right one, and one whose only mistake is
-  to forget a fold.
+  to forget a fold. A choice with two mistakes doesn't count as that one.
 - A puzzle is only used if single mistakes give it four different wrong choices, including those two.
 - Wrong choices are picked so that, by each score in README.md, the right one takes every rank about
   as often as it can. That's kept up through a run, for each number of folds by itself.
 - Without `--folds`, the first third of a paper has one fold, the next two and the last three.
 - Questions are compared by their folds, in order, and their punches. Two that are folded differently
-  may unfold to the same holes, and both may be on a paper.
+  may unfold to the same holes, and both may be on a paper. Questions on different grids are never
+  repeats.
 - If there are too few different questions, nothing is written, and the message says how many exist.
-  It counts a question and its rotations and mirror images as one.
+  With a history, it also says how many of those were left before the run. It counts a question and
+  its rotations and mirror images as one. A run is only refused so if it needs more than are left.
 - The output folder has to be new or empty, and the folder above it has to exist. An empty one keeps
   its owner, group and permissions, and may be named by a link or as `.`.
-- A new folder appears whole or not at all. An empty one only gets its files once they're all written,
-  but a crash or a disk fault while they're moved in can leave just some of them.
+- A folder that has only the `UNFINISHED.txt` of a crashed run counts as empty. One with any page in it
+  doesn't, even for a reprint.
 - A paper and its key show the same code, which comes from the run's questions. Runs with different
   papers share one only by a chance of 1 in 16 million, even with one seed. Only the key shows the seed.
+- Without a history, or with a new one, a seed makes the same papers and keys as it did before there
+  were histories. The same seed, options and history make the same papers.
+- A history that's empty, cut short, damaged or something else is refused by name, and left as it is.
+- A run that's refused records nothing. A crash or a disk fault may leave a sitting recorded without
+  its papers.
+- Runs that use one history take turns, and wait as long as that takes.
+- A new history is readable by its owner alone. An existing one keeps its group and permissions.
+- A reprint isn't a sitting, so `--recent` doesn't count it. It only needs to read the history.
+- A default run with 20,000 questions in its history takes under five seconds.
