@@ -18,6 +18,9 @@ Each run makes a new folder, or fills an empty one. Open its files in a browser 
 - `key-1.html`, `key-2.html` and so on are for the marker. A key lists the answers, unfolds each
   sheet step by step, and draws and explains the mistakes behind each wrong choice.
 
+A run that fails leaves no pages. If one is killed while it fills a folder that was already there,
+`UNFINISHED.txt` stands beside any that arrived. Print nothing from such a folder.
+
 | Option | What it sets | Default |
 |-|-|-|
 | `--papers N` | How many papers | 1 |
@@ -142,6 +145,6 @@ is stated in src/guessing.stet and src/sitting.stet, without the code that score
 - That questions are found for every size of grid, and that answers are spread evenly over A to E.
 - That a paper has none of its key's marks, and draws its right choice just like its wrong ones.
 - That a paper's code is on its own key, and not on the key to other questions.
-- That a new folder is written whole or not at all, and that an empty one keeps its permissions. A
-  crash can leave an empty one with only some of its files, so print nothing from a run that failed.
+- That a new folder is written whole or not at all. An empty one keeps its permissions, is left empty
+  by a run that fails, and has `UNFINISHED.txt` beside any pages that a crash leaves.
 - That two runs at once never mix their files.

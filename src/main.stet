@@ -2,7 +2,8 @@
 import cli
 import file_trees { TreeWriter }
 import io
-import system { FsError }
+import system
+import ./folder
 import ./pages
 import ./sitting { Count, FoldCount, PunchCount, Request, Sitting, TooFewQuestions }
 import ./stack { Grid }
@@ -47,32 +48,8 @@ fn main() -> u8 {
   0
 }
 
-// A new folder appears whole or not at all. One that's there already is never replaced, since its
-// group and its access list say who may read the keys.
-fn save(folder: Path, sitting: Sitting, title: Str) {
-  options = system.TreeOptions {
-    max_total_bytes: Size.largest(),
-    max_entries: Size.largest(),
-    mode: 0o666,
-  }
-
-  if io.stat(folder)?.kind != :folder {
-    file_trees.save_tree_with(folder, options, (edit tree) => add_pages(edit tree, sitting, title))
-    return
-  }
-
-  // Any files in it may be the keys to papers that are already printed. The lock keeps another
-  // run's files from being mixed with these.
-  existing = io.Folder.open_to_edit(folder)
-  _lock = existing.lock(0s)
-  if not existing.list_names().all(name => file_trees.is_unfinished(name)) { fail FsError.exists }
-  _ = file_trees.save_tree_into(folder, options, :fail, none, (staging, name, _) => {
-    file_trees.save_tree_in_with(staging, name, options, (edit tree) => {
-      add_pages(edit tree, sitting, title)
-    })
-
-    []
-  })
+fn save(to: Path, sitting: Sitting, title: Str) {
+  folder.fill(to, (edit tree) => add_pages(edit tree, sitting, title))
 }
 
 fn add_pages(edit tree: TreeWriter, sitting: Sitting, title: Str) {

@@ -4,6 +4,7 @@ import system { FakeDisk }
 import unix { FakeProcess }
 import server/scenarios {
   CommandResult, check_all_or_nothing, check_concurrent, main_host, read_file, run_command,
+  write_file,
 }
 
 fn with_tool(scene: fn()) {
@@ -81,15 +82,72 @@ fn with_empty_folder(scene: fn()) {
   })
 }
 
-test "whatever fails in an empty folder, each file is whole, and success means all" with scenarios {
+test "whatever fails in an empty folder, it has all its pages, none, or a warning" with scenarios {
   with_empty_folder(() => {
     options = "--papers 2 --questions 1 --grid 4 --seed 1"
     expect run_command("model {options}").exit_code == 0
     exit_code = simulate(() => run_command("out {options}").exit_code)
     saved = small_sitting_files.filter(name => read_file("out/{name}") is not none)
     for name in saved { expect contents("out/{name}") == contents("model/{name}") }
-    if exit_code == 0 { expect saved == small_sitting_files }
+    is_warned = read_file("out/UNFINISHED.txt") is not none
+    expect saved.is_empty() or saved == small_sitting_files or is_warned
+    if exit_code == 0 { expect saved == small_sitting_files and not is_warned }
     expect run_command("out {options}").exit_code == if saved.is_empty() { 0 } else { 1 }
+  })
+}
+
+test "a run that fails without a crash leaves an empty folder empty" with scenarios {
+  with_empty_folder(() => {
+    command = "out --papers 2 --questions 1 --grid 4 --seed 1"
+    run = simulate(except: [:crash, :power_loss], () => run_command(command))
+    left = files_in("out")
+    if run.stderr.contains("can't clear up") {
+      // A second fault stopped it from taking its pages back.
+      pages_left = small_sitting_files.filter(name => left.has(name))
+      expect pages_left.is_empty()
+        or pages_left == small_sitting_files
+        or left.has("UNFINISHED.txt")
+    } else if run.exit_code != 0 {
+      expect left.is_empty()
+    }
+  })
+}
+
+// Returns the files in a folder and below it, hidden or not.
+fn files_in(name: Str) -> List<Text> {
+  var paths = List<Text>()
+  main_host().edit_disk(disk => { paths = disk.files.keys() })
+  paths.filter_map(path => Text(try path.strip_prefix("{name}/"))).sorted()
+}
+
+test "whichever change to the disk fails, the folder ends up full or empty"
+    with Fs, Disk, FileInfo, FileControl = FakeDisk.new(), Process = FakeProcess.new() {
+  io.make_folders("out")
+  Fs.failing_changes = [each(0..60)]
+  save("out", small_sitting(), "Test") catch _ {
+    expect io.list_names("out").is_empty()
+    return
+  }
+
+  expect io.list_names("out").filter(name => not name.starts_with(".")) == small_sitting_files
+}
+
+test "a run that fails doesn't take back a key that someone else has just put there"
+    with Fs, Disk, FileInfo, FileControl = FakeDisk.new(), Process = FakeProcess.new() {
+  io.make_folders("out")
+  expect folder.fill("out", (edit tree) => {
+    add_pages(edit tree, small_sitting(), "Test")
+    io.save("out/key-2.html", "theirs")
+  }) fails _
+
+  expect io.list_names("out") == ["key-2.html"] and io.read_text("out/key-2.html") == "theirs"
+}
+
+test "someone else's UNFINISHED.txt is left alone" with scenarios {
+  with_empty_folder(() => {
+    write_file("out/UNFINISHED.txt", "Book room 4")
+    expect run_command("out --questions 1") == refusal(1, "can't make out: it already exists")
+    expect contents("out/UNFINISHED.txt") == "Book room 4"
   })
 }
 
