@@ -64,28 +64,28 @@ pub fn Symmetry.move_fold(self, fold: Fold) -> Fold {
 }
 
 // The puzzles that have been used, as the punches that went with each sequence of folds.
-pub type History { punches_by_folds: Map<List<Fold>, List<List<Point>>> }
+pub type Memory { punches_by_folds: Map<List<Fold>, List<List<Point>>> }
   claim every folds, used in @punches_by_folds {
     every punches in used {
       any puzzle: Puzzle { puzzle.stack.folds == folds and puzzle.punches == punches }
     }
   }
 
-pub spec fn remembers(history: History, puzzle: Puzzle) -> Bool {
-  history.punches_by_folds.get(puzzle.stack.folds) is some(used) and used.has(puzzle.punches)
+pub spec fn remembers(memory: Memory, puzzle: Puzzle) -> Bool {
+  memory.punches_by_folds.get(puzzle.stack.folds) is some(used) and used.has(puzzle.punches)
 }
 
-pub spec fn has_seen(history: History, puzzle: Puzzle) -> Bool {
-  any earlier: Puzzle { remembers(history, earlier) and is_repeat(earlier, puzzle) }
+pub spec fn has_seen(memory: Memory, puzzle: Puzzle) -> Bool {
+  any earlier: Puzzle { remembers(memory, earlier) and is_repeat(earlier, puzzle) }
 }
 
-pub fn History.new() -> History {
+pub fn Memory.new() -> Memory {
   claim every puzzle: Puzzle { not remembers(result, puzzle) }
 
-  History { punches_by_folds: Map() }
+  Memory { punches_by_folds: Map() }
 }
 
-pub fn History.add(edit self, puzzle: Puzzle) {
+pub fn Memory.add(edit self, puzzle: Puzzle) {
   claim every other: Puzzle {
     remembers(self, other)
       == (remembers(old self, other)
@@ -95,13 +95,13 @@ pub fn History.add(edit self, puzzle: Puzzle) {
   @punches_by_folds.get_or_insert(puzzle.stack.folds, []).push(puzzle.punches)
 }
 
-pub fn History.would_repeat(self, puzzle: Puzzle) -> Bool {
+pub fn Memory.would_repeat(self, puzzle: Puzzle) -> Bool {
   claim result == has_seen(self, puzzle)
 
   symmetries.any(symmetry => @has_copy(puzzle, symmetry))
 }
 
-fn History.has_copy(self, puzzle: Puzzle, symmetry: Symmetry) -> Bool {
+fn Memory.has_copy(self, puzzle: Puzzle, symmetry: Symmetry) -> Bool {
   claim result == any earlier: Puzzle {
     remembers(self, earlier) and is_copy(earlier, puzzle, symmetry)
   }

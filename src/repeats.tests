@@ -7,12 +7,12 @@ fn original() -> Puzzle {
 }
 
 fn repeats_original(puzzle: Puzzle) -> Bool {
-  var history = History.new()
-  history.add(original())
-  history.would_repeat(puzzle)
+  var memory = Memory.new()
+  memory.add(original())
+  memory.would_repeat(puzzle)
 }
 
-expect not History.new().would_repeat(original())
+expect not Memory.new().would_repeat(original())
 
 test "a puzzle is a repeat if it's turned, mirrored or has its punches in another order" {
   expect repeats_original(puzzle_of(6, [(:down, 0), (:up_right, 6)], [(3, -1), (-5, -5)]))

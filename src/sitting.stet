@@ -6,7 +6,7 @@ import xxh { Xxh32 }
 import ./guessing { resists_tricks }
 import ./puzzle { Puzzle, is_of_kind, is_same }
 import ./question { Question, is_fair, same_puzzle_is_as_fair, with_folds }
-import ./repeats { History, has_seen, is_repeat, remembers, same_is_a_repeat }
+import ./repeats { Memory, has_seen, is_repeat, remembers, same_is_a_repeat }
 import ./stack { Grid }
 import ./supply { Kind, Supply, is_left, is_stocked }
 import ./tricks { Tally, reward_a_trick }
@@ -123,12 +123,12 @@ pub fn Sitting.compose(request: Request, seed: Int) -> Sitting {
     }
   }
 
-  var rng = random.new(seed), history = History.new(), questions = List<Question>()
+  var rng = random.new(seed), memory = Memory.new(), questions = List<Question>()
   var supplies = Map<FoldCount, Supply>(), tallies = Map<FoldCount, Tally>()
   while questions.size / request.questions_per_paper < request.paper_count {
     invariant questions.size <= request.paper_count * request.questions_per_paper
     invariant has_no_repeat(questions)
-    invariant is_history_of(history, questions)
+    invariant is_memory_of(memory, questions)
     invariant are_stocked(request, questions)
     invariant every at, question in questions {
       is_as_asked(request, at % request.questions_per_paper, question)
@@ -143,16 +143,16 @@ pub fn Sitting.compose(request: Request, seed: Int) -> Sitting {
     edit tally = tallies.get_or_insert(fold_count, Tally.new())
     prove loses_nothing(supply, questions)
     spec stock = supply
-    question = next_question(edit supply, history, tally, edit rng) else {
+    question = next_question(edit supply, memory, tally, edit rng) else {
       available = questions.count(made => made.puzzle.fold_count() == fold_count)
-      proof shortage_is_real(request, fold_count, questions, stock, history)
+      proof shortage_is_real(request, fold_count, questions, stock, memory)
       proof more_were_asked(request, fold_count, questions)
       fail TooFewQuestions { fold_count, available }
     }
 
     tally.record(question)
-    proof nothing_was_lost(stock, supply, history, questions, question)
-    history.add(question.puzzle)
+    proof nothing_was_lost(stock, supply, memory, questions, question)
+    memory.add(question.puzzle)
     questions.push(question)
   }
 
@@ -177,7 +177,7 @@ fn code_for(request: Request, questions: [Question]) -> Text {
 
 fn next_question(
   edit supply: Supply,
-  history: History,
+  memory: Memory,
   earlier_ranks: Tally,
   edit rng: Rng,
 ) -> Question? {
@@ -186,26 +186,26 @@ fn next_question(
 
   claim if result is some(question) {
     every earlier: Puzzle {
-      if remembers(history, earlier) { not is_repeat(earlier, question.puzzle) }
+      if remembers(memory, earlier) { not is_repeat(earlier, question.puzzle) }
     }
   }
 
   claim every other: Puzzle {
-    if is_left(old supply, other) and is_fair(other) and not has_seen(history, other) {
+    if is_left(old supply, other) and is_fair(other) and not has_seen(memory, other) {
       result is some(question) and (is_left(supply, other) or is_repeat(question.puzzle, other))
     }
   }
 
   loop {
     invariant every other: Puzzle {
-      if is_left(old supply, other) and is_fair(other) and not has_seen(history, other) {
+      if is_left(old supply, other) and is_fair(other) and not has_seen(memory, other) {
         is_left(supply, other)
       }
     }
 
     puzzle = try supply.deal(edit rng)
-    proof same_puzzles_fare_alike(history, puzzle)
-    if history.would_repeat(puzzle) { continue }
+    proof same_puzzles_fare_alike(memory, puzzle)
+    if memory.would_repeat(puzzle) { continue }
     if Question.of(puzzle, earlier_ranks, edit rng) is some(question) { return question }
   }
 }

@@ -1,9 +1,9 @@
 // Why the questions that were made are all that exist, once a supply runs out.
 part of sitting
 
-spec fn is_history_of(history: History, questions: [Question]) -> Bool {
+spec fn is_memory_of(memory: Memory, questions: [Question]) -> Bool {
   every puzzle: Puzzle {
-    remembers(history, puzzle) == any question in questions {
+    remembers(memory, puzzle) == any question in questions {
       question.puzzle.stack.folds == puzzle.stack.folds
         and question.puzzle.punches == puzzle.punches
     }
@@ -32,12 +32,12 @@ spec fn loses_nothing(supply: Supply, questions: [Question]) -> Bool {
   }
 }
 
-proof fn same_puzzles_fare_alike(history: History, puzzle: Puzzle) {
+proof fn same_puzzles_fare_alike(memory: Memory, puzzle: Puzzle) {
   claim every other: Puzzle {
     if is_same(puzzle, other) and is_fair(other) {
       is_fair(puzzle)
         and is_repeat(puzzle, other)
-        and has_seen(history, puzzle) == has_seen(history, other)
+        and has_seen(memory, puzzle) == has_seen(memory, other)
     }
   } by {
     same_puzzle_is_as_fair(puzzle, other)
@@ -45,32 +45,32 @@ proof fn same_puzzles_fare_alike(history: History, puzzle: Puzzle) {
   }
 }
 
-proof fn seen_means_used(history: History, questions: [Question]) {
-  require is_history_of(history, questions)
+proof fn seen_means_used(memory: Memory, questions: [Question]) {
+  require is_memory_of(memory, questions)
   claim every puzzle: Puzzle {
-    if has_seen(history, puzzle) { is_used(questions, puzzle) }
+    if has_seen(memory, puzzle) { is_used(questions, puzzle) }
   }
 }
 
 proof fn nothing_was_lost(
   before: Supply,
   after: Supply,
-  history: History,
+  memory: Memory,
   questions: [Question],
   question: Question,
 ) {
-  require is_history_of(history, questions),
+  require is_memory_of(memory, questions),
     loses_nothing(before, questions),
     after.kind == before.kind
   require every other: Puzzle {
-    if is_left(before, other) and is_fair(other) and not has_seen(history, other) {
+    if is_left(before, other) and is_fair(other) and not has_seen(memory, other) {
       is_left(after, other) or is_repeat(question.puzzle, other)
     }
   }
 
   claim loses_nothing(after, questions + [question])
 
-  seen_means_used(history, questions)
+  seen_means_used(memory, questions)
 }
 
 proof fn shortage_is_real(
@@ -78,19 +78,17 @@ proof fn shortage_is_real(
   fold_count: FoldCount,
   questions: [Question],
   supply: Supply,
-  history: History,
+  memory: Memory,
 ) {
-  require has_no_repeat(questions),
-    are_stocked(request, questions),
-    is_history_of(history, questions)
+  require has_no_repeat(questions), are_stocked(request, questions), is_memory_of(memory, questions)
   require supply.kind == request.kind(fold_count), loses_nothing(supply, questions)
   require every other: Puzzle {
-    if is_left(supply, other) and is_fair(other) { has_seen(history, other) }
+    if is_left(supply, other) and is_fair(other) { has_seen(memory, other) }
   }
 
   claim is_census(request.kind(fold_count), with_folds(questions, fold_count))
 
-  seen_means_used(history, questions)
+  seen_means_used(memory, questions)
 }
 
 proof fn more_were_asked(request: Request, fold_count: Int, questions: [Question]) {
