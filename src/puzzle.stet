@@ -7,11 +7,18 @@ import ./physics {
   is_lifted, is_on_rim, is_on_sheet, is_site, landing, layers_come_from_sheet, reflected, spot,
   thickness,
 }
-import ./stack { Stack }
+import ./stack { Grid, Stack }
 
 pub type Puzzle { pub readonly stack: Stack, pub readonly punches: List<Point> }
   claim @punches.all_distinct(punch => punch)
   claim every punch in @punches { is_site(@stack.grid, @stack.folds, spot(punch)) }
+
+// All that has to be kept of a puzzle to recognize it again.
+pub data Recipe { grid: Grid, folds: List<Fold>, punches: List<Point> }
+
+pub spec fn recipe_of(puzzle: Puzzle) -> Recipe {
+  Recipe { grid: puzzle.stack.grid, folds: puzzle.stack.folds, punches: puzzle.punches }
+}
 
 // Whether a punch goes through the paper that started at `home` on the flat sheet.
 pub spec fn is_pierced(puzzle: Puzzle, home: Spot) -> Bool {
@@ -78,6 +85,12 @@ pub fn Puzzle.of(stack: Stack, punches: [Point]) -> Puzzle? {
 }
 
 pub fn Puzzle.fold_count(self) -> Size { @stack.folds.size }
+
+pub fn Puzzle.recipe(self) -> Recipe {
+  claim result == recipe_of(self)
+
+  Recipe { grid: @stack.grid, folds: @stack.folds, punches: @punches }
+}
 
 pub fn Puzzle.layers_punched(self) -> Int {
   claim result == punched_thickness(self)

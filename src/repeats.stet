@@ -1,7 +1,8 @@
 // Recognizes a puzzle that has been used before, even if it's rotated or mirrored.
 import ./geometry { Direction, Fold, Point }
 import ./physics { Spot, beyond, spot }
-import ./puzzle { Puzzle, is_same }
+import ./puzzle { Puzzle, Recipe, is_same, recipe_of }
+import ./stack { Grid }
 
 // A way to put the square back on itself: mirror it left to right or don't, and then turn it
 // clockwise.
@@ -22,25 +23,31 @@ pub spec fn moved(symmetry: Symmetry, at: Spot) -> Spot {
   )
 }
 
-// Whether the symmetry takes `later`'s folds and punches to `earlier`'s. Punches have no order.
-pub spec fn is_copy(earlier: Puzzle, later: Puzzle, symmetry: Symmetry) -> Bool {
-  earlier.stack.folds == later.stack.folds.map(fold => symmetry.move_fold(fold))
+// Whether the symmetry takes `later`'s folds and punches to `earlier`'s, on the same grid. Punches
+// have no order.
+pub spec fn is_copy(earlier: Recipe, later: Puzzle, symmetry: Symmetry) -> Bool {
+  earlier.grid == later.stack.grid
+    and earlier.folds == later.stack.folds.map(fold => symmetry.move_fold(fold))
     and earlier.punches.size == later.punches.size
     and every punch in later.punches {
       any other in earlier.punches { spot(other) == moved(symmetry, spot(punch)) }
     }
 }
 
-pub spec fn is_repeat(earlier: Puzzle, later: Puzzle) -> Bool {
+pub spec fn follows_recipe(earlier: Recipe, later: Puzzle) -> Bool {
   any symmetry: Symmetry { is_copy(earlier, later, symmetry) }
+}
+
+pub spec fn is_repeat(earlier: Puzzle, later: Puzzle) -> Bool {
+  follows_recipe(recipe_of(earlier), later)
 }
 
 pub proof fn same_is_a_repeat(a: Puzzle, b: Puzzle) {
   require is_same(a, b)
   claim is_repeat(a, b)
-  claim every earlier: Puzzle { is_repeat(earlier, a) == is_repeat(earlier, b) }
+  claim every earlier: Recipe { follows_recipe(earlier, a) == follows_recipe(earlier, b) }
 
-  prove is_copy(a, b, Symmetry { is_mirrored: false, quarter_turns: 0 })
+  prove is_copy(recipe_of(a), b, Symmetry { is_mirrored: false, quarter_turns: 0 })
 }
 
 pub fn Symmetry.move_point(self, point: Point) -> Point {
@@ -63,36 +70,32 @@ pub fn Symmetry.move_fold(self, fold: Fold) -> Fold {
   Fold { flap: flap.turned(2 * @quarter_turns), offset: fold.offset }
 }
 
-// The puzzles that have been used, as the punches that went with each sequence of folds.
-pub type Memory { punches_by_folds: Map<List<Fold>, List<List<Point>>> }
-  claim every folds, used in @punches_by_folds {
-    every punches in used {
-      any puzzle: Puzzle { puzzle.stack.folds == folds and puzzle.punches == punches }
-    }
-  }
+// The puzzles that have been used, as the punches that went with each grid and sequence of folds.
+pub type Memory { punches_by_folds: Map<(Grid, List<Fold>), List<List<Point>>> }
 
-pub spec fn remembers(memory: Memory, puzzle: Puzzle) -> Bool {
-  memory.punches_by_folds.get(puzzle.stack.folds) is some(used) and used.has(puzzle.punches)
+pub spec fn remembers(memory: Memory, recipe: Recipe) -> Bool {
+  memory.punches_by_folds.get((recipe.grid, recipe.folds)) is some(used)
+    and used.has(recipe.punches)
 }
 
 pub spec fn has_seen(memory: Memory, puzzle: Puzzle) -> Bool {
-  any earlier: Puzzle { remembers(memory, earlier) and is_repeat(earlier, puzzle) }
+  any earlier: Recipe {
+    remembers(memory, earlier) and follows_recipe(earlier, puzzle)
+  }
 }
 
 pub fn Memory.new() -> Memory {
-  claim every puzzle: Puzzle { not remembers(result, puzzle) }
+  claim every recipe: Recipe { not remembers(result, recipe) }
 
   Memory { punches_by_folds: Map() }
 }
 
-pub fn Memory.add(edit self, puzzle: Puzzle) {
-  claim every other: Puzzle {
-    remembers(self, other)
-      == (remembers(old self, other)
-        or (other.stack.folds == puzzle.stack.folds and other.punches == puzzle.punches))
+pub fn Memory.add(edit self, recipe: Recipe) {
+  claim every other: Recipe {
+    remembers(self, other) == (remembers(old self, other) or other == recipe)
   }
 
-  @punches_by_folds.get_or_insert(puzzle.stack.folds, []).push(puzzle.punches)
+  @punches_by_folds.get_or_insert((recipe.grid, recipe.folds), []).push(recipe.punches)
 }
 
 pub fn Memory.would_repeat(self, puzzle: Puzzle) -> Bool {
@@ -102,12 +105,12 @@ pub fn Memory.would_repeat(self, puzzle: Puzzle) -> Bool {
 }
 
 fn Memory.has_copy(self, puzzle: Puzzle, symmetry: Symmetry) -> Bool {
-  claim result == any earlier: Puzzle {
+  claim result == any earlier: Recipe {
     remembers(self, earlier) and is_copy(earlier, puzzle, symmetry)
   }
 
   folds = puzzle.stack.folds.map(fold => symmetry.move_fold(fold))
-  used = @punches_by_folds.get(folds) else return false
+  used = @punches_by_folds.get((puzzle.stack.grid, folds)) else return false
   punches = puzzle.punches.map(punch => symmetry.move_point(punch))
   used.any(other => other.size == punches.size and punches.all(punch => other.has(punch)))
 }

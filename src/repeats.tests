@@ -8,7 +8,7 @@ fn original() -> Puzzle {
 
 fn repeats_original(puzzle: Puzzle) -> Bool {
   var memory = Memory.new()
-  memory.add(original())
+  memory.add(original().recipe())
   memory.would_repeat(puzzle)
 }
 
@@ -26,6 +26,10 @@ test "a puzzle is new if a punch or a fold differs" {
   expect not repeats_original(puzzle_of(6, [(:right, 0), (:up_left, 6)], [(-1, -3), (-3, 5)]))
   expect not repeats_original(puzzle_of(6, [(:right, 0), (:up_left, 6)], [(-1, -3)]))
   expect not repeats_original(puzzle_of(6, [(:right, 0), (:up_left, 8)], [(-1, -3), (-5, 5)]))
+}
+
+test "a puzzle is new on another grid, even with the same folds and punches" {
+  expect not repeats_original(puzzle_of(8, [(:right, 0), (:up_left, 6)], [(-1, -3), (-5, 5)]))
 }
 
 test "moving a puzzle moves its holes the same way" {

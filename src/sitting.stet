@@ -4,9 +4,9 @@ part proofs/sitting
 import random { Rng }
 import xxh { Xxh32 }
 import ./guessing { resists_tricks }
-import ./puzzle { Puzzle, is_of_kind, is_same }
+import ./puzzle { Puzzle, Recipe, is_of_kind, is_same, recipe_of }
 import ./question { Question, is_fair, same_puzzle_is_as_fair, with_folds }
-import ./repeats { Memory, has_seen, is_repeat, remembers, same_is_a_repeat }
+import ./repeats { Memory, follows_recipe, has_seen, is_repeat, remembers, same_is_a_repeat }
 import ./stack { Grid }
 import ./supply { Kind, Supply, is_left, is_stocked }
 import ./tricks { Tally, reward_a_trick }
@@ -152,7 +152,7 @@ pub fn Sitting.compose(request: Request, seed: Int) -> Sitting {
 
     tally.record(question)
     proof nothing_was_lost(stock, supply, memory, questions, question)
-    memory.add(question.puzzle)
+    memory.add(question.puzzle.recipe())
     questions.push(question)
   }
 
@@ -184,11 +184,7 @@ fn next_question(
   claim supply.kind == old supply.kind
   claim if result is some(question) { is_stocked(supply.kind, question.puzzle) }
 
-  claim if result is some(question) {
-    every earlier: Puzzle {
-      if remembers(memory, earlier) { not is_repeat(earlier, question.puzzle) }
-    }
-  }
+  claim if result is some(question) { not has_seen(memory, question.puzzle) }
 
   claim every other: Puzzle {
     if is_left(old supply, other) and is_fair(other) and not has_seen(memory, other) {

@@ -2,11 +2,8 @@
 part of sitting
 
 spec fn is_memory_of(memory: Memory, questions: [Question]) -> Bool {
-  every puzzle: Puzzle {
-    remembers(memory, puzzle) == any question in questions {
-      question.puzzle.stack.folds == puzzle.stack.folds
-        and question.puzzle.punches == puzzle.punches
-    }
+  every recipe: Recipe {
+    remembers(memory, recipe) == any question in questions { recipe_of(question.puzzle) == recipe }
   }
 }
 
