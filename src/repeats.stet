@@ -25,29 +25,29 @@ pub spec fn moved(symmetry: Symmetry, at: Spot) -> Spot {
 
 // Whether the symmetry takes `later`'s folds and punches to `earlier`'s, on the same grid. Punches
 // have no order.
-pub spec fn is_copy(earlier: Recipe, later: Puzzle, symmetry: Symmetry) -> Bool {
-  earlier.grid == later.stack.grid
-    and earlier.folds == later.stack.folds.map(fold => symmetry.move_fold(fold))
+pub spec fn is_copy(earlier: Recipe, later: Recipe, symmetry: Symmetry) -> Bool {
+  earlier.grid == later.grid
+    and earlier.folds == later.folds.map(fold => symmetry.move_fold(fold))
     and earlier.punches.size == later.punches.size
     and every punch in later.punches {
       any other in earlier.punches { spot(other) == moved(symmetry, spot(punch)) }
     }
 }
 
-pub spec fn follows_recipe(earlier: Recipe, later: Puzzle) -> Bool {
+pub spec fn is_alike(earlier: Recipe, later: Recipe) -> Bool {
   any symmetry: Symmetry { is_copy(earlier, later, symmetry) }
 }
 
 pub spec fn is_repeat(earlier: Puzzle, later: Puzzle) -> Bool {
-  follows_recipe(recipe_of(earlier), later)
+  is_alike(recipe_of(earlier), recipe_of(later))
 }
 
 pub proof fn same_is_a_repeat(a: Puzzle, b: Puzzle) {
   require is_same(a, b)
   claim is_repeat(a, b)
-  claim every earlier: Recipe { follows_recipe(earlier, a) == follows_recipe(earlier, b) }
+  claim recipe_of(a) == recipe_of(b)
 
-  prove is_copy(recipe_of(a), b, Symmetry { is_mirrored: false, quarter_turns: 0 })
+  prove is_copy(recipe_of(a), recipe_of(b), Symmetry { is_mirrored: false, quarter_turns: 0 })
 }
 
 pub fn Symmetry.move_point(self, point: Point) -> Point {
@@ -78,16 +78,16 @@ pub spec fn remembers(memory: Memory, recipe: Recipe) -> Bool {
     and used.has(recipe.punches)
 }
 
-pub spec fn has_seen(memory: Memory, puzzle: Puzzle) -> Bool {
-  any earlier: Recipe {
-    remembers(memory, earlier) and follows_recipe(earlier, puzzle)
-  }
+pub spec fn has_seen(memory: Memory, recipe: Recipe) -> Bool {
+  any earlier: Recipe { remembers(memory, earlier) and is_alike(earlier, recipe) }
 }
 
-pub fn Memory.new() -> Memory {
-  claim every recipe: Recipe { not remembers(result, recipe) }
+pub fn Memory.of(recipes: [Recipe]) -> Memory {
+  claim every recipe: Recipe { remembers(result, recipe) == recipes.has(recipe) }
 
-  Memory { punches_by_folds: Map() }
+  var memory = Memory { punches_by_folds: Map() }
+  for recipe in recipes { memory.add(recipe) }
+  memory
 }
 
 pub fn Memory.add(edit self, recipe: Recipe) {
@@ -98,19 +98,31 @@ pub fn Memory.add(edit self, recipe: Recipe) {
   @punches_by_folds.get_or_insert((recipe.grid, recipe.folds), []).push(recipe.punches)
 }
 
-pub fn Memory.would_repeat(self, puzzle: Puzzle) -> Bool {
-  claim result == has_seen(self, puzzle)
+pub fn Memory.would_repeat(self, recipe: Recipe) -> Bool {
+  claim result == has_seen(self, recipe)
 
-  symmetries.any(symmetry => @has_copy(puzzle, symmetry))
+  symmetries.any(symmetry => @has_copy(recipe, symmetry))
 }
 
-fn Memory.has_copy(self, puzzle: Puzzle, symmetry: Symmetry) -> Bool {
+fn Memory.has_copy(self, recipe: Recipe, symmetry: Symmetry) -> Bool {
   claim result == any earlier: Recipe {
-    remembers(self, earlier) and is_copy(earlier, puzzle, symmetry)
+    remembers(self, earlier) and is_copy(earlier, recipe, symmetry)
   }
 
-  folds = puzzle.stack.folds.map(fold => symmetry.move_fold(fold))
-  used = @punches_by_folds.get((puzzle.stack.grid, folds)) else return false
-  punches = puzzle.punches.map(punch => symmetry.move_point(punch))
+  folds = recipe.folds.map(fold => symmetry.move_fold(fold))
+  used = @punches_by_folds.get((recipe.grid, folds)) else return false
+  punches = recipe.punches.map(punch => symmetry.move_point(punch))
   used.any(other => other.size == punches.size and punches.all(punch => other.has(punch)))
+}
+
+// Counts the recipes, with each one's rotations and mirror images as one.
+pub fn count_different(recipes: [Recipe]) -> Size {
+  var memory = Memory.of([]), count: Size = 0
+  for recipe in recipes {
+    if memory.would_repeat(recipe) { continue }
+    memory.add(recipe)
+    count += 1
+  }
+
+  count
 }

@@ -7,12 +7,10 @@ fn original() -> Puzzle {
 }
 
 fn repeats_original(puzzle: Puzzle) -> Bool {
-  var memory = Memory.new()
-  memory.add(original().recipe())
-  memory.would_repeat(puzzle)
+  Memory.of([original().recipe()]).would_repeat(puzzle.recipe())
 }
 
-expect not Memory.new().would_repeat(original())
+expect not Memory.of([]).would_repeat(original().recipe())
 
 test "a puzzle is a repeat if it's turned, mirrored or has its punches in another order" {
   expect repeats_original(puzzle_of(6, [(:down, 0), (:up_right, 6)], [(3, -1), (-5, -5)]))

@@ -6,7 +6,9 @@ import xxh { Xxh32 }
 import ./guessing { resists_tricks }
 import ./puzzle { Puzzle, Recipe, is_of_kind, is_same, recipe_of }
 import ./question { Question, is_fair, same_puzzle_is_as_fair, with_folds }
-import ./repeats { Memory, follows_recipe, has_seen, is_repeat, remembers, same_is_a_repeat }
+import ./repeats {
+  Memory, count_different, has_seen, is_alike, is_repeat, remembers, same_is_a_repeat,
+}
 import ./stack { Grid }
 import ./supply { Kind, Supply, is_left, is_stocked }
 import ./tricks { Tally, reward_a_trick }
@@ -54,8 +56,9 @@ fn Request.kind(self, fold_count: FoldCount) -> Kind {
   Kind { grid: @grid, fold_count, punch_count: @punch_count }
 }
 
-// There are only `available` different questions with that many folds.
-pub data TooFewQuestions { fold_count: FoldCount, available: Size }
+// There are only `available` different questions with that many folds, and only `left` of those
+// aren't to be avoided.
+pub data TooFewQuestions { fold_count: FoldCount, available: Size, left: Size }
 
 pub spec fn has_no_repeat(questions: [Question]) -> Bool {
   every j, later in questions {
@@ -67,14 +70,29 @@ spec fn is_used(questions: [Question], puzzle: Puzzle) -> Bool {
   any question in questions { is_repeat(question.puzzle, puzzle) }
 }
 
-// Whether these are all the different questions of a kind: every fair puzzle repeats one of them,
-// and none repeats another.
-spec fn is_census(kind: Kind, questions: [Question]) -> Bool {
+spec fn is_avoided(avoided: [Recipe], puzzle: Puzzle) -> Bool {
+  any recipe in avoided { is_alike(recipe, recipe_of(puzzle)) }
+}
+
+pub spec fn avoids(avoided: [Recipe], questions: [Question]) -> Bool {
+  every question in questions { not is_avoided(avoided, question.puzzle) }
+}
+
+// Whether these are all the different questions of a kind that aren't to be avoided: every other
+// fair puzzle repeats one of them, and none repeats another.
+spec fn is_census(kind: Kind, avoided: [Recipe], questions: [Question]) -> Bool {
   has_no_repeat(questions)
+    and avoids(avoided, questions)
     and (every question in questions { is_stocked(kind, question.puzzle) })
     and every puzzle: Puzzle {
-      if is_stocked(kind, puzzle) and is_fair(puzzle) { is_used(questions, puzzle) }
+      if is_stocked(kind, puzzle) and is_fair(puzzle) {
+        is_avoided(avoided, puzzle) or is_used(questions, puzzle)
+      }
     }
+}
+
+spec fn is_count(kind: Kind, avoided: [Recipe], count: Int) -> Bool {
+  any all: List<Question> { all.size == count and is_census(kind, avoided, all) }
 }
 
 // No trick may get over 30% of a long run on a large grid, unless all its questions have one fold.
@@ -113,45 +131,48 @@ pub type Sitting {
     is_as_asked(@request, at % @request.questions_per_paper, question)
   }
 
-pub fn Sitting.compose(request: Request, seed: Int) -> Sitting {
-  claim if succeeds { result.request == request }
-
-  // It only fails if the request needs more questions than exist, and it says how many do.
-  claim if fails TooFewQuestions { fold_count, available } {
-    available < questions_asked(request, fold_count) and any all: List<Question> {
-      all.size == available and is_census(request.kind(fold_count), all)
-    }
+pub fn Sitting.compose(request: Request, seed: Int, avoided: [Recipe] = []) -> Sitting {
+  claim if succeeds {
+    result.request == request and avoids(avoided, result.questions)
   }
 
-  var rng = random.new(seed), memory = Memory.new(), questions = List<Question>()
+  // It only fails if the request needs more questions than are left, and it says how many are.
+  claim if fails TooFewQuestions { fold_count, available, left } {
+    left < questions_asked(request, fold_count)
+      and is_count(request.kind(fold_count), avoided, left)
+      and if avoided.is_empty() { available == left }
+  }
+
+  var rng = random.new(seed), memory = Memory.of(avoided), questions = List<Question>()
   var supplies = Map<FoldCount, Supply>(), tallies = Map<FoldCount, Tally>()
   while questions.size / request.questions_per_paper < request.paper_count {
     invariant questions.size <= request.paper_count * request.questions_per_paper
-    invariant has_no_repeat(questions)
-    invariant is_memory_of(memory, questions)
+    invariant has_no_repeat(questions) and avoids(avoided, questions)
+    invariant is_memory_of(memory, avoided, questions)
     invariant are_stocked(request, questions)
     invariant every at, question in questions {
       is_as_asked(request, at % request.questions_per_paper, question)
     }
 
     invariant every count, dealer in supplies {
-      dealer.kind == request.kind(count) and loses_nothing(dealer, questions)
+      dealer.kind == request.kind(count) and loses_nothing(dealer, avoided, questions)
     }
 
     fold_count = request.folds_at(questions.size % request.questions_per_paper)
     edit supply = supplies.get_or_insert_by(fold_count, () => Supply.new(request.kind(fold_count)))
     edit tally = tallies.get_or_insert(fold_count, Tally.new())
-    prove loses_nothing(supply, questions)
+    prove loses_nothing(supply, avoided, questions)
     spec stock = supply
     question = next_question(edit supply, memory, tally, edit rng) else {
-      available = questions.count(made => made.puzzle.fold_count() == fold_count)
-      proof shortage_is_real(request, fold_count, questions, stock, memory)
+      left = questions.count(made => made.puzzle.fold_count() == fold_count)
+      proof shortage_is_real(request, fold_count, avoided, questions, stock, memory)
       proof more_were_asked(request, fold_count, questions)
-      fail TooFewQuestions { fold_count, available }
+      used = count_different(avoided.filter(recipe => request.kind(fold_count).includes(recipe)))
+      fail TooFewQuestions { fold_count, available: left + used, left }
     }
 
     tally.record(question)
-    proof nothing_was_lost(stock, supply, memory, questions, question)
+    proof nothing_was_lost(stock, supply, memory, avoided, questions, question)
     memory.add(question.puzzle.recipe())
     questions.push(question)
   }
@@ -184,24 +205,24 @@ fn next_question(
   claim supply.kind == old supply.kind
   claim if result is some(question) { is_stocked(supply.kind, question.puzzle) }
 
-  claim if result is some(question) { not has_seen(memory, question.puzzle) }
+  claim if result is some(question) { not has_seen(memory, recipe_of(question.puzzle)) }
 
   claim every other: Puzzle {
-    if is_left(old supply, other) and is_fair(other) and not has_seen(memory, other) {
+    if is_left(old supply, other) and is_fair(other) and not has_seen(memory, recipe_of(other)) {
       result is some(question) and (is_left(supply, other) or is_repeat(question.puzzle, other))
     }
   }
 
   loop {
     invariant every other: Puzzle {
-      if is_left(old supply, other) and is_fair(other) and not has_seen(memory, other) {
+      if is_left(old supply, other) and is_fair(other) and not has_seen(memory, recipe_of(other)) {
         is_left(supply, other)
       }
     }
 
     puzzle = try supply.deal(edit rng)
     proof same_puzzles_fare_alike(memory, puzzle)
-    if memory.would_repeat(puzzle) { continue }
+    if memory.would_repeat(puzzle.recipe()) { continue }
     if Question.of(puzzle, earlier_ranks, edit rng) is some(question) { return question }
   }
 }
@@ -213,6 +234,13 @@ pub fn Sitting.paper(self, number: Count) -> [Question] {
   claim every at, question in result { is_as_asked(@request, at, question) }
 
   @questions[(number - 1) * @request.questions_per_paper..number * @request.questions_per_paper]
+}
+
+// Returns what a later sitting needs to avoid this one's questions.
+pub fn Sitting.recipes(self) -> List<Recipe> {
+  claim result == @questions.map(question => recipe_of(question.puzzle))
+
+  @questions.map(question => question.puzzle.recipe())
 }
 
 // No question on one paper repeats a question on an earlier one.

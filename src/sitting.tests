@@ -65,7 +65,56 @@ test "no question is a rotation of another, even when the papers use up all that
     questions_per_paper: each(7, Int.max_value()),
   }
 
-  expect Sitting.compose(too_many, seed) fails TooFewQuestions { fold_count: 1, available: 35 }
+  expect Sitting.compose(too_many, seed) fails TooFewQuestions {
+    fold_count: 1,
+    available: 35,
+    left: 35,
+  }
+}
+
+// There are 35 of these.
+fn one_fold(questions_per_paper: Count) -> Request {
+  Request { ..usual, questions_per_paper, grid: 4, fold_count: 1 }
+}
+
+test "a sitting can use all the questions that another left, and none of that one's" {
+  first = Sitting.compose(one_fold(20), 1)
+  second = Sitting.compose(one_fold(15), each(1, 2), first.recipes())
+  seen = Set.of(first.questions.map(question => turned(question.puzzle, 0)))
+  for question in second.questions {
+    for quarter_turns in 0..4 { expect not seen.has(turned(question.puzzle, quarter_turns)) }
+  }
+
+  expect count_different(first.recipes() + second.recipes()) == 35
+  expect Sitting.compose(one_fold(16), 2, first.recipes()) fails TooFewQuestions {
+    fold_count: 1,
+    available: 35,
+    left: 15,
+  }
+}
+
+test "a question that's avoided twice, in any orientation, is only counted once" {
+  avoided = Sitting.compose(one_fold(35), 1).recipes() + Sitting.compose(one_fold(30), 2).recipes()
+  expect Sitting.compose(one_fold(1), 3, avoided) fails TooFewQuestions {
+    fold_count: 1,
+    available: 35,
+    left: 0,
+  }
+}
+
+test "avoiding questions of another kind changes nothing" {
+  other = each(
+    Request { ..one_fold(400), grid: 6 },
+    Request { ..one_fold(30), punch_count: 3 },
+    Request { ..one_fold(100), fold_count: 2 },
+  )
+  avoided = Sitting.compose(other, 1).recipes()
+  expect Sitting.compose(one_fold(35), 1, avoided) == Sitting.compose(one_fold(35), 1)
+  expect Sitting.compose(one_fold(36), 1, avoided) fails TooFewQuestions {
+    fold_count: 1,
+    available: 35,
+    left: 35,
+  }
 }
 
 test "a long run on a large grid is guessable if its right choices stand out" {

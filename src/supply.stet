@@ -7,13 +7,17 @@ import ./combinations {
 import ./folding { is_listed, is_sequence }
 import ./geometry { Fold, Point }
 import ./physics { is_site, spot }
-import ./puzzle { Puzzle, is_of_kind, is_same, is_tidy }
+import ./puzzle { Puzzle, Recipe, is_of_kind, is_same, is_tidy }
 import ./stack { Grid, Stack }
 
 // One way to fold the sheet, and the punches that have been dealt with it, in reading order.
 type Sequence { folds: List<Fold>, dealt: Set<List<Point>> = Set() }
 
 pub data Kind { grid: Grid, fold_count: Size, punch_count: Size }
+
+pub fn Kind.includes(self, recipe: Recipe) -> Bool {
+  recipe.grid == @grid and recipe.folds.size == @fold_count and recipe.punches.size == @punch_count
+}
 
 // Whether a full supply of this kind has a puzzle. It has each set of punches in one order only.
 pub spec fn is_stocked(kind: Kind, puzzle: Puzzle) -> Bool {

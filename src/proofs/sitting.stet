@@ -1,9 +1,10 @@
 // Why the questions that were made are all that exist, once a supply runs out.
 part of sitting
 
-spec fn is_memory_of(memory: Memory, questions: [Question]) -> Bool {
+spec fn is_memory_of(memory: Memory, avoided: [Recipe], questions: [Question]) -> Bool {
   every recipe: Recipe {
-    remembers(memory, recipe) == any question in questions { recipe_of(question.puzzle) == recipe }
+    remembers(memory, recipe)
+      == (avoided.has(recipe) or any question in questions { recipe_of(question.puzzle) == recipe })
   }
 }
 
@@ -20,11 +21,12 @@ spec fn are_stocked(request: Request, questions: [Question]) -> Bool {
   }
 }
 
-// Whether each fair puzzle of the supply's kind is still to be dealt, or else has been used.
-spec fn loses_nothing(supply: Supply, questions: [Question]) -> Bool {
+// Whether each fair puzzle of the supply's kind is still to be dealt, is to be avoided, or
+// has been used.
+spec fn loses_nothing(supply: Supply, avoided: [Recipe], questions: [Question]) -> Bool {
   every puzzle: Puzzle {
     if is_stocked(supply.kind, puzzle) and is_fair(puzzle) {
-      is_left(supply, puzzle) or is_used(questions, puzzle)
+      is_left(supply, puzzle) or is_avoided(avoided, puzzle) or is_used(questions, puzzle)
     }
   }
 }
@@ -34,7 +36,7 @@ proof fn same_puzzles_fare_alike(memory: Memory, puzzle: Puzzle) {
     if is_same(puzzle, other) and is_fair(other) {
       is_fair(puzzle)
         and is_repeat(puzzle, other)
-        and has_seen(memory, puzzle) == has_seen(memory, other)
+        and has_seen(memory, recipe_of(puzzle)) == has_seen(memory, recipe_of(other))
     }
   } by {
     same_puzzle_is_as_fair(puzzle, other)
@@ -42,10 +44,12 @@ proof fn same_puzzles_fare_alike(memory: Memory, puzzle: Puzzle) {
   }
 }
 
-proof fn seen_means_used(memory: Memory, questions: [Question]) {
-  require is_memory_of(memory, questions)
+proof fn seen_means_used(memory: Memory, avoided: [Recipe], questions: [Question]) {
+  require is_memory_of(memory, avoided, questions)
   claim every puzzle: Puzzle {
-    if has_seen(memory, puzzle) { is_used(questions, puzzle) }
+    if has_seen(memory, recipe_of(puzzle)) {
+      is_avoided(avoided, puzzle) or is_used(questions, puzzle)
+    }
   }
 }
 
@@ -53,39 +57,44 @@ proof fn nothing_was_lost(
   before: Supply,
   after: Supply,
   memory: Memory,
+  avoided: [Recipe],
   questions: [Question],
   question: Question,
 ) {
-  require is_memory_of(memory, questions),
-    loses_nothing(before, questions),
+  require is_memory_of(memory, avoided, questions),
+    loses_nothing(before, avoided, questions),
     after.kind == before.kind
   require every other: Puzzle {
-    if is_left(before, other) and is_fair(other) and not has_seen(memory, other) {
+    if is_left(before, other) and is_fair(other) and not has_seen(memory, recipe_of(other)) {
       is_left(after, other) or is_repeat(question.puzzle, other)
     }
   }
 
-  claim loses_nothing(after, questions + [question])
+  claim loses_nothing(after, avoided, questions + [question])
 
-  seen_means_used(memory, questions)
+  seen_means_used(memory, avoided, questions)
 }
 
 proof fn shortage_is_real(
   request: Request,
   fold_count: FoldCount,
+  avoided: [Recipe],
   questions: [Question],
   supply: Supply,
   memory: Memory,
 ) {
-  require has_no_repeat(questions), are_stocked(request, questions), is_memory_of(memory, questions)
-  require supply.kind == request.kind(fold_count), loses_nothing(supply, questions)
+  require has_no_repeat(questions),
+    avoids(avoided, questions),
+    are_stocked(request, questions),
+    is_memory_of(memory, avoided, questions)
+  require supply.kind == request.kind(fold_count), loses_nothing(supply, avoided, questions)
   require every other: Puzzle {
-    if is_left(supply, other) and is_fair(other) { has_seen(memory, other) }
+    if is_left(supply, other) and is_fair(other) { has_seen(memory, recipe_of(other)) }
   }
 
-  claim is_census(request.kind(fold_count), with_folds(questions, fold_count))
+  claim is_census(request.kind(fold_count), avoided, with_folds(questions, fold_count))
 
-  seen_means_used(memory, questions)
+  seen_means_used(memory, avoided, questions)
 }
 
 proof fn more_were_asked(request: Request, fold_count: Int, questions: [Question]) {
