@@ -53,13 +53,10 @@ fn save(to: Path, sitting: Sitting, title: Str) {
 }
 
 fn add_pages(edit tree: TreeWriter, sitting: Sitting, title: Str) {
-  for number in 1..=sitting.request.paper_count {
-    add_file(edit tree, "paper-{number}.html", pages.paper(sitting, number, title).text())
-    add_file(edit tree, "key-{number}.html", pages.key(sitting, number, title).text())
-  }
+  pages.each_file(sitting, title, (name, contents) => add_file(edit tree, name, contents))
 }
 
-fn add_file(edit tree: TreeWriter, name: Str, contents: Str) {
+fn add_file(edit tree: TreeWriter, name: Str, contents: [u8]) {
   tree.add_file(name, fill: add => add(contents))
 }
 

@@ -9,6 +9,14 @@ import ./sitting { Count, Sitting }
 
 const style: Html = embed "style.html"
 
+// Calls `add` with the name and the contents of each paper and each key.
+pub fn each_file<E>(sitting: Sitting, title: Str, add: fn(Str, Str) fails E) {
+  for number in 1..=sitting.request.paper_count {
+    add("paper-{number}.html", paper(sitting, number, title).text())
+    add("key-{number}.html", key(sitting, number, title).text())
+  }
+}
+
 // Returns the paper that a candidate is given.
 pub fn paper(sitting: Sitting, number: Count, title: Str) -> Html {
   var sections = List<Html>()
