@@ -4,6 +4,8 @@ import file_trees { TreeWriter }
 import io
 import system
 import ./folder
+import ./history { Record }
+import ./history_file { Unusable }
 import ./pages
 import ./sitting { Count, FoldCount, PunchCount, Request, Sitting, TooFewQuestions }
 import ./stack { Grid }
@@ -18,7 +20,9 @@ data Options {
   grid: Grid = 6,  // cells along each side of the sheet
   seed: Int?,  // make the same papers as an earlier run; without it, they're fresh
   title: Text = "Paper Folding Test",  // the heading of each paper
-}
+  history: cli.File?,  // use no question that this file records, and record the run in it
+  recent: Count?,  // avoid only the last N sittings of the history
+} where recent is none or history is not none, "--recent needs --history"
 
 Options is cli.Cli { folder as "FOLDER" }
 
@@ -33,19 +37,61 @@ fn main() -> u8 {
   }
 
   seed = options.seed else Random.below(Int.max_value())
-  sitting = Sitting.compose(request, seed) catch shortage {
-    return report(shortage_message(request, shortage))
+  to = options.folder.path()
+  {
+    if options.history is some(file) {
+      number = save_and_record(to, file.path(), request, seed, options.title, options.recent)
+      print_summary(request.paper_count, request.questions_per_paper, seed)
+      Console.print("Recorded as sitting {number}")
+    } else {
+      save(to, Sitting.compose(request, seed), options.title)
+      print_summary(request.paper_count, request.questions_per_paper, seed)
+    }
+  } catch e {
+    return report(match e {
+      TooFewQuestions(shortage) => shortage_message(request, shortage, options.history is not none)
+      Unusable(unusable) => unusable.message
+      else => "can't make {to}: {e}"
+    })
   }
 
-  save(options.folder.path(), sitting, options.title) catch e {
-    return report("can't make {options.folder.path()}: {e}")
-  }
-
-  Console.print(
-    "Wrote {request.paper_count.with_noun("paper", "papers")} of "
-      + "{request.questions_per_paper.with_noun("question", "questions")}, with --seed {seed}"
-  )
   0
+}
+
+fn print_summary(paper_count: Count, questions_per_paper: Count, seed: Int) {
+  Console.print(
+    "Wrote {paper_count.with_noun("paper", "papers")} of "
+      + "{questions_per_paper.with_noun("question", "questions")}, with --seed {seed}"
+  )
+}
+
+// Returns the sitting's number. It's recorded after the folder has been accepted, so that a refusal
+// records nothing, and before any page is written, so that no paper goes unrecorded.
+fn save_and_record(
+  to: Path,
+  file: Path,
+  request: Request,
+  seed: Int,
+  title: Str,
+  recent: Count?,
+) -> Int {
+  // There, it would keep a failed run from leaving the folder empty.
+  if io.is_within(file, to) {
+    fail history_file.unusable(file, "it's in the output folder")
+  }
+
+  var sitting_number = 0
+  folder.fill(to, (edit tree) => {
+    recorded = history_file.add_sitting(file, request, seed, title, recent)
+    sitting_number = recorded.records.size
+    add_recorded_pages(edit tree, recorded.records[sitting_number - 1])
+  })
+
+  sitting_number
+}
+
+fn add_recorded_pages(edit tree: TreeWriter, record: Record) {
+  for page in record.pages { add_file(edit tree, page.name, page.contents()) }
 }
 
 fn save(to: Path, sitting: Sitting, title: Str) {
@@ -60,10 +106,14 @@ fn add_file(edit tree: TreeWriter, name: Str, contents: [u8]) {
   tree.add_file(name, fill: add => add(contents))
 }
 
-fn shortage_message(request: Request, shortage: TooFewQuestions) -> Text {
-  "too few different questions: the {request.grid} by {request.grid} grid has {shortage.available} with "
-    + "{shortage.fold_count.with_noun("fold", "folds")} and {request.punch_count.with_noun("punch", "punches")}. "
-    + "Ask for fewer, or change --grid, --folds or --punches"
+fn shortage_message(request: Request, shortage: TooFewQuestions, has_history: Bool) -> Text {
+  counts = "too few different questions: the {request.grid} by {request.grid} grid has {shortage.available} with "
+    + "{shortage.fold_count.with_noun("fold", "folds")} and {request.punch_count.with_noun("punch", "punches")}"
+  if not has_history {
+    return "{counts}. Ask for fewer, or change --grid, --folds or --punches"
+  }
+
+  "{counts}, with {shortage.left} left. Ask for fewer, or change --grid, --folds, --punches or --recent"
 }
 
 fn report(message: Str) -> u8 { io.report(1, "foldpunch: {system.unquoted_line(message)}") }

@@ -2,9 +2,10 @@
 import file_details
 import system { FakeDisk }
 import unix { FakeProcess }
+import ./history { History }
 import server/scenarios {
-  CommandResult, check_all_or_nothing, check_concurrent, main_host, read_file, run_command,
-  write_file,
+  CommandResult, check_all_or_nothing, check_concurrent, main_host, read_file, read_file_bytes,
+  run_command, write_file,
 }
 
 fn with_tool(scene: fn()) {
@@ -219,4 +220,132 @@ test "an empty folder stays empty if the disk has no room for every file"
   Fs.free_bytes = each(0, 10_000, 20_000)
   expect save("out", small_sitting(), "Test") fails _
   expect io.list_names("out").is_empty()
+}
+
+// There are 35 of these.
+const one_fold = "--grid 4 --folds 1"
+
+fn records_in(path: Str) -> List<Record> {
+  saved = read_file_bytes(path) else return []
+  History.decode(saved).records
+}
+
+test "each run with a history is its next sitting, until too few questions are left"
+    with scenarios {
+  with_tool(() => {
+    expect run_command("mon --history log {one_fold} --questions 30 --seed 1") == CommandResult {
+      stdout: "Wrote 1 paper of 30 questions, with --seed 1\nRecorded as sitting 1\n",
+    }
+
+    expect run_command("tue --history log {one_fold} --questions 6") == refusal(
+      1,
+      "too few different questions: the 4 by 4 grid has 35 with 1 fold and 2 punches, with 5 left. "
+        + "Ask for fewer, or change --grid, --folds, --punches or --recent",
+    )
+    expect run_command("tue --history log {one_fold} --questions 5").stdout.ends_with("sitting 2\n")
+    expect run_command("wed --history log {one_fold} --questions 30 --recent 1").stdout
+      .ends_with("sitting 3\n")
+    expect records_in("log").size == 3
+  })
+}
+
+test "a new history makes the same pages as none" with scenarios {
+  with_tool(() => {
+    expect run_command("a --papers 2 --seed 5 --title Finals").exit_code == 0
+    expect run_command("b --papers 2 --seed 5 --title Finals --history log").exit_code == 0
+    expect files_in("b") == small_sitting_files
+    for name in small_sitting_files { expect contents("a/{name}") == contents("b/{name}") }
+  })
+}
+
+test "--recent needs a history, and at least one sitting" with scenarios {
+  with_tool(() => {
+    expect run_command("fri --recent 2 --seed 5")
+      == refusal(2, "--recent needs --history (see --help)")
+    expect run_command("fri --history log --recent 0")
+      == refusal(2, "--recent must be at least 1 (see --help)")
+  })
+}
+
+test "a file that isn't a whole history is refused by name, and left as it is" with scenarios {
+  with_empty_folder(() => {
+    expect run_command("mon --history log --questions 1").exit_code == 0
+    whole = read_file_bytes("log") else panic("it was recorded")
+    (saved, reason) = each(
+      (List<u8>(), "it isn't a history"),
+      (copy "Monday, room 4\n".bytes, "it isn't a history"),
+      (copy whole[..whole.size - 1], "it's damaged or cut short"),
+    )
+    write_file("rooms.txt", saved)
+    expect run_command("{each("fri", "out")} --history rooms.txt --seed 5")
+      == refusal(1, "can't use the history rooms.txt: {reason}")
+    expect read_file_bytes("rooms.txt") == saved
+    expect files_in("fri").is_empty() and files_in("out").is_empty()
+  })
+}
+
+test "a run that's refused records nothing" with scenarios {
+  with_empty_folder(() => {
+    if each(false, true) {
+      expect run_command("mon --history log --questions 1").exit_code == 0
+    }
+
+    before = read_file_bytes("log")
+    arguments = each("used", "used/notes", "nowhere/tue", "log", "out {one_fold} --questions 36")
+    expect run_command("{arguments} --history log").exit_code == 1
+    expect read_file_bytes("log") == before and files_in("out").is_empty()
+  })
+}
+
+test "a history has to be in a folder that exists, and not in the output folder" with scenarios {
+  with_empty_folder(() => {
+    (file, reason) = each(
+      ("nowhere/log", "no such file or folder"),
+      ("out/key-1.html", "it's in the output folder"),
+    )
+    expect run_command("out --history {file}")
+      == refusal(1, "can't use the history {file}: {reason}")
+    expect files_in("out").is_empty() and read_file_bytes(file) is none
+  })
+}
+
+test "whatever fails, no page goes unrecorded and no sitting is harmed" with scenarios {
+  with_empty_folder(() => {
+    options = "--history log --questions 1 --grid 4 --seed 1"
+    if each(false, true) { expect run_command("mon {options}").exit_code == 0 }
+    before = records_in("log")
+    to = each("new", "out")
+    exit_code = simulate(() => run_command("{to} {options}").exit_code)
+    after = records_in("log")
+    expect after.first_items(before.size) == before and after.size <= before.size + 1
+    arrived = files_in(to).filter(name => name.ends_with(".html"))
+    if exit_code == 0 { expect arrived == ["key-1.html", "paper-1.html"] }
+    if not arrived.is_empty() { expect after.size == before.size + 1 }
+    expect run_command("next {options}").stdout.ends_with("sitting {after.size + 1}\n")
+  })
+}
+
+test "two runs with one history take turns, even to start it" with scenarios {
+  with_tool(() => {
+    options = "--history log --questions 1 --grid 4 --seed 1"
+    if each(false, true) { expect run_command("mon {options}").exit_code == 0 }
+    check_concurrent("tue {options}", "wed {options}")
+  })
+}
+
+test "a new history is private, and an existing one keeps its group and permissions"
+    with Fs, Disk, FileInfo, FileControl = FakeDisk.new(), Process = FakeProcess.new() {
+  request = small_sitting().request
+  file_details.make_symlink("log", "link")
+  names: List<Path> = ["log", "link"]
+  file = names[each(0..2)]
+  expect save_and_record("mon", file, request, 1, "Test", none) == 1
+  expect file_details.metadata("log", follow: true)?.mode == 0o600
+
+  mode = each(0o600, 0o640, 0o664)
+  file_details.chown("log", none, markers)
+  file_details.chmod("log", mode)
+  expect save_and_record("tue", file, request, 1, "Test", none) == 2
+  (_, _, group, kept_mode) = identity("log")
+  expect group == markers and kept_mode == mode
 }

@@ -1,0 +1,53 @@
+// Keeps a history in a file, which is only ever replaced whole.
+import io
+import ./history { Flaw, History }
+import ./sitting { Count, Request, TooFewQuestions }
+
+pub data Unusable { message: Text }
+
+pub fn unusable(path: Path, reason: Str) -> Unusable {
+  Unusable { message: "can't use the history {path}: {reason}" }
+}
+
+// Another run started the file while this one waited for its turn.
+type Overtaken {}
+
+// Makes the next sitting, and returns the history that ends with it once that's safely in the file.
+pub fn add_sitting(path: Path, request: Request, seed: Int, title: Str, recent: Count?) -> History {
+  History.decode(update(path, saved => {
+    var history = if saved is some(bytes) { History.decode(bytes) } else { History.new() }
+    history.add_sitting(request, seed, title, recent)
+    history.encode()
+  })) catch e {
+    match e {
+      io.Error(failure) => fail unusable(path, "{failure.reason}")
+      Flaw(flaw) => fail unusable(path, flaw.message)
+      TooFewQuestions(shortage) => fail shortage
+    }
+  }
+}
+
+// Changes the file in its turn, and returns what it saved. A new file is private, and an existing
+// one keeps its group and permissions.
+fn update(path: Path, change: pure fn([u8]?) -> List<u8> fails Flaw | TooFewQuestions) -> List<u8> {
+  var changed = List<u8>()
+  if io.stat(path) is none {
+    {
+      io.update_private(path, f: saved => {
+        if saved is not none { fail Overtaken {} }
+        changed = change(none)
+        copy changed
+      })
+
+      return changed
+    } catch Overtaken {} {}
+  }
+
+  io.update(path, f: saved => {
+    if saved is none { fail io.error(path, :missing) }
+    changed = change(saved)
+    copy changed
+  })
+
+  changed
+}
