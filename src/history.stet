@@ -42,6 +42,10 @@ History is Bytes { is_saved = true }
 
 pub fn History.new() -> History { History { records: [] } }
 
+pub fn History.sitting(self, number: Int) -> Record? {
+  if number < 1 { none } else { @records.get(number - 1) }
+}
+
 // Makes the next sitting. It avoids the questions of the `recent` last ones, or else of them all.
 pub fn History.add_sitting(edit self, request: Request, seed: Int, title: Str, recent: Count?) {
   avoided = @records.last_items(recent else @records.size).flat_map(record => copy record.recipes)

@@ -1,6 +1,6 @@
 // Keeps a history in a file, which is only ever replaced whole.
 import io
-import ./history { Flaw, History }
+import ./history { Flaw, History, Record }
 import ./sitting { Count, Request, TooFewQuestions }
 
 pub data Unusable { message: Text }
@@ -25,6 +25,29 @@ pub fn add_sitting(path: Path, request: Request, seed: Int, title: Str, recent: 
       TooFewQuestions(shortage) => fail shortage
     }
   }
+}
+
+// Returns a recorded sitting. It needs no turn, since it sees the file from before a change or
+// after.
+pub fn read_sitting(path: Path, number: Int) -> Record {
+  history = load(path) catch e {
+    match e {
+      io.Error(failure) => fail unusable(path, "{failure.reason}")
+      Flaw(flaw) => fail unusable(path, flaw.message)
+    }
+  }
+
+  history.sitting(number) else fail unusable(path, "it has no sitting {number}")
+}
+
+fn load(path: Path) -> History {
+  // A pipe or a device might never end.
+  if io.stat(path) is some(found) and found.kind != :file { fail Flaw.not_a_history }
+  saved = io.read(path)
+
+  // The run that saved it may have been killed first, and papers mustn't outlast their record.
+  io.sync_parent(path)
+  History.decode(saved)
 }
 
 // Changes the file in its turn, and returns what it saved. A new file is private, and an existing

@@ -22,12 +22,40 @@ data Options {
   title: Text = "Paper Folding Test",  // the heading of each paper
   history: cli.File?,  // use no question that this file records, and record the run in it
   recent: Count?,  // avoid only the last N sittings of the history
-} where recent is none or history is not none, "--recent needs --history"
+  reprint: Int?,  // write the pages of the history's sitting N again
+}
+  where recent is none or history is not none, "--recent needs --history",
+    reprint is none or history is not none, "--reprint needs --history"
 
 Options is cli.Cli { folder as "FOLDER" }
 
+// All that a reprint may be given. Options can't show whether a default was given or left out.
+data ReprintOptions { folder: Text, history: Text, reprint: Int }
+
+ReprintOptions is cli.Cli { folder as "FOLDER" }
+
 fn main() -> u8 {
   options = cli.read<Options>("foldpunch") catch e { return cli.report(e) }
+  (some(file), some(number)) = (options.history, options.reprint) else return make_sitting(options)
+  _ = cli.parse<ReprintOptions>("foldpunch", Env.args().map(word => word[..])) catch _ {
+    return cli.report(cli.invalid("foldpunch", "--reprint takes no option but --history"))
+  }
+
+  reprint(options.folder.path(), file.path(), number)
+}
+
+fn reprint(to: Path, file: Path, number: Int) -> u8 {
+  record = history_file.read_sitting(file, number) catch e { return report(e.message) }
+  folder.fill(to, (edit tree) => add_recorded_pages(edit tree, record)) catch e {
+    return report("can't make {to}: {e}")
+  }
+
+  print_summary(record.paper_count, record.questions_per_paper, record.seed)
+  Console.print("Reprinted sitting {number}")
+  0
+}
+
+fn make_sitting(options: Options) -> u8 {
   request = Request {
     paper_count: options.papers,
     questions_per_paper: options.questions,

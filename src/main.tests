@@ -321,7 +321,17 @@ test "whatever fails, no page goes unrecorded and no sitting is harmed" with sce
     arrived = files_in(to).filter(name => name.ends_with(".html"))
     if exit_code == 0 { expect arrived == ["key-1.html", "paper-1.html"] }
     if not arrived.is_empty() { expect after.size == before.size + 1 }
+
+    // These are read now, since a power cut may yet take away what a killed run hadn't synced.
+    first_written = Map.of(arrived, name => (copy name, contents("{to}/{name}")))
     expect run_command("next {options}").stdout.ends_with("sitting {after.size + 1}\n")
+    if after.size > before.size {
+      expect run_command("again --history log --reprint {after.size}").exit_code == 0
+      for name in ["key-1.html", "paper-1.html"] {
+        page = contents("again/{name}")
+        if first_written.get(name) is some(first) { expect page == first }
+      }
+    }
   })
 }
 
@@ -348,4 +358,55 @@ test "a new history is private, and an existing one keeps its group and permissi
   expect save_and_record("tue", file, request, 1, "Test", none) == 2
   (_, _, group, kept_mode) = identity("log")
   expect group == markers and kept_mode == mode
+}
+
+test "a reprint is what was first written, whatever has been recorded since" with scenarios {
+  with_empty_folder(() => {
+    expect run_command("mon --history log {one_fold} --questions 20").exit_code == 0
+    first = run_command("tue --history log {one_fold} --papers 2 --questions 5 --title Finals")
+    expect run_command("wed --history log {one_fold} --questions 25 --recent 1").exit_code == 0
+    before = read_file_bytes("log")
+    to = each("new", "out")
+    expect run_command("{to} --history log --reprint 2")
+      == CommandResult { stdout: first.stdout.replace("Recorded as", "Reprinted") }
+    expect files_in(to) == small_sitting_files and read_file_bytes("log") == before
+    for name in small_sitting_files { expect contents("{to}/{name}") == contents("tue/{name}") }
+  })
+}
+
+test "a reprint needs a recorded sitting and a folder that's free" with scenarios {
+  with_tool(() => {
+    expect run_command("mon --history log --questions 1").exit_code == 0
+    for number in [2, 0, Int.min_value()] {
+      expect run_command("out --history log --reprint={number}")
+        == refusal(1, "can't use the history log: it has no sitting {number}")
+    }
+
+    expect run_command("out --history gone --reprint 1")
+      == refusal(1, "can't use the history gone: no such file or folder")
+    expect run_command("out --history used/notes --reprint 1")
+      == refusal(1, "can't use the history used/notes: it isn't a history")
+    expect run_command("used --history log --reprint 1")
+      == refusal(1, "can't make used: it already exists")
+    expect files_in("out").is_empty() and read_file("gone") is none
+  })
+}
+
+test "a reprint needs --history and takes no other option, even at its default" with scenarios {
+  with_tool(() => {
+    expect run_command("out --reprint 1") == refusal(2, "--reprint needs --history (see --help)")
+    for option in [
+      "papers 1",
+      "questions 12",
+      "folds 1",
+      "punches 2",
+      "grid 6",
+      "seed 1",
+      "recent 1",
+      "title 'Paper Folding Test'",
+    ] {
+      expect run_command("out --history log --reprint 1 --{option}")
+        == refusal(2, "--reprint takes no option but --history (see --help)")
+    }
+  })
 }
