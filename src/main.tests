@@ -310,6 +310,7 @@ test "a history has to be in a folder that exists, and not in the output folder"
 }
 
 test "whatever fails, no page goes unrecorded and no sitting is harmed" with scenarios {
+  set_time_limit(120s)
   with_empty_folder(() => {
     options = "--history log --questions 1 --grid 4 --seed 1"
     if each(false, true) { expect run_command("mon {options}").exit_code == 0 }

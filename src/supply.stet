@@ -6,12 +6,17 @@ import ./combinations {
 }
 import ./folding { is_listed, is_sequence }
 import ./geometry { Fold, Point }
-import ./physics { is_site, spot }
+import ./physics { is_on_sheet, is_site, spot }
 import ./puzzle { Puzzle, Recipe, is_of_kind, is_same, is_tidy }
 import ./stack { Grid, Stack }
 
 // One way to fold the sheet, and the punches that have been dealt with it, in reading order.
-type Sequence { folds: List<Fold>, dealt: Set<List<Point>> = Set() }
+type Sequence {
+  folds: List<Fold>,
+  dealt: Set<List<Point>> = Set(),
+  // Where it can be punched. That's kept from its first deal, since a full history takes many.
+  sites: List<Point>? = none,
+}
 
 pub data Kind { grid: Grid, fold_count: Size, punch_count: Size }
 
@@ -27,9 +32,16 @@ pub spec fn is_stocked(kind: Kind, puzzle: Puzzle) -> Bool {
     and is_in_reading_order(puzzle.punches)
 }
 
+spec fn are_the_sites(grid: Grid, folds: [Fold], sites: [Point]) -> Bool {
+  is_in_reading_order(sites) and every point: Point {
+    sites.has(point) == (is_on_sheet(grid, spot(point)) and is_site(grid, folds, spot(point)))
+  }
+}
+
 spec fn is_sound(kind: Kind, sequence: Sequence) -> Bool {
   is_sequence(kind.grid, kind.fold_count, sequence.folds)
     and is_listed(kind.grid, kind.fold_count, sequence.folds)
+    and (if sequence.sites is some(sites) { are_the_sites(kind.grid, sequence.folds, sites) })
     and every punches in sequence.dealt {
       punches.size == kind.punch_count
         and is_in_reading_order(punches)
@@ -95,7 +107,8 @@ fn Sequence.deal(edit self, kind: Kind, edit rng: Rng) -> Puzzle? {
   }
 
   stack = Stack.of(kind.grid, @folds)
-  sites = stack.punch_sites()
+  sites = @sites else stack.punch_sites()
+  if @sites is none { @sites = sites }
   if @dealt.size == combination_count(sites.size, kind.punch_count) {
     prove every other: Puzzle {
       if is_stocked(kind, other) { not holds(self, other) }
@@ -110,7 +123,7 @@ fn Sequence.deal(edit self, kind: Kind, edit rng: Rng) -> Puzzle? {
 
   proof enough_sites(sites, kind.punch_count, @dealt)
   loop {
-    invariant identical(self, old self)
+    invariant identical(self, Sequence { ..old self, sites })
 
     punches = draw_punches(sites, kind.punch_count, edit rng)
     if @dealt.add(punches) {
