@@ -113,7 +113,13 @@ fn save_and_record(
     recorded = history_file.add_sitting(file, request, seed, title, recent)
     sitting_number = recorded.records.size
     add_recorded_pages(edit tree, recorded.records[sitting_number - 1])
-  })
+  }) catch e {
+    if sitting_number > 0 {
+      Log.line("foldpunch: the sitting is recorded, and --reprint {sitting_number} can write it")
+    }
+
+    fail e
+  }
 
   sitting_number
 }

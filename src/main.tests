@@ -336,6 +336,15 @@ test "whatever fails, no page goes unrecorded and no sitting is harmed" with sce
   })
 }
 
+test "a run that's recorded but has no room for its pages says how to get them" with scenarios {
+  with_empty_folder(() => {
+    main_host().edit_disk(disk => { disk.free_bytes = 50_000 })
+    run = run_command("out --history log --seed 1")
+    expect run.exit_code == 1 and run.stderr.contains("--reprint 1 can write it")
+    expect files_in("out").is_empty() and records_in("log").size == 1
+  })
+}
+
 test "two runs with one history take turns, even to start it" with scenarios {
   with_tool(() => {
     options = "--history log --questions 1 --grid 4 --seed 1"
