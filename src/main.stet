@@ -103,6 +103,8 @@ fn save_and_record(
   title: Str,
   recent: Count?,
 ) -> Int {
+  claim before add_file(_, _, _) { history_file.add_sitting returned _ }
+
   // There, it would keep a failed run from leaving the folder empty.
   if io.is_within(file, to) {
     fail history_file.unusable(file, "it's in the output folder")

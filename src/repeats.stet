@@ -110,13 +110,23 @@ fn Memory.has_copy(self, recipe: Recipe, symmetry: Symmetry) -> Bool {
   }
 
   folds = recipe.folds.map(fold => symmetry.move_fold(fold))
+  spec moved_folds = folds
   used = @punches_by_folds.get((recipe.grid, folds)) else return false
   punches = recipe.punches.map(punch => symmetry.move_point(punch))
-  used.any(other => other.size == punches.size and punches.all(punch => other.has(punch)))
+  found =
+    used.first_where(other => other.size == punches.size and punches.all(punch => other.has(punch)))
+  prove if found is some(other) {
+    earlier = Recipe { grid: recipe.grid, folds: moved_folds, punches: other }
+    remembers(self, earlier) and is_copy(earlier, recipe, symmetry)
+  }
+
+  found is not none
 }
 
 // Counts the recipes, with each one's rotations and mirror images as one.
 pub fn count_different(recipes: [Recipe]) -> Size {
+  claim result <= recipes.size
+
   var memory = Memory.of([]), count: Size = 0
   for recipe in recipes {
     if memory.would_repeat(recipe) { continue }
