@@ -148,6 +148,8 @@ pub fn Sitting.compose(request: Request, seed: Int, avoided: [Recipe] = []) -> S
   while questions.size / request.questions_per_paper < request.paper_count {
     invariant questions.size <= request.paper_count * request.questions_per_paper
     invariant has_no_repeat(questions) and avoids(avoided, questions)
+
+    // The memory has just the avoided puzzles and those that have been used here.
     invariant is_memory_of(memory, avoided, questions)
     invariant are_stocked(request, questions)
     invariant every at, question in questions {

@@ -71,8 +71,6 @@ proof fn nothing_was_lost(
   }
 
   claim loses_nothing(after, avoided, questions + [question])
-
-  seen_means_used(memory, avoided, questions)
 }
 
 proof fn shortage_is_real(
