@@ -61,5 +61,7 @@
   its papers.
 - Runs that use one history take turns, and wait as long as that takes.
 - A new history is readable by its owner alone. An existing one keeps its group and permissions.
+  It's replaced whole by each run, so its folder has to be writable. It may be named by a symbolic link.
 - A reprint isn't a sitting, so `--recent` doesn't count it. It only needs to read the history.
+  `--reprint 0` is a missing sitting, and exits with 1.
 - A default run with 20,000 questions in its history takes under five seconds.

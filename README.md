@@ -11,6 +11,7 @@ or mirroring one the wrong way. A wrong choice may make two such mistakes, on di
     tmp/main monday
     tmp/main finals --papers 4 --questions 20 --title "Graduate intake"
     tmp/main warm-up --grid 4 --folds 2 --punches 1 --seed 7
+    tmp/main tuesday --history used
 
 Each run makes a new folder, or fills an empty one. Open its files in a browser to print them:
 
@@ -30,13 +31,34 @@ A run that fails leaves no pages. If one is killed while it fills a folder that 
 | `--grid N` | Cells along each side of the sheet, 4 to 8 | 6 |
 | `--seed N` | With the same options, makes the same papers again | random |
 | `--title TEXT` | The heading | Paper Folding Test |
+| `--history FILE` | The record of earlier sittings, to avoid and to add to | none |
+| `--recent N` | Avoids only the history's last N sittings | all of them |
+| `--reprint N` | Writes the history's sitting N again | |
 
-The papers of one run share no question. Nothing is remembered between runs, so separate runs may
-share one by chance. To be sure that several sittings don't, make all their papers at once. Keep the
-seed as secret as the keys. Another version of the program may make different papers from it.
+The papers of one run share no question. Without a history, separate runs may share one by chance.
+Keep the seed as secret as the keys. Another version of the program may make different papers from it.
 
-It exits with 2 for a wrong option, and with 1 if the folder can't be made or there aren't enough
-different questions. The default options have enough for 104 papers.
+It exits with 2 for a wrong option, and with 1 if the folder can't be made, the history can't be used
+or there aren't enough different questions. The default options have enough for 104 papers.
+
+## Keeping a history
+
+    tmp/main mon --history used --papers 90
+    tmp/main wed --history used --papers 10 --recent 3
+    tmp/main again --history used --reprint 1
+
+A run with `--history` uses no question that the file records, even rotated or mirrored, and is
+recorded as its next sitting. A missing file is started, in a folder that has to exist and can't be
+the output folder. When too few questions are left, the message says how many, and `--recent` lets
+older ones come back.
+
+`--reprint` takes no option but `--history`. It writes a sitting's papers and keys exactly as they
+were, to a new or empty folder. Use it too if a crash has left a sitting recorded without its papers.
+
+The file holds every paper and key, compressed to about 10 KB for a default paper, so a reprint
+doesn't depend on the version that makes it. Keep it as secret as the keys, and back it up: one that's
+damaged is refused, and can't be repaired. A seed only makes the same papers again with the history
+as it was before that run.
 
 ## Guessing
 
@@ -116,10 +138,21 @@ finishes.
 
 - Two choices have the same bit pattern just when they have the same holes, and scoring the patterns
   gives the scores that src/guessing.stet defines by the holes.
-- A run is only refused for too few questions if it asks for more than exist, and the count that it
-  gives is exact. That counts each puzzle that NOTES.md allows once, along with its rotations and
+- A run is only refused for too few questions if it asks for more than are left, and its count of
+  those is exact. That counts each puzzle that NOTES.md allows once, along with its rotations and
   mirror images. The proof takes the list of ways to fold from the program. That the list is the
-  right one is only tested.
+  right one is only tested, and so is the total that's given beside the count when there's a history.
+
+**The history**
+
+These are about the history once it has been read. Looking after its file is only tested.
+
+- No question of a new sitting has the grid, folds and punches of one in a sitting that it was to
+  avoid, even when it's rotated or mirrored. Those are the last `--recent` sittings, or all of them.
+- Adding a sitting records its questions, and changes no earlier one. A refusal for too few questions
+  changes nothing.
+- A history reads back from its bytes just as it was.
+- A run with a history writes no page until the step that records its sitting has succeeded.
 
 ## What's checked on every run
 
@@ -140,11 +173,19 @@ is stated in src/guessing.stet and src/sitting.stet, without the code that score
   shape. The choice of the next fold is compared with a plain model for every shape that can come up.
 - That the message for too few questions prints the count. test/count_the_questions.py counts 30
   kinds of question for itself, and compares.
-- That runs keep within the 30% limit and so don't panic, the tricks' rates on grids 4 and 5, and
-  that of the containing trick. Nothing limits ruling out or least symmetry.
+- That runs keep within the 30% limit and so don't panic, even on the last questions that a history
+  leaves. So are the tricks' rates on grids 4 and 5, and that of the containing trick. Nothing limits
+  ruling out or least symmetry.
 - That questions are found for every size of grid, and that answers are spread evenly over A to E.
 - That a paper has none of its key's marks, and draws its right choice just like its wrong ones.
 - That a paper's code is on its own key, and not on the key to other questions.
 - That a new folder is written whole or not at all. An empty one keeps its permissions, is left empty
   by a run that fails, and has `UNFINISHED.txt` beside any pages that a crash leaves.
-- That two runs at once never mix their files.
+- That two runs at once never mix their files, and that runs with one history take turns.
+- That a sitting's recorded pages show its recorded questions, and that a reprint has the same bytes.
+  test/keep_a_history.py compares the files, and looks for repeats in their pictures.
+- That a kill, a power cut or a disk fault harms no recorded sitting and leaves no page unrecorded, and
+  that a refused folder records nothing.
+- That a history which is cut or changed is refused. A checksum finds accidents, and not forgery.
+- That a history is private or keeps its permissions, that old seeds make the same pages, and that a
+  default run with 20,000 questions in its history takes under five seconds.
