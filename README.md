@@ -55,7 +55,7 @@ older ones come back.
 `--reprint` takes no option but `--history`. It writes a sitting's papers and keys exactly as they
 were, to a new or empty folder. Use it too if a crash has left a sitting recorded without its papers.
 
-The file holds every paper and key, compressed to about 10 KB for a default paper, so a reprint
+The file holds every paper and key, in 10 to 30 KB for each default paper, so a reprint
 doesn't depend on the version that makes it. Keep it as secret as the keys, and back it up: one that's
 damaged is refused, and can't be repaired. A seed only makes the same papers again with the history
 as it was before that run.

@@ -1,16 +1,10 @@
 // The sittings that have been made, and how they're kept as bytes.
 import bytes { Bytes }
 import xxh
-import zstd
-import ./pages
+import ./bundle { Bundle }
 import ./puzzle { Recipe }
 import ./repeats { is_alike }
 import ./sitting { Count, Request, Sitting }
-
-// One of a sitting's files, compressed.
-pub data Page { name: Text, packed: List<u8> }
-
-pub fn Page.contents(self) -> List<u8> { zstd.decompress(@packed) }
 
 pub data Record {
   paper_count: Count,
@@ -18,23 +12,18 @@ pub data Record {
   seed: Int,
   recipes: List<Recipe>,
   // The pages themselves are kept, since a later version may pick or draw questions differently.
-  pages: List<Page>,
+  pages: Bundle,
 }
 
 fn Record.of(sitting: Sitting, title: Str) -> Record {
   claim result.recipes == sitting.recipes()
-
-  var kept = List<Page>()
-  pages.each_file(sitting, title, (name, contents) => {
-    kept.push(Page { name, packed: zstd.compress(contents) })
-  })
 
   Record {
     paper_count: sitting.request.paper_count,
     questions_per_paper: sitting.request.questions_per_paper,
     seed: sitting.seed,
     recipes: sitting.recipes(),
-    pages: kept,
+    pages: Bundle.of(sitting, title),
   }
 }
 

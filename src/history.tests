@@ -39,11 +39,7 @@ test "older questions can come back, and their sittings are kept" {
 }
 
 test "a record has the sitting's paper and key" {
-  sitting = Sitting.compose(one_fold(2), 1)
-  [paper, key] = history_of([2]).records[0].pages else panic("there are two pages")
-  expect paper.name == "paper-1.html" and key.name == "key-1.html"
-  expect paper.contents() == pages.paper(sitting, 1, "Test").text().bytes
-  expect key.contents() == pages.key(sitting, 1, "Test").text().bytes
+  expect history_of([2]).records[0].pages == Bundle.of(Sitting.compose(one_fold(2), 1), "Test")
 }
 
 test "a history reads back, unless it's cut anywhere, changed anywhere or added to" {

@@ -127,7 +127,7 @@ fn save_and_record(
 }
 
 fn add_recorded_pages(edit tree: TreeWriter, record: Record) {
-  for page in record.pages { add_file(edit tree, page.name, page.contents()) }
+  record.pages.each_file((name, contents) => add_file(edit tree, name, contents))
 }
 
 fn save(to: Path, sitting: Sitting, title: Str) {
@@ -138,7 +138,7 @@ fn add_pages(edit tree: TreeWriter, sitting: Sitting, title: Str) {
   pages.each_file(sitting, title, (name, contents) => add_file(edit tree, name, contents))
 }
 
-fn add_file(edit tree: TreeWriter, name: Str, contents: [u8]) {
+fn add_file(edit tree: TreeWriter, name: Str, contents: Str) {
   tree.add_file(name, fill: add => add(contents))
 }
 
