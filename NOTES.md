@@ -1,26 +1,32 @@
 # Notes
 
 ## Open questions about the spec
-- **May the history be inside the output folder?** It's taken not to, and such a run exits with 1. A
-  run that fails has to leave the folder empty, and that would mean losing a recorded sitting.
+- **What if no one-fold question is left for the example?** The run is taken to be refused, with exit 1,
+  though it would work without `--example`. Showing a numbered question's answer would break rules 5 and
+  7, and swapping that question for another would break rule 14.
+- **Does a history count the example as used?** It's taken to, since the whole room has seen its answer.
+  So each example leaves later sittings one question fewer, and isn't used again even as an example.
 
 ## Rules that must always hold
 1. Exactly one choice is right: it shows the holes that a real sheet would have, and the key names it.
 2. No two choices of a question show the same holes.
 3. The unfolded sheet has as many holes as the layers that were punched.
 4. No part of a hole lands on a crease or an edge, even one that's hidden inside the stack.
-5. A paper never repeats a question, even rotated or mirrored.
+5. A paper never repeats a question, even rotated or mirrored. Its example counts as one.
 6. Each wrong choice shows exactly the holes that the key's mistakes for it lead to.
-7. A candidate's paper doesn't give its answers away.
+7. A candidate's paper doesn't give away the answer to any numbered question of the run.
 8. On grids 6 to 8, in a run of 1,000 questions or more with two to four folds, none of the six
    tricks in README.md gets over 30%. That holds with a history too. A rising run is held to it as a
    whole, for its two-fold questions and for its three-fold ones. Smaller grids come close. No other
    trick has a limit.
 9. No sitting shares a question, even rotated or mirrored, with a recorded sitting that it was to avoid.
+   The example of either counts as one.
 10. Every paper made with a history is recorded in it, and no recorded sitting is ever lost or changed.
 11. A reprint is exactly what was first written.
 12. Papers appear whole or not at all. A run that fails leaves an existing folder empty, and where a
     crash prevents that, `UNFINISHED.txt` stands beside any pages that arrived.
+13. The example's stated answer is the one that a real sheet would give.
+14. Adding `--example` to a run changes none of its numbered questions, choices or answers.
 
 ## Other rules
 - A crease runs along a line of the grid, or diagonally through the corners of its cells. A punch is
@@ -42,6 +48,8 @@
 - Wrong choices are picked so that, by each score in README.md, the right one takes every rank about
   as often as it can. That's kept up through a run, for each number of folds by itself.
 - Without `--folds`, the first third of a paper has one fold, the next two and the last three.
+- The example keeps every rule for a one-fold question, and counts toward those that a run needs. It
+  doesn't count toward the guessing limit.
 - Questions are compared by their folds, in order, and their punches. Two that are folded differently
   may unfold to the same holes, and both may be on a paper. Questions on different grids are never
   repeats.
@@ -52,10 +60,12 @@
   its owner, group and permissions, and may be named by a link or as `.`.
 - A folder that has only the `UNFINISHED.txt` of a crashed run counts as empty. One with any page in it
   doesn't, even for a reprint.
-- A paper and its key show the same code, which comes from the run's questions. Runs with different
-  papers share one only by a chance of 1 in 16 million, even with one seed. Only the key shows the seed.
+- A paper and its key show the same code, which comes from the run's questions and its example. Runs
+  with different papers share one only by a chance of 1 in 16 million, even with one seed. Only the key
+  shows the seed.
 - Without a history, or with a new one, a seed makes the same papers and keys as it did before there
   were histories. The same seed, options and history make the same papers.
+- A history inside the output folder is refused, with exit 1.
 - A history that's empty, cut short, damaged or something else is refused by name, and left as it is.
 - A run that's refused records nothing. A crash or a disk fault may leave a sitting recorded without
   its papers.
