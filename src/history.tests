@@ -38,6 +38,16 @@ test "older questions can come back, and their sittings are kept" {
   expect count_different(history.records[2].recipes + history.records[3].recipes) == 35
 }
 
+test "an example is used up with its sitting, and comes back with it" {
+  var history = History.new()
+  history.add_sitting(Request { ..one_fold(10), has_example: true }, 1, "Test", none)
+  expect history.add_sitting(one_fold(25), 1, "Test", none) fails TooFewQuestions { left: 24, .. }
+  history.add_sitting(Request { ..one_fold(23), has_example: true }, 1, "Test", none)
+  expect count_different(history.records[0].recipes + history.records[1].recipes) == 35
+  history.add_sitting(one_fold(11), 1, "Test", 1)
+  expect count_different(history.records[1].recipes + history.records[2].recipes) == 35
+}
+
 test "a record has the sitting's paper and key" {
   expect history_of([2]).records[0].pages == Bundle.of(Sitting.compose(one_fold(2), 1), "Test")
 }

@@ -26,6 +26,7 @@ pub data Request {
   // If it's none, each paper rises from one fold to three.
   fold_count: FoldCount?,
   punch_count: PunchCount,
+  has_example: Bool = false,
 }
 
 // A question of a rising paper has a fold for each third of the paper that has begun.
@@ -37,6 +38,11 @@ pub spec fn folds_asked(request: Request, at: Int) -> Int {
 spec fn questions_asked(request: Request, fold_count: Int) -> Int {
   range_list(0, request.paper_count * request.questions_per_paper)
     .count(at => folds_asked(request, at % request.questions_per_paper) == fold_count)
+}
+
+// The example takes one more of the questions that have one fold.
+spec fn questions_needed(request: Request, fold_count: Int) -> Int {
+  questions_asked(request, fold_count) + if request.has_example and fold_count == 1 { 1 } else { 0 }
 }
 
 // Whether the question at this position on a paper has the grid, folds and punches of the request.
@@ -123,6 +129,8 @@ pub type Sitting {
   pub readonly code: Text,
   // The questions of the first paper, then those of the second, and so on.
   questions: List<Question>,
+  // Every paper shows this one with its answer, before the numbered questions.
+  pub readonly example: Question?,
 }
   claim has_no_repeat(@questions)
   claim keeps_guessing_limit(@request.grid, @questions)
@@ -131,17 +139,46 @@ pub type Sitting {
     is_as_asked(@request, at % @request.questions_per_paper, question)
   }
 
-pub fn Sitting.compose(request: Request, seed: Int, avoided: [Recipe] = []) -> Sitting {
-  claim if succeeds {
-    result.request == request and avoids(avoided, result.questions)
+  claim (@example is not none) == @request.has_example
+  claim if @example is some(example) {
+    is_of_kind(example.puzzle, @request.grid, 1, @request.punch_count)
   }
 
-  // It only fails if the request needs more questions than are left, and it says how many are.
-  claim if fails TooFewQuestions { fold_count, available, left } {
-    left < questions_asked(request, fold_count)
-      and is_count(request.kind(fold_count), avoided, left)
-      and if avoided.is_empty() { available == left }
+  // The example doesn't give away a numbered question on any paper.
+  claim if @example is some(example) { not is_used(@questions, example.puzzle) }
+
+// Whether the request needs more questions than are left, and the refusal says how many are.
+spec fn is_true_shortage(request: Request, avoided: [Recipe], shortage: TooFewQuestions) -> Bool {
+  shortage.left < questions_needed(request, shortage.fold_count)
+    and is_count(request.kind(shortage.fold_count), avoided, shortage.left)
+    and if avoided.is_empty() { shortage.available == shortage.left }
+}
+
+pub fn Sitting.compose(request: Request, seed: Int, avoided: [Recipe] = []) -> Sitting {
+  claim if succeeds {
+    result.request == request
+      and avoids(avoided, result.questions)
+      and if result.example is some(example) { not is_avoided(avoided, example.puzzle) }
   }
+
+  claim if fails TooFewQuestions(shortage) { is_true_shortage(request, avoided, shortage) }
+
+  questions = numbered_questions(Request { ..request, has_example: false }, seed, avoided)
+  example = if request.has_example {
+    some(pick_example(request, seed, avoided, questions))
+  } else {
+    none
+  }
+
+  Sitting { request, seed, code: code_for(request, questions, example), questions, example }
+}
+
+fn numbered_questions(request: Request, seed: Int, avoided: [Recipe]) -> List<Question> {
+  claim if succeeds {
+    is_full_set(request, avoided, result) and keeps_guessing_limit(request.grid, result)
+  }
+
+  claim if fails TooFewQuestions(shortage) { is_true_shortage(request, avoided, shortage) }
 
   var rng = random.new(seed), memory = Memory.of(avoided), questions = List<Question>()
   var supplies = Map<FoldCount, Supply>(), tallies = Map<FoldCount, Tally>()
@@ -166,11 +203,9 @@ pub fn Sitting.compose(request: Request, seed: Int, avoided: [Recipe] = []) -> S
     prove loses_nothing(supply, avoided, questions)
     spec stock = supply
     question = next_question(edit supply, memory, tally, edit rng) else {
-      left = questions.count(made => made.puzzle.fold_count() == fold_count)
       proof shortage_is_real(request, fold_count, avoided, questions, stock, memory)
       proof more_were_asked(request, fold_count, questions)
-      used = count_different(avoided.filter(recipe => request.kind(fold_count).includes(recipe)))
-      fail TooFewQuestions { fold_count, available: left + used, left }
+      fail too_few(request, fold_count, avoided, questions)
     }
 
     tally.record(question)
@@ -184,18 +219,50 @@ pub fn Sitting.compose(request: Request, seed: Int, avoided: [Recipe] = []) -> S
     panic("a guessing trick gets over 30% of these papers")
   }
 
-  Sitting { request, seed, code: code_for(request, questions), questions }
+  questions
+}
+
+// Picks a one-fold question that's neither numbered nor to be avoided.
+fn pick_example(request: Request, seed: Int, avoided: [Recipe], numbered: [Question]) -> Question {
+  proved require request.has_example, is_full_set(request, avoided, numbered)
+  claim if succeeds {
+    is_of_kind(result.puzzle, request.grid, 1, request.punch_count)
+      and not is_used(numbered, result.puzzle)
+      and not is_avoided(avoided, result.puzzle)
+  }
+
+  claim if fails TooFewQuestions(shortage) { is_true_shortage(request, avoided, shortage) }
+
+  // With the numbered questions' random numbers, its answer could be a hint to one of theirs.
+  var rng = random.stream(seed, 1), supply = Supply.new(request.kind(1))
+  memory = Memory.of(avoided + numbered.map(question => question.puzzle.recipe()))
+  next_question(edit supply, memory, Tally.new(), edit rng)
+    else fail too_few(request, 1, avoided, numbered)
+}
+
+// Describes a shortage, once `made` has all that were left with this many folds.
+fn too_few(
+  request: Request,
+  fold_count: FoldCount,
+  avoided: [Recipe],
+  made: [Question],
+) -> TooFewQuestions {
+  left = made.count(question => question.puzzle.fold_count() == fold_count)
+  used = count_different(avoided.filter(recipe => request.kind(fold_count).includes(recipe)))
+  TooFewQuestions { fold_count, available: left + used, left }
 }
 
 // Returns a checksum of what the candidates see, so it tells them nothing that their papers don't.
-fn code_for(request: Request, questions: [Question]) -> Text {
+fn code_for(request: Request, questions: [Question], example: Question?) -> Text {
   var checksum = Xxh32.new()
   checksum.add("{request.grid} {request.questions_per_paper}")
-  for question in questions {
-    checksum.add("{question.puzzle.stack.folds}{question.puzzle.punches}{question.patterns()}")
-  }
-
+  for question in questions { checksum.add(appearance(question)) }
+  if example is some(shown) { checksum.add("example {appearance(shown)}") }
   (checksum.digest() >> 8).hex(6).upper_ascii()
+}
+
+fn appearance(question: Question) -> Text {
+  "{question.puzzle.stack.folds}{question.puzzle.punches}{question.patterns()}"
 }
 
 fn next_question(
@@ -229,7 +296,7 @@ fn next_question(
   }
 }
 
-// Returns the questions on a paper. Papers are numbered from 1.
+// Returns the numbered questions on a paper. Papers are numbered from 1.
 pub fn Sitting.paper(self, number: Count) -> [Question] {
   require number <= @request.paper_count
   claim result.size == @request.questions_per_paper and has_no_repeat(result)
@@ -238,11 +305,15 @@ pub fn Sitting.paper(self, number: Count) -> [Question] {
   @questions[(number - 1) * @request.questions_per_paper..number * @request.questions_per_paper]
 }
 
-// Returns what a later sitting needs to avoid this one's questions.
+// Returns what a later sitting needs to avoid this one's questions, and its example.
 pub fn Sitting.recipes(self) -> List<Recipe> {
-  claim result == @questions.map(question => recipe_of(question.puzzle))
+  claim result[..@questions.size] == @questions.map(question => recipe_of(question.puzzle))
+  claim result[@questions.size..]
+    == if @example is some(example) { [recipe_of(example.puzzle)] } else { [] }
 
-  @questions.map(question => question.puzzle.recipe())
+  var recipes = @questions.map(question => question.puzzle.recipe())
+  if @example is some(example) { recipes.push(example.puzzle.recipe()) }
+  recipes
 }
 
 // No question on one paper repeats a question on an earlier one.

@@ -145,3 +145,56 @@ test "papers only have the same code if they have the same questions" {
     }
   }
 }
+
+fn with_example(request: Request) -> Request { Request { ..request, has_example: true } }
+
+fn example_of(sitting: Sitting) -> Question { sitting.example else panic("it has an example") }
+
+test "an example has one fold and the run's grid and punches, and changes only the code" {
+  (grid, fold_count, punch_count) = (each(4..=8), each(none, 1, 2), each(1..=3))
+  request = Request { paper_count: 2, questions_per_paper: 2, grid, fold_count, punch_count }
+  (plain, shown) = (Sitting.compose(request, 1), Sitting.compose(with_example(request), 1))
+  recipe = example_of(shown).puzzle.recipe()
+  expect (recipe.grid, recipe.folds.size, recipe.punches.size) == (grid, 1, punch_count)
+  expect plain.example is none and shown.questions == plain.questions
+  expect shown.code != plain.code
+}
+
+test "a seed gives the same example again, and another gives a different one" {
+  request = with_example(one_fold(1))
+  expect Sitting.compose(request, 7).example == Sitting.compose(request, 7).example
+  expect Sitting.compose(request, 7).example != Sitting.compose(request, 8).example
+}
+
+test "the example is the one question that no paper has, and that isn't to be avoided" {
+  seed = each(1, 2, 0, Int.min_value(), Int.max_value())
+  avoided = Sitting.compose(one_fold(14), 1).recipes()
+  sitting = Sitting.compose(with_example(Request { ..one_fold(5), paper_count: 4 }), seed, avoided)
+  expect sitting.recipes().last() == example_of(sitting).puzzle.recipe()
+  expect count_different(avoided + sitting.recipes()) == 35
+}
+
+test "a sitting is refused if no question is left for its example" {
+  expect Sitting.compose(with_example(one_fold(35)), 1) fails TooFewQuestions {
+    fold_count: 1,
+    available: 35,
+    left: 35,
+  }
+
+  avoided = Sitting.compose(with_example(one_fold(34)), 1).recipes()
+  two_folds = with_example(Request { ..one_fold(1), fold_count: 2 })
+  expect Sitting.compose(two_folds, 2, avoided) fails TooFewQuestions {
+    fold_count: 1,
+    available: 35,
+    left: 0,
+  }
+}
+
+test "the example's letter is no hint to the first question's" {
+  request = with_example(one_fold(1))
+  sittings = List.filled_by(500, seed => Sitting.compose(request, seed))
+  matches = sittings.count(sitting => example_of(sitting).answer == sitting.questions[0].answer)
+
+  // Chance gives 100, with a standard deviation of 9.
+  expect 70 <= matches <= 130
+}

@@ -21,6 +21,17 @@ spec fn are_stocked(request: Request, questions: [Question]) -> Bool {
   }
 }
 
+// Whether these could be the numbered questions of all the papers.
+spec fn is_full_set(request: Request, avoided: [Recipe], questions: [Question]) -> Bool {
+  questions.size == request.paper_count * request.questions_per_paper
+    and has_no_repeat(questions)
+    and avoids(avoided, questions)
+    and are_stocked(request, questions)
+    and every at, question in questions {
+      is_as_asked(request, at % request.questions_per_paper, question)
+    }
+}
+
 // Whether each fair puzzle of the supply's kind is still to be dealt, is to be avoided, or
 // has been used.
 spec fn loses_nothing(supply: Supply, avoided: [Recipe], questions: [Question]) -> Bool {
