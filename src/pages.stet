@@ -26,6 +26,7 @@ pub fn paper(sitting: Sitting, number: Count, title: Str) -> Html {
     )
   }
 
+  example: Html = if sitting.example is some(shown) { example_section(shown) } else { "" }
   code = sitting.paper_code(number)
   document(
     "{title}, paper {code}",
@@ -38,13 +39,35 @@ pub fn paper(sitting: Sitting, number: Count, title: Str) -> Html {
       The sheet is never turned or moved, and the faint grid shows where it lay when it was flat.</p>
       <p><b>Circle the letter of the one picture that shows the sheet when it is unfolded again.</b></p>
       </header>
-      {sections}
+      {example}{sections}
       """,
   )
 }
 
 // This isn't told which choice is right, so the paper can't mark it by accident.
 fn question_section(number: Int, puzzle: Puzzle, choices: [Set<Point>]) -> Html {
+  """
+    <section>
+    <h2>Question {number}</h2>
+    {question_rows(puzzle, choices)}
+    </section>
+
+    """
+}
+
+fn example_section(example: Question) -> Html {
+  """
+    <section>
+    <h2>Example</h2>
+    {question_rows(example.puzzle, example.choices.map(choice => choice.holes))}
+    {unfolding_row(example.puzzle)}
+    <p>The answer is {letter(example.answer)}.</p>
+    </section>
+
+    """
+}
+
+fn question_rows(puzzle: Puzzle, choices: [Set<Point>]) -> Html {
   var steps = List<Picture>()
   for step, fold in puzzle.stack.folds {
     steps.push(Picture {
@@ -60,21 +83,18 @@ fn question_section(number: Int, puzzle: Puzzle, choices: [Set<Point>]) -> Html 
   })
 
   """
-    <section>
-    <h2>Question {number}</h2>
     {drawing.row(steps, "The folds and punches")}
     {drawing.row(sheets, "The choices")}
-    </section>
-
     """
 }
 
 // Returns the marker's key to a paper, which unfolds each sheet and explains each choice.
 pub fn key(sitting: Sitting, number: Count, title: Str) -> Html {
   var answers = List<Html>(), sections = List<Html>()
+  if sitting.example is some(example) { sections.push(key_section("Example", example)) }
   for at, question in sitting.paper(number) {
     answers.push("<span class=\"answer\">{at + 1}. <b>{letter(question.answer)}</b></span> ")
-    sections.push(key_section(at + 1, question))
+    sections.push(key_section("Question {at + 1}", question))
   }
 
   code = sitting.paper_code(number)
@@ -94,7 +114,7 @@ pub fn key(sitting: Sitting, number: Count, title: Str) -> Html {
   )
 }
 
-fn key_section(number: Int, question: Question) -> Html {
+fn key_section(heading: Str, question: Question) -> Html {
   var sheets = List<Picture>(), reasons = List<Html>()
   for at, choice in question.choices {
     caption = "{letter(at)} is {if at == question.answer { "right" } else { "wrong" }}"
@@ -104,8 +124,8 @@ fn key_section(number: Int, question: Question) -> Html {
 
   """
     <section>
-    <h2>Question {number}: {letter(question.answer)}</h2>
-    {drawing.row(unfolding(question.puzzle), "The sheet as it is unfolded")}
+    <h2>{heading}: {letter(question.answer)}</h2>
+    {unfolding_row(question.puzzle)}
     {drawing.row(sheets, "The choices, with their errors marked")}
     <ul>
     {reasons}</ul>
@@ -114,7 +134,7 @@ fn key_section(number: Int, question: Question) -> Html {
     """
 }
 
-fn unfolding(puzzle: Puzzle) -> List<Picture> {
+fn unfolding_row(puzzle: Puzzle) -> Html {
   var steps: List<Picture> = [Picture { shapes: drawing.punched(puzzle), caption: "Punched" }]
   for step, fold in reverse puzzle.stack.folds {
     opened = puzzle.opened_to(step)
@@ -124,7 +144,7 @@ fn unfolding(puzzle: Puzzle) -> List<Picture> {
     })
   }
 
-  steps
+  drawing.row(steps, "The sheet as it is unfolded")
 }
 
 fn marked_choice(question: Question, choice: Choice) -> Html {

@@ -14,7 +14,7 @@ fn folded_in_half() -> Question {
 
 test "the key names the answer, and gives each choice its own reason" {
   question = folded_in_half()
-  section = key_section(7, question).into_text()
+  section = key_section("Question 7", question).into_text()
   right = letter(question.answer)
   expect section.contains("<h2>Question 7: {right}</h2>")
   expect section.contains("<li><b>{right}</b> Right: 2 layers punched in all, so 2 holes.</li>")
@@ -25,7 +25,7 @@ test "the key names the answer, and gives each choice its own reason" {
 }
 
 test "the key marks the extra holes, the missing ones and the wrong lines" {
-  section = key_section(1, folded_in_half()).into_text()
+  section = key_section("Question 1", folded_in_half()).into_text()
   expect [`"extra"`, `"missing"`, `"wrong-line"`].map(class => section.count(class)) == [3, 4, 3]
 }
 
@@ -63,4 +63,39 @@ test "a paper has its key's code, and none of its marks" {
   expect given.contains("Paper {sitting.code}-2,") and kept.contains("Paper {sitting.code}-2,")
   secret = each("123456789", `"extra"`, `"missing"`, "is right", "Forgot")
   expect kept.contains(secret) and not given.contains(secret)
+}
+
+test "the example is drawn like a question, then unfolded as in its key, and then answered" {
+  question = folded_in_half()
+  asked = question_section(1, question.puzzle, question.choices.map(choice => choice.holes))
+  unfolding = unfolding_row(question.puzzle).into_text()
+  expect key_section("Example", question).text().contains(unfolding)
+  expect example_section(question).text() == asked.text()
+    .replace("Question 1", "Example")
+    .replace(
+      "</section>",
+      "{unfolding}\n<p>The answer is {letter(question.answer)}.</p>\n</section>",
+    )
+}
+
+test "an example comes before question 1 on each paper and key, and adds nothing else" {
+  request = Request {
+    paper_count: 2,
+    questions_per_paper: 2,
+    grid: 4,
+    fold_count: 2,
+    punch_count: 1,
+  }
+
+  plain = Sitting.compose(request, 1)
+  shown = Sitting.compose(Request { ..request, has_example: true }, 1)
+  example = shown.example else panic("it has an example")
+  number = each(1, 2)
+  (without, within, section) = each(
+    (paper(plain, number, "Test"), paper(shown, number, "Test"), example_section(example)),
+    (key(plain, number, "Test"), key(shown, number, "Test"), key_section("Example", example)),
+  )
+  expect within.text() == without.text()
+    .replace(plain.code, shown.code)
+    .replace("</header>\n", "</header>\n{section.text()}")
 }
