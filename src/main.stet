@@ -20,6 +20,7 @@ data Options {
   grid: Grid = 6,  // cells along each side of the sheet
   seed: Int?,  // make the same papers as an earlier run; without it, they're fresh
   title: Text = "Paper Folding Test",  // the heading of each paper
+  example: Bool,  // show a worked example before question 1
   history: cli.File?,  // use no question that this file records, and record the run in it
   recent: Count?,  // avoid only the last N sittings of the history
   reprint: Int?,  // write the pages of the history's sitting N again
@@ -62,6 +63,7 @@ fn make_sitting(options: Options) -> u8 {
     grid: options.grid,
     fold_count: options.folds,
     punch_count: options.punches,
+    has_example: options.example,
   }
 
   seed = options.seed else Random.below(Int.max_value())
@@ -145,11 +147,17 @@ fn add_file(edit tree: TreeWriter, name: Str, contents: Str) {
 fn shortage_message(request: Request, shortage: TooFewQuestions, has_history: Bool) -> Text {
   counts = "too few different questions: the {request.grid} by {request.grid} grid has {shortage.available} with "
     + "{shortage.fold_count.with_noun("fold", "folds")} and {request.punch_count.with_noun("punch", "punches")}"
-  if not has_history {
-    return "{counts}. Ask for fewer, or change --grid, --folds or --punches"
+  advice = if request.has_example and shortage.fold_count == 1 {
+    "The example needs one of its own. Leave out --example, ask for fewer"
+  } else {
+    "Ask for fewer"
   }
 
-  "{counts}, with {shortage.left} left. Ask for fewer, or change --grid, --folds, --punches or --recent"
+  if not has_history {
+    return "{counts}. {advice}, or change --grid, --folds or --punches"
+  }
+
+  "{counts}, with {shortage.left} left. {advice}, or change --grid, --folds, --punches or --recent"
 }
 
 fn report(message: Str) -> u8 { io.report(1, "foldpunch: {system.unquoted_line(message)}") }

@@ -406,6 +406,7 @@ test "a reprint needs --history and takes no other option, even at its default" 
   with_tool(() => {
     expect run_command("out --reprint 1") == refusal(2, "--reprint needs --history (see --help)")
     for option in [
+      "example",
       "papers 1",
       "questions 12",
       "folds 1",
@@ -418,5 +419,72 @@ test "a reprint needs --history and takes no other option, even at its default" 
       expect run_command("out --history log --reprint 1 --{option}")
         == refusal(2, "--reprint takes no option but --history (see --help)")
     }
+  })
+}
+
+// Returns the example, if there is one, and then the numbered questions.
+fn sections_in(path: Str) -> List<Text> {
+  page = contents(path)
+  page.split_text("<section>").filter_map(part => {
+    (inside, rest) = part.cut_text("</section>")
+    if rest is none { none } else { some(Text(inside)) }
+  })
+}
+
+test "--example adds an example to the same twelve questions" with scenarios {
+  with_tool(() => {
+    wrote = CommandResult { stdout: "Wrote 1 paper of 12 questions, with --seed 5\n" }
+    expect run_command("mon --example --seed 5") == wrote
+    expect run_command("plain --seed 5") == wrote
+    for name in ["paper-1.html", "key-1.html"] {
+      shown = sections_in("mon/{name}")
+      expect shown.size == 13 and shown[0].contains("<h2>Example")
+      expect shown[1..] == sections_in("plain/{name}")
+      expect not contents("plain/{name}").contains("Example")
+    }
+  })
+}
+
+test "--example takes no value" with scenarios {
+  with_tool(() => {
+    expect run_command("out {each("--example=yes", "--example yes")}").exit_code == 2
+  })
+}
+
+test "a reprint has its sitting's example" with scenarios {
+  with_tool(() => {
+    wrote = "Wrote 2 papers of 12 questions, with --seed 7\n"
+    expect run_command("tue --history log --folds 2 --papers 2 --example --seed 7")
+      == CommandResult { stdout: "{wrote}Recorded as sitting 1\n" }
+    expect run_command("again --history log --reprint 1")
+      == CommandResult { stdout: "{wrote}Reprinted sitting 1\n" }
+    for name in small_sitting_files {
+      expect contents("again/{name}") == contents("tue/{name}")
+      expect contents("again/{name}").contains("<h2>Example")
+    }
+  })
+}
+
+test "a run with no question left for its example says so, and writes and records nothing"
+    with scenarios {
+  with_tool(() => {
+    counts = "too few different questions: the 4 by 4 grid has 35 with 1 fold and 2 punches"
+    advice =
+      "The example needs one of its own. Leave out --example, ask for fewer, or change --grid"
+    expect run_command("out {one_fold} --questions 35 --example")
+      == refusal(1, "{counts}. {advice}, --folds or --punches")
+    expect run_command("mon --history log {one_fold} --questions 34 --example").exit_code == 0
+    before = read_file_bytes("log")
+    expect run_command("out --history log --grid 4 --folds 2 --example")
+      == refusal(1, "{counts}, with 0 left. {advice}, --folds, --punches or --recent")
+    expect files_in("out").is_empty() and read_file_bytes("log") == before
+  })
+}
+
+test "the example isn't blamed for too few questions with two folds" with scenarios {
+  with_tool(() => {
+    command = "out --grid 4 --folds 2 --punches 1 --questions 1000"
+    refused = run_command(command)
+    expect refused.exit_code == 1 and run_command("{command} --example") == refused
   })
 }
