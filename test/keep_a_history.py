@@ -37,8 +37,11 @@ def pages(folder):
 def questions(*folders):
     """Returns the questions in these folders, each the same way up, and checks that none repeats."""
     found = []
-    for path in (path for folder in folders for path in glob(f"{folder}/paper-*.html")):
-        for section in sections(path):
+    for folder in folders:
+        shown = [section for path in glob(f"{folder}/paper-*.html") for section in sections(path)]
+        # The papers of a run share their example, so that only counts once.
+        examples = {section for section in shown if "<h2>Example<" in section}
+        for section in [*examples, *(section for section in shown if section not in examples)]:
             *folds, punched = rows(section)[0]
             turned = all_orientations(tuple(map(read_fold, folds)), circles(punched))
             found.append(min((creases, tuple(sorted(punches))) for creases, punches in turned))

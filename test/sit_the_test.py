@@ -78,6 +78,11 @@ def follow(folds, point):
     return point, is_creased
 
 
+def cell_centers(grid):
+    centers = [(2 * at + 1 - grid) * HALF_SIDE // grid for at in range(grid)]
+    return [(x, y) for x in centers for y in centers]
+
+
 def pierced(cells, folds, punches):
     return frozenset(cell for cell in cells if follow(folds, cell)[0] in punches)
 
@@ -221,8 +226,7 @@ def check_sitting(grid, papers, questions, options, seed=1):
     folder = "out" + command.replace(" ", "")
     printed = subprocess.check_output([os.environ["PROGRAM"], folder, *command.split()], text=True)
     assert re.fullmatch(rf"Wrote {papers} papers? of {questions} questions, with --seed {seed}\n", printed)
-    centers = [(2 * at + 1 - grid) * HALF_SIDE // grid for at in range(grid)]
-    cells, seen = [(x, y) for x in centers for y in centers], set()
+    cells, seen = cell_centers(grid), set()
     for number in range(1, papers + 1):
         paper_path, key_path = f"{folder}/paper-{number}.html", f"{folder}/key-{number}.html"
         both = zip(sections(paper_path), sections(key_path))
