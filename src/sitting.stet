@@ -236,8 +236,13 @@ fn pick_example(request: Request, seed: Int, avoided: [Recipe], numbered: [Quest
   // With the numbered questions' random numbers, its answer could be a hint to one of theirs.
   var rng = random.stream(seed, 1), supply = Supply.new(request.kind(1))
   memory = Memory.of(avoided + numbered.map(question => question.puzzle.recipe()))
-  next_question(edit supply, memory, Tally.new(), edit rng)
-    else fail too_few(request, 1, avoided, numbered)
+  prove is_memory_of(memory, avoided, numbered)
+  spec stock = supply
+  next_question(edit supply, memory, Tally.new(), edit rng) else {
+    proof shortage_is_real(request, 1, avoided, numbered, stock, memory)
+    proof as_many_as_asked(request, 1, numbered)
+    fail too_few(request, 1, avoided, numbered)
+  }
 }
 
 // Describes a shortage, once `made` has all that were left with this many folds.
@@ -321,6 +326,16 @@ pub proof fn papers_share_nothing(sitting: Sitting, earlier: Count, later: Count
   require earlier < later <= sitting.request.paper_count
   claim every a in sitting.paper(earlier) {
     every b in sitting.paper(later) { not is_repeat(a.puzzle, b.puzzle) }
+  }
+}
+
+// With one seed and one history, the example makes no difference to any numbered question.
+pub proof fn example_changes_no_question(request: Request, seed: Int, avoided: [Recipe]) {
+  spec shown = Request { ..request, has_example: true }
+  spec plain = Request { ..request, has_example: false }
+  claim if Sitting.compose(shown, seed, avoided) returns a
+      and Sitting.compose(plain, seed, avoided) returns b {
+    a.questions == b.questions
   }
 }
 
