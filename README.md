@@ -11,7 +11,7 @@ or mirroring one the wrong way. A wrong choice may make two such mistakes, on di
     tmp/main monday
     tmp/main finals --papers 4 --questions 20 --title "Graduate intake"
     tmp/main warm-up --grid 4 --folds 2 --punches 1 --seed 7
-    tmp/main tuesday --history used
+    tmp/main tuesday --history used --example
 
 Each run makes a new folder, or fills an empty one. Open its files in a browser to print them:
 
@@ -31,15 +31,27 @@ A run that fails leaves no pages. If one is killed while it fills a folder that 
 | `--grid N` | Cells along each side of the sheet, 4 to 8 | 6 |
 | `--seed N` | With the same options, makes the same papers again | random |
 | `--title TEXT` | The heading | Paper Folding Test |
+| `--example` | Shows a worked example before question 1 | none |
 | `--history FILE` | The record of earlier sittings, to avoid and to add to | none |
 | `--recent N` | Avoids only the history's last N sittings | all of them |
 | `--reprint N` | Writes the history's sitting N again | |
 
-The papers of one run share no question. Without a history, separate runs may share one by chance.
-Keep the seed as secret as the keys. Another version of the program may make different papers from it.
+The papers of one run share no numbered question. Without a history, separate runs may share one by
+chance. Keep the seed as secret as the keys. Another version of the program may make different papers
+from it.
 
 It exits with 2 for a wrong option, and with 1 if the folder can't be made, the history can't be used
 or there aren't enough different questions. The default options have enough for 104 papers.
+
+## A worked example
+
+With `--example`, every paper of the run starts with the same one-fold question, on the run's grid and
+with its number of punches. The paper unfolds it and names its answer, and the key explains its wrong
+choices. It has no number and earns no mark. A seed gives the same numbered questions with it as
+without it, under a different code.
+
+The example is never one of the run's numbered questions, and a history counts it as a used question.
+So it needs a one-fold question of its own, and the run is refused if none is left.
 
 ## Keeping a history
 
@@ -106,19 +118,19 @@ them.
 
 ## What's proved
 
-These hold for every question that the program makes, against the definition of folded paper in
-src/physics.stet. They're about the questions before they're drawn, and they don't say that a run
-finishes.
+These hold for every question that the program makes, examples included, against the definition of
+folded paper in src/physics.stet. They're about the questions before they're drawn, and they don't
+say that a run finishes.
 
 **The puzzle**
 
 - It has the grid, the number of folds and the number of punches that were asked for. On a rising
-  paper, each third has one fold more than the last.
+  paper, each third has one fold more than the last. An example always has one fold.
 - Creases follow the grid, no flap overhangs, and a punch goes through the flap of every fold.
 - Each punch is at the center of a cell. No crease or edge of any layer, even a hidden one, passes
   through the inside of that cell, and the radius that holes are drawn with is under half a cell.
 - No question has the same folds and punches as another on any paper of the run, even when it's
-  rotated or mirrored.
+  rotated or mirrored. Nor does the example have those of a numbered question.
 
 **The choices**
 
@@ -138,10 +150,13 @@ finishes.
 
 - Two choices have the same bit pattern just when they have the same holes, and scoring the patterns
   gives the scores that src/guessing.stet defines by the holes.
-- A run is only refused for too few questions if it asks for more than are left, and its count of
-  those is exact. That counts each puzzle that NOTES.md allows once, along with its rotations and
-  mirror images. The proof takes the list of ways to fold from the program. That the list is the
-  right one is only tested, and so is the total that's given beside the count when there's a history.
+- A run has an example just when it's asked for. If it's made both with and without one, from the same
+  seed, options and history, it has the same numbered questions, choices and answers.
+- A run is only refused for too few questions if it needs more than are left, counting its example,
+  and its count of those left is exact. That counts each puzzle that NOTES.md allows once, along with
+  its rotations and mirror images. The proof takes the list of ways to fold from the program. That the
+  list is the right one is only tested, and so is the total that's given beside the count when there's
+  a history.
 
 **The history**
 
@@ -149,8 +164,9 @@ These are about the history once it has been read. Looking after its file is onl
 
 - No question of a new sitting has the grid, folds and punches of one in a sitting that it was to
   avoid, even when it's rotated or mirrored. Those are the last `--recent` sittings, or all of them.
-- Adding a sitting records its questions, and changes no earlier one. A refusal for too few questions
-  changes nothing.
+  Their examples count as questions, and so does its own.
+- Adding a sitting records its questions and its example, and changes no earlier one. A refusal for
+  too few questions changes nothing.
 - A history reads back from its bytes just as it was.
 - A run with a history writes no page until the step that records its sitting has succeeded.
 
@@ -166,6 +182,9 @@ is stated in src/guessing.stet and src/sitting.stet, without the code that score
 - That the options reach the questions, and that the pictures and the key show those questions and
   answers faithfully. test/sit_the_test.py solves over 7,800 questions from their pictures alone, and
   checks each against its options and its key.
+- That every paper and key shows the run's example, that its sentence names the right choice, and that
+  nothing else on the pages changes but the code. test/work_the_example.py solves over 150 examples
+  from their pictures, and tries a history from before there were examples.
 - That every crease looks dashed. test/see_the_creases.py works out the colors along each one. No
   test opens the pages in a browser, so their layout in print is unchecked.
 - That the key's words and lines give each wrong choice's mistakes.
