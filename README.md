@@ -130,7 +130,8 @@ say that a run finishes.
 - Each punch is at the center of a cell. No crease or edge of any layer, even a hidden one, passes
   through the inside of that cell, and the radius that holes are drawn with is under half a cell.
 - No question has the same folds and punches as another on any paper of the run, even when it's
-  rotated or mirrored. Nor does the example have those of a numbered question.
+  rotated or mirrored. That goes for the example too. Folds in another order count as different, so
+  two questions may still unfold to the same holes.
 
 **The choices**
 
@@ -139,34 +140,31 @@ say that a run finishes.
 - No two have the same holes, and every hole is in a cell of the sheet.
 - Each wrong choice has just the holes that its recorded mistakes lead to, as src/mistakes.stet
   defines them. With no mistakes, that definition gives the real sheet's holes.
-- It has one mistake, or two on different folds in the order of unfolding.
+- A wrong choice has one mistake, or two on different folds in the order of unfolding. It never has
+  two where one would give the same holes.
 - A wrong mirror is a line through the middle of the paper as it was before that fold, and isn't the
   crease. Each hole that it copies lands in a free cell that could be punched. The middle is that of
   the smallest upright box that holds the paper.
-- A choice never has two mistakes where one such mistake gives the same holes.
 - One wrong choice has the right number of holes, and one only forgets a fold.
 
 **The run**
 
-- Two choices have the same bit pattern just when they have the same holes, and scoring the patterns
-  gives the scores that src/guessing.stet defines by the holes.
-- A run has an example just when it's asked for. If it's made both with and without one, from the same
-  seed, options and history, it has the same numbered questions, choices and answers.
-- A run is only refused for too few questions if it needs more than are left, counting its example,
-  and its count of those left is exact. That counts each puzzle that NOTES.md allows once, along with
-  its rotations and mirror images. The proof takes the list of ways to fold from the program. That the
-  list is the right one is only tested, and so is the total that's given beside the count when there's
-  a history.
+- A run has an example just when it's asked for. Adding one changes no numbered question, choice or
+  answer, given the same seed, options and earlier questions to avoid.
+- A run is only refused for too few questions if it needs more than are left, counting its example.
+  The count of those left is exact, with a question's rotations and mirror images counted as one.
+  Both rest on the program's list of ways to fold, which is only tested. So is the total that the
+  message gives beside that count when there's a history.
 
 **The history**
 
-These are about the history once it has been read. Looking after its file is only tested.
+These are about the questions that a history lists, once it has been read. It's only tested that a
+sitting's list is that of its pages, example and all, and that the file is looked after.
 
-- No question of a new sitting has the grid, folds and punches of one in a sitting that it was to
-  avoid, even when it's rotated or mirrored. Those are the last `--recent` sittings, or all of them.
-  Their examples count as questions, and so does its own.
-- Adding a sitting records its questions and its example, and changes no earlier one. A refusal for
-  too few questions changes nothing.
+- A new sitting repeats no question from the sittings that it has to avoid, even rotated or mirrored.
+  Those are all of them, or the last N with `--recent N`. That `--recent` lets the older questions come
+  back is only tested.
+- A run adds one sitting, and changes no earlier one. A refusal for too few questions changes nothing.
 - A history reads back from its bytes just as it was.
 - A run with a history writes no page until the step that records its sitting has succeeded.
 
@@ -174,8 +172,9 @@ These are about the history once it has been read. Looking after its file is onl
 
 The 30% limit isn't proved of the way that choices are picked. Each run that it covers is scored
 before anything is written, and the program would stop with a panic if a trick got more. It's proved
-that no papers get past that check, and that it stops just the runs that break the limit. The limit
-is stated in src/guessing.stet and src/sitting.stet, without the code that scores and picks choices.
+that the check scores the tricks by the holes that a candidate sees, that no papers get past it, and
+that it stops just the runs that break the limit. The limit is stated in src/guessing.stet and
+src/sitting.stet, without the code that scores and picks choices.
 
 ## What's only tested
 
