@@ -488,3 +488,38 @@ test "the example isn't blamed for too few questions with two folds" with scenar
     expect refused.exit_code == 1 and run_command("{command} --example") == refused
   })
 }
+
+test "a second history is refused, and doesn't hide the first" with scenarios {
+  with_tool(() => {
+    expect run_command("a --history north --seed 1").exit_code == 0
+    before = read_file_bytes("north")
+    expect run_command("b --history north --history south {each("--seed 1", "--reprint 1")}")
+      == refusal(2, "--history was given twice (see --help)")
+    expect files_in("b").is_empty()
+    expect read_file_bytes("north") == before and read_file_bytes("south") is none
+    expect run_command("b --history south --seed 1") == CommandResult {
+      stdout: "Wrote 1 paper of 12 questions, with --seed 1\nRecorded as sitting 1\n",
+    }
+  })
+}
+
+test "any option that's given twice is refused by name, even with the same value" with scenarios {
+  with_tool(() => {
+    (name, options) = each(
+      ("papers", "--papers 2 --papers 3"),
+      ("questions", "--questions 1 --questions 1"),
+      ("folds", "--folds=1 --folds 2"),
+      ("punches", "--punches 2 --seed 1 --punches 2"),
+      ("grid", "--grid 4 --grid=5"),
+      ("seed", "--seed 1 --seed 2"),
+      ("title", "--title A --title B"),
+      ("example", "--example --example"),
+      ("history", "--history=log"),
+      ("recent", "--recent 1 --recent 2"),
+      ("reprint", "--reprint 1 --reprint 1"),
+    )
+    expect run_command("out --history log {options}")
+      == refusal(2, "--{name} was given twice (see --help)")
+    expect files_in("out").is_empty() and read_file_bytes("log") is none
+  })
+}
