@@ -1,11 +1,7 @@
 # Notes
 
 ## Open questions about the spec
-- **What if no one-fold question is left for the example?** The run is taken to be refused, with exit 1,
-  though it would work without `--example`. Showing a numbered question's answer would break rules 5 and
-  7, and swapping that question for another would break rule 14.
-- **Does a history count the example as used?** It's taken to, since the whole room has seen its answer.
-  So each example leaves later sittings one question fewer, and isn't used again even as an example.
+None.
 
 ## Rules that must always hold
 1. Exactly one choice is right: it shows the holes that a real sheet would have, and the key names it.
@@ -27,6 +23,7 @@
     crash prevents that, `UNFINISHED.txt` stands beside any pages that arrived.
 13. The example's stated answer is the one that a real sheet would give.
 14. Adding `--example` to a run changes none of its numbered questions, choices or answers.
+15. A run never ignores a history that it's given.
 
 ## Other rules
 - A crease runs along a line of the grid, or diagonally through the corners of its cells. A punch is

@@ -40,8 +40,9 @@ The papers of one run share no numbered question. Without a history, separate ru
 chance. Keep the seed as secret as the keys. Another version of the program may make different papers
 from it.
 
-It exits with 2 for a wrong option, and with 1 if the folder can't be made, the history can't be used
-or there aren't enough different questions. The default options have enough for 104 papers.
+It exits with 2 for an option that's wrong or given twice, so a run can't have two histories. It exits
+with 1 if the folder can't be made, the history can't be used or there aren't enough different
+questions. The default options have enough for 104 papers.
 
 ## A worked example
 

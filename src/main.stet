@@ -36,9 +36,17 @@ data ReprintOptions { folder: Text, history: Text, reprint: Int }
 ReprintOptions is cli.Cli { folder as "FOLDER" }
 
 fn main() -> u8 {
-  options = cli.read<Options>("foldpunch") catch e { return cli.report(e) }
+  options = cli.read<Options>("foldpunch", reject_repeats: true) catch e { return cli.report(e) }
+  arguments = Env.args()
+  words = arguments.map(word => word[..])
+
+  // `reject_repeats` only covers the options that take a value.
+  if words[..words.find("--") else words.size].count(word => word == "--example") > 1 {
+    return cli.report(cli.invalid("foldpunch", "--example was given twice"))
+  }
+
   (some(file), some(number)) = (options.history, options.reprint) else return make_sitting(options)
-  _ = cli.parse<ReprintOptions>("foldpunch", Env.args().map(word => word[..])) catch _ {
+  _ = cli.parse<ReprintOptions>("foldpunch", words) catch _ {
     return cli.report(cli.invalid("foldpunch", "--reprint takes no option but --history"))
   }
 

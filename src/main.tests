@@ -523,3 +523,9 @@ test "any option that's given twice is refused by name, even with the same value
     expect files_in("out").is_empty() and read_file_bytes("log") is none
   })
 }
+
+test "a title or a folder that's named --example doesn't repeat that option" with scenarios {
+  with_tool(() => {
+    expect run_command("--example --title=--example --questions 1 -- --example").exit_code == 0
+  })
+}
