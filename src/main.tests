@@ -529,3 +529,20 @@ test "a title or a folder that's named --example doesn't repeat that option" wit
     expect run_command("--example --title=--example --questions 1 -- --example").exit_code == 0
   })
 }
+
+fn make_link(at: Str, target: Str) {
+  main_host().run_function(() => {
+    file_details.make_symlink(system.any_path(target), system.any_path(at))
+  })
+}
+
+test "a link doesn't get a history into the output folder, even one that isn't made yet"
+    with scenarios {
+  with_empty_folder(() => {
+    to = each("out", "new")
+    make_link("log", "{to}/log")
+    expect run_command("{to} --history log --seed 1")
+      == refusal(1, "can't use the history log: it's in the output folder")
+    expect files_in(to).is_empty()
+  })
+}
