@@ -546,3 +546,37 @@ test "a link doesn't get a history into the output folder, even one that isn't m
     expect files_in(to).is_empty()
   })
 }
+
+// The ways for a link in links/ to name a path in the working folder.
+table Route          | prefix: Str {
+  relative           | "../"
+  absolute           | "/here/"
+  by_a_folder_link   | "../top/"
+  through_the_output | "../out/../"
+}
+
+test "whatever links lead to a history, it's refused just when it would be in the output folder"
+    with scenarios {
+  with_empty_folder(() => {
+    main_host().edit_disk(disk => { disk.folders["links"] = true })
+    make_link("top", ".")
+    make_link("door", "out")
+    (place, is_inside) =
+      each(("out/log", true), ("door/log", true), ("outside", false), ("used/log", false))
+    route = each(Route.all)
+    var file = Text(place)
+    for at in 0..each(0, 1, 3) {
+      make_link("links/{at}", "{route.prefix}{file}")
+      file = "links/{at}"
+    }
+
+    run = run_command("{each("out", "door")} --history {file} --questions 1 --grid 4")
+    if is_inside {
+      expect run == refusal(1, "can't use the history {file}: it's in the output folder")
+      expect files_in("out").is_empty()
+    } else {
+      expect run.exit_code == 0 and records_in(place).size == 1
+      expect files_in("out") == ["key-1.html", "paper-1.html"]
+    }
+  })
+}
