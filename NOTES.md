@@ -23,7 +23,7 @@ None.
     crash prevents that, `UNFINISHED.txt` stands beside any pages that arrived.
 13. The example's stated answer is the one that a real sheet would give.
 14. Adding `--example` to a run changes none of its numbered questions, choices or answers.
-15. A run never ignores a history that it's given.
+15. A run never ignores a history that it's given, or keeps one in its output folder.
 
 ## Other rules
 - A crease runs along a line of the grid, or diagonally through the corners of its cells. A punch is
@@ -62,7 +62,9 @@ None.
   shows the seed.
 - Without a history, or with a new one, a seed makes the same papers and keys as it did before there
   were histories. The same seed, options and history make the same papers.
-- A history inside the output folder is refused, with exit 1.
+- A history inside the output folder is refused with exit 1, whatever links lead to it. If that folder
+  doesn't exist yet, and it takes several links or a link to a folder to get there, the message says
+  that access is denied or that there's no such file, and not that it's in the output folder.
 - A history that's empty, cut short, damaged or something else is refused by name, and left as it is.
 - A run that's refused records nothing. A crash or a disk fault may leave a sitting recorded without
   its papers.

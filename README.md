@@ -62,8 +62,8 @@ So it needs a one-fold question of its own, and the run is refused if none is le
 
 A run with `--history` uses no question that the file records, even rotated or mirrored, and is
 recorded as its next sitting. A missing file is started, in a folder that has to exist and can't be
-the output folder. When too few questions are left, the message says how many, and `--recent` lets
-older ones come back.
+the output folder, even by way of links. When too few questions are left, the message says how many,
+and `--recent` lets older ones come back.
 
 `--reprint` takes no option but `--history`. It writes a sitting's papers and keys exactly as they
 were, to a new or empty folder. Use it too if a crash has left a sitting recorded without its papers.

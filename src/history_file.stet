@@ -1,5 +1,7 @@
 // Keeps a history in a file, which is only ever replaced whole.
+import file_details
 import io
+import system
 import ./history { Flaw, History, Record }
 import ./sitting { Count, Request, TooFewQuestions }
 
@@ -7,6 +9,32 @@ pub data Unusable { message: Text }
 
 pub fn unusable(path: Path, reason: Str) -> Unusable {
   Unusable { message: "can't use the history {path}: {reason}" }
+}
+
+// Whether the file is in this folder, or would be once it's started.
+pub fn is_in(path: Path, folder: Path) -> Bool {
+  if io.is_within(path, folder) { return true }
+
+  // That doesn't follow a link to a missing file, but a save does.
+  leads_into(path, folder) catch e { fail unusable(path, "{e.reason}") }
+}
+
+fn leads_into(link: Path, folder: Path) -> Bool {
+  saved_at = file_details.resolve_link(link) catch e {
+    // It won't follow a link into a missing folder, as a new output folder is.
+    if e.reason is :denied and io.is_within(first_target(link), folder) { return true }
+    fail e
+  }
+
+  io.is_within(saved_at, folder)
+}
+
+// Returns the path that a link names. The limits don't let any further link be read.
+fn first_target(link: Path) -> Path {
+  target = system.decode_file_name(file_details.link_target(link))
+  name = link.display()
+  (above, last) = name.cut_last('/')
+  system.any_path(if target.starts_with("/") or last is none { target } else { "{above}/{target}" })
 }
 
 // Another run started the file while this one waited for its turn.

@@ -115,8 +115,8 @@ fn save_and_record(
 ) -> Int {
   claim before add_file(_, _, _) { history_file.add_sitting returned _ }
 
-  // There, it would keep a failed run from leaving the folder empty.
-  if io.is_within(file, to) {
+  // There, it would be cleared out with the pages.
+  if history_file.is_in(file, to) {
     fail history_file.unusable(file, "it's in the output folder")
   }
 

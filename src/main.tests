@@ -540,10 +540,24 @@ test "a link doesn't get a history into the output folder, even one that isn't m
     with scenarios {
   with_empty_folder(() => {
     to = each("out", "new")
-    make_link("log", "{to}/log")
-    expect run_command("{to} --history log --seed 1")
-      == refusal(1, "can't use the history log: it's in the output folder")
+    (file, target) =
+      each(("log", "{to}/log"), ("used/log", "../{to}/log"), ("used/log", "/here/{to}/log"))
+    make_link(file, target)
+    expect run_command("{to} --history {file} --seed 1")
+      == refusal(1, "can't use the history {file}: it's in the output folder")
     expect files_in(to).is_empty()
+  })
+}
+
+test "longer ways into an output folder that isn't made yet are refused too" with scenarios {
+  with_tool(() => {
+    make_link("first", "second")
+    make_link("second", "new/log")
+    make_link("door", "new")
+    (file, reason) = each(("first", "access is denied"), ("door/log", "no such file or folder"))
+    run = run_command("new --history {file}")
+    expect run.exit_code == 1 and run.stderr.ends_with("can't use the history {file}: {reason}\n")
+    expect files_in("new").is_empty()
   })
 }
 
