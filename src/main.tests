@@ -5,7 +5,7 @@ import unix { FakeProcess }
 import ./history { History }
 import server/scenarios {
   CommandResult, check_all_or_nothing, check_concurrent, main_host, read_file, read_file_bytes,
-  run_command, write_file,
+  run_command, start_command, write_file,
 }
 
 fn with_tool(scene: fn()) {
@@ -592,5 +592,22 @@ test "whatever links lead to a history, it's refused just when it would be in th
       expect run.exit_code == 0 and records_in(place).size == 1
       expect files_in("out") == ["key-1.html", "paper-1.html"]
     }
+  })
+}
+
+test "a run that can't print says that its pages are written, and which sitting they are"
+    with scenarios {
+  with_tool(() => {
+    expect run_command("mon --history log --questions 1").exit_code == 0
+    (options, sitting_line) = each(
+      ("--questions 1", ""),
+      ("--questions 1 --history log", "foldpunch: sitting 2 is recorded\n"),
+      ("--history log --reprint 1", "foldpunch: sitting 1 is recorded\n"),
+    )
+    process = start_command("out {options}")
+    process.close_output()
+    expect process.wait_for_exit(1m) == 1
+    expect process.stderr().ends_with("foldpunch: the pages are all written to out\n{sitting_line}")
+    expect files_in("out") == ["key-1.html", "paper-1.html"]
   })
 }

@@ -13,10 +13,8 @@ from guess_the_answers import is_fair_run, play
 from sit_the_test import all_orientations, circles, read_fold, rows, sections
 
 
-def start(command):
-    return subprocess.Popen(
-        [os.environ["PROGRAM"], *command.split()], stdout=subprocess.PIPE, stderr=subprocess.PIPE, text=True
-    )
+def start(command, stdout=subprocess.PIPE):
+    return subprocess.Popen([os.environ["PROGRAM"], *command.split()], stdout=stdout, stderr=subprocess.PIPE, text=True)
 
 
 def finish(process, exit_code=0):
@@ -106,6 +104,19 @@ def check_taking_turns():
         assert pages(f"again{number}") == pages(folder)
 
 
+def check_full_output():
+    for folder, options, last_line in [
+        ("plain", "", ""),
+        ("mon", "--history used", "foldpunch: sitting 1 is recorded\n"),
+        ("again", "--history used --reprint 1", "foldpunch: sitting 1 is recorded\n"),
+    ]:
+        with open("/dev/full", "w") as full:
+            message = finish(start(f"{folder} {options}", full), 1)
+        assert "standard output" in message.splitlines()[0], message
+        assert message.endswith(f"foldpunch: the pages are all written to {folder}\n{last_line}"), message
+        assert list(pages(folder)) == ["key-1.html", "paper-1.html"]
+
+
 def check_guessing_the_last_questions():
     """What's left at the end is the least like a fresh run, as it has the folds with the most room."""
     for at, (spent, last) in enumerate([
@@ -144,6 +155,9 @@ def in_own_folder(check):
 
 
 if __name__ == "__main__":
-    checks = [check_speed, check_guessing_the_last_questions, check_a_week, check_old_seeds, check_taking_turns]
+    checks = [
+        check_speed, check_guessing_the_last_questions, check_a_week, check_old_seeds, check_taking_turns,
+        check_full_output,
+    ]
     with Pool() as pool:
         pool.map(in_own_folder, checks, chunksize=1)
