@@ -611,3 +611,82 @@ test "a run that can't print says that its pages are written, and which sitting 
     expect files_in("out") == ["key-1.html", "paper-1.html"]
   })
 }
+
+const one_paper: List<Text> = ["key-1.html", "paper-1.html"]
+
+// Runs a command of each kind through `run_with_faults`, and compares what it says with what it
+// left. It may only be unsure of something that isn't so if a second fault kept it from looking.
+fn check_what_is_told(has_one_fault: Bool, run_with_faults: fn(Str) -> CommandResult) {
+  options = "--questions 1 --grid 4 --seed 1"
+  expect run_command("mon --history log {options}").exit_code == 0
+  (arguments, file, number) = each(
+    (options, "no-history", 1),
+    ("--history first {options}", "first", 1),
+    ("--history log {options}", "log", 2),
+    ("--history log --reprint 1", "log", 1),
+  )
+  to = each("new", "out")
+  run = run_with_faults("{to} {arguments}")
+  arrived = files_in(to).filter(name => one_paper.has(name))
+  is_whole = arrived == one_paper
+  if run.exit_code == 0 {
+    expect is_whole
+    return
+  }
+
+  told = run.stderr
+  expect run.exit_code == 1 and run.stdout == ""
+  if has_one_fault or not told.contains("there may be pages in {to}") {
+    expect told.contains("the pages are all written to {to}") == is_whole
+    expect told.contains("some pages are left in {to}") == (not is_whole and not arrived.is_empty())
+  }
+
+  if not is_whole and not arrived.is_empty() { expect files_in(to).has("UNFINISHED.txt") }
+
+  is_recorded = records_in(file).size == number
+  is_said = told.contains("sitting {number} is recorded")
+  is_named = is_said or told.contains("sitting {number} may be recorded")
+  if is_said or (is_named and has_one_fault) { expect is_recorded }
+
+  // A reprint that fails before it starts on the pages has left nothing.
+  if is_recorded and (not arguments.contains("--reprint") or not arrived.is_empty()) {
+    expect is_named
+  }
+
+  expect told.contains("--reprint {number}")
+    == (is_named and not told.contains("the pages are all written"))
+}
+
+test "whichever call to the disk fails, a run says just what it left" with scenarios {
+  set_time_limit(120s)
+  with_empty_folder(() => check_what_is_told(true, command => {
+    passed = each(0..=most_calls)
+    main_host().edit_disk(disk => { disk.failing_calls = [passed] })
+    run = run_command(command)
+    is_unused = main_host().edit_disk(disk => not replace(edit disk.failing_calls, []).is_empty())
+    if passed == most_calls { expect is_unused }
+    run
+  }))
+}
+
+test "if the disk stops working at any call, a run says what it may have left" with scenarios {
+  set_time_limit(120s)
+  with_empty_folder(() => check_what_is_told(false, command => {
+    failing = [each(0..=most_calls)] + List.filled(1000, 0)
+    is_readable = each(false, true)
+    main_host().edit_disk(disk => {
+      if is_readable { disk.failing_changes = failing } else { disk.failing_calls = failing }
+    })
+
+    run = run_command(command)
+    main_host().edit_disk(disk => {
+      disk.failing_calls = []
+      disk.failing_changes = []
+    })
+
+    run
+  }))
+}
+
+// More than a run with one paper makes.
+const most_calls = 200
