@@ -1,7 +1,8 @@
 # Notes
 
 ## Open questions about the spec
-None.
+- **Should a reprint that's refused say that its sitting is recorded?** It's taken not to, since it has
+  left nothing. One that fails after its folder was accepted does say so.
 
 ## Rules that must always hold
 1. Exactly one choice is right: it shows the holes that a real sheet would have, and the key names it.
@@ -19,11 +20,13 @@ None.
    The example of either counts as one.
 10. Every paper made with a history is recorded in it, and no recorded sitting is ever lost or changed.
 11. A reprint is exactly what was first written.
-12. Papers appear whole or not at all. A run that fails leaves an existing folder empty, and where a
-    crash prevents that, `UNFINISHED.txt` stands beside any pages that arrived.
+12. Papers appear whole or not at all. Where a crash or a disk fault prevents that, `UNFINISHED.txt`
+    stands beside any pages that arrived.
 13. The example's stated answer is the one that a real sheet would give.
 14. Adding `--example` to a run changes none of its numbered questions, choices or answers.
 15. A run never ignores a history that it's given, or keeps one in its output folder.
+16. A run that fails and leaves pages or a recorded sitting says so, and gives the sitting's number. That
+    goes for a reprint too.
 
 ## Other rules
 - A crease runs along a line of the grid, or diagonally through the corners of its cells. A punch is
@@ -68,6 +71,8 @@ None.
 - A history that's empty, cut short, damaged or something else is refused by name, and left as it is.
 - A run that's refused records nothing. A crash or a disk fault may leave a sitting recorded without
   its papers.
+- A sitting "may be recorded" if saving the history failed, and the file then has it or can't be read.
+- A pipe that's closed before the summary is printed is a failure like a full disk, with exit 1.
 - Runs that use one history take turns, and wait as long as that takes.
 - A new history is readable by its owner alone. An existing one keeps its group and permissions.
   It's replaced whole by each run, so its folder has to be writable. It may be named by a symbolic link.

@@ -19,8 +19,14 @@ Each run makes a new folder, or fills an empty one. Open its files in a browser 
 - `key-1.html`, `key-2.html` and so on are for the marker. A key lists the answers, unfolds each
   sheet step by step, and draws and explains the mistakes behind each wrong choice.
 
-A run that fails leaves no pages. If one is killed while it fills a folder that was already there,
-`UNFINISHED.txt` stands beside any that arrived. Print nothing from such a folder.
+A run that fails says what it left. If it fails at the very end, as when it can't print its summary, its
+pages may stay, and it says that they're all written. If its sitting is or may be recorded, it gives the
+number, and advises `--reprint` if the pages aren't there. Running it again would use up more questions.
+
+If a run is killed while it fills a folder that was already there, or its disk fails so that it can't
+clear up, `UNFINISHED.txt` stands beside any pages that arrived. Print nothing from such a folder, unless
+the run said that they're all written. Such a run may also leave a hidden folder with keys in it, inside
+the output folder or beside it.
 
 | Option | What it sets | Default |
 |-|-|-|
@@ -41,8 +47,8 @@ chance. Keep the seed as secret as the keys. Another version of the program may 
 from it.
 
 It exits with 2 for an option that's wrong or given twice, so a run can't have two histories. It exits
-with 1 if the folder can't be made, the history can't be used or there aren't enough different
-questions. The default options have enough for 104 papers.
+with 1 if the folder can't be made, the history can't be used, there aren't enough different questions
+or the summary can't be printed. The default options have enough for 104 papers.
 
 ## A worked example
 
@@ -199,7 +205,8 @@ src/sitting.stet, without the code that scores and picks choices.
 - That a paper has none of its key's marks, and draws its right choice just like its wrong ones.
 - That a paper's code is on its own key, and not on the key to other questions.
 - That a new folder is written whole or not at all. An empty one keeps its permissions, is left empty
-  by a run that fails, and has `UNFINISHED.txt` beside any pages that a crash leaves.
+  by a run that fails to fill it, and has `UNFINISHED.txt` beside any pages that a crash leaves.
+- That a run which fails says what it left of its pages and its sitting, whichever call to the disk fails.
 - That two runs at once never mix their files, and that runs with one history take turns.
 - That a sitting's recorded pages show its recorded questions, and that a reprint has the same bytes.
   test/keep_a_history.py compares the files, and looks for repeats in their pictures.

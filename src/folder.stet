@@ -3,6 +3,7 @@ import error
 import file_trees { TreeWriter }
 import io
 import system { FsError }
+import ./remains { Pages }
 
 const tree_options = system.TreeOptions {
   max_total_bytes: Size.largest(),
@@ -17,13 +18,55 @@ const warning = """
 
   """
 
-// Saves the files that `add_pages` adds, in a folder that's new or empty.
-pub fn fill<E>(folder: Path, add_pages: fn(edit TreeWriter) fails E | error.Error) {
+// Saves pages in a folder that's new or empty, and sets `left` to what's there of them, even if it
+// fails. `each_page` gives their names and contents. It's first called once the folder has been
+// accepted, and has to give the same pages if it's called again.
+pub fn fill<E>(
+  folder: Path,
+  edit left: Pages,
+  each_page: fn(fn(Str, Str) fails error.Error) fails E | error.Error,
+) {
+  var is_staged = false
+  save_tree(folder, (edit tree) => {
+    each_page((name, contents) => tree.add_file(name, fill: add => add(contents)))
+    is_staged = true
+  }) catch e {
+    // A failure doesn't say how far a faulty disk got.
+    if is_staged {
+      left = look_for_pages(folder, each_page) catch _ { :unknown }
+    }
+
+    fail e
+  }
+
+  left = :whole
+}
+
+fn save_tree<E>(folder: Path, add_pages: fn(edit TreeWriter) fails E | error.Error) {
   if io.stat(folder)?.kind == :folder {
     fill_in_place(folder, add_pages)
   } else {
     file_trees.save_tree_with(folder, tree_options, add_pages)
   }
+}
+
+fn look_for_pages<E>(
+  path: Path,
+  each_page: fn(fn(Str, Str) fails error.Error) fails E | error.Error,
+) -> Pages {
+  if io.stat(path)?.kind != :folder { return :absent }
+  folder = io.Folder.open_to_read(path)
+  var are_there = List<Bool>()
+  each_page((name, contents) => {
+    are_there.push(has_page(folder, name, contents) catch e { fail e.error() })
+  })
+
+  if not are_there.has(true) { :absent } else if are_there.has(false) { :partial } else { :whole }
+}
+
+// Another run's page may have the same name.
+fn has_page(folder: io.Folder, name: Str, contents: Str) -> Bool {
+  folder.stat(name)?.kind == :file and folder.read(name) == contents.bytes
 }
 
 // A folder that's there already is never replaced, since its group and its access list say who may

@@ -3,6 +3,7 @@ import file_details
 import io
 import system
 import ./history { Flaw, History, Record }
+import ./remains { Entry }
 import ./sitting { Count, Request, TooFewQuestions }
 
 pub data Unusable { message: Text }
@@ -40,19 +41,48 @@ fn first_target(link: Path) -> Path {
 // Another run started the file while this one waited for its turn.
 type Overtaken {}
 
-// Makes the next sitting, and returns the history that ends with it once that's safely in the file.
-pub fn add_sitting(path: Path, request: Request, seed: Int, title: Str, recent: Count?) -> History {
-  History.decode(update(path, saved => {
+// Makes the next sitting, and returns it once it's safely in the file. It sets `entry` to what the
+// file has of it, even if it fails.
+pub fn add_sitting(
+  path: Path,
+  edit entry: Entry,
+  request: Request,
+  seed: Int,
+  title: Str,
+  recent: Count?,
+) -> Record {
+  var changed: List<u8>? = none
+  update(path, edit changed, saved => {
     var history = if saved is some(bytes) { History.decode(bytes) } else { History.new() }
     history.add_sitting(request, seed, title, recent)
     history.encode()
-  })) catch e {
+  }) catch e {
+    // A save can fail after it has replaced the file.
+    if changed is some(bytes) {
+      (number, record) = last_sitting(bytes)
+      if may_have(path, number, record) { entry = :possible(number) }
+    }
+
     match e {
       io.Error(failure) => fail unusable(path, "{failure.reason}")
       Flaw(flaw) => fail unusable(path, flaw.message)
       TooFewQuestions(shortage) => fail shortage
     }
   }
+
+  (number, record) = last_sitting(changed else panic("the file was changed"))
+  entry = :recorded(number)
+  record
+}
+
+fn last_sitting(encoded: [u8]) -> (Int, Record) {
+  history = History.decode(encoded) catch _ { panic("a history reads back") }
+  (history.records.size, history.records[history.records.size - 1])
+}
+
+// It's only false if the file is seen not to have this sitting.
+fn may_have(path: Path, number: Int, record: Record) -> Bool {
+  (io.exists(path) and History.decode(io.read(path)).sitting(number) == record) catch _ { true }
 }
 
 // Returns a recorded sitting. It needs no turn, since it sees the file from before a change or
@@ -78,27 +108,30 @@ fn load(path: Path) -> History {
   History.decode(saved)
 }
 
-// Changes the file in its turn, and returns what it saved. A new file is private, and an existing
-// one keeps its group and permissions.
-fn update(path: Path, change: pure fn([u8]?) -> List<u8> fails Flaw | TooFewQuestions) -> List<u8> {
-  var changed = List<u8>()
+// Changes the file in its turn, and sets `changed` to what it tried to save. A new file is private,
+// and an existing one keeps its group and permissions.
+fn update(
+  path: Path,
+  edit changed: List<u8>?,
+  change: pure fn([u8]?) -> List<u8> fails Flaw | TooFewQuestions,
+) {
   if io.stat(path) is none {
     {
       io.update_private(path, f: saved => {
         if saved is not none { fail Overtaken {} }
-        changed = change(none)
-        copy changed
+        bytes = change(none)
+        changed = bytes
+        bytes
       })
 
-      return changed
+      return
     } catch Overtaken {} {}
   }
 
   io.update(path, f: saved => {
     if saved is none { fail io.error(path, :missing) }
-    changed = change(saved)
-    copy changed
+    bytes = change(saved)
+    changed = bytes
+    bytes
   })
-
-  changed
 }

@@ -7,6 +7,7 @@ import ./folder
 import ./history { Record }
 import ./history_file { Unusable }
 import ./pages
+import ./remains { Remains }
 import ./sitting { Count, FoldCount, PunchCount, Request, Sitting, TooFewQuestions }
 import ./stack { Grid }
 
@@ -36,6 +37,9 @@ data ReprintOptions { folder: Text, history: Text, reprint: Int }
 ReprintOptions is cli.Cli { folder as "FOLDER" }
 
 fn main() -> u8 {
+  // A print that's lost ends the run without a word about what it left.
+  claim never uses Console except [cli.read, cli.report, finish]
+
   options = cli.read<Options>("foldpunch", reject_repeats: true) catch e { return cli.report(e) }
   arguments = Env.args()
   words = arguments.map(word => word[..])
@@ -55,13 +59,16 @@ fn main() -> u8 {
 
 fn reprint(to: Path, file: Path, number: Int) -> u8 {
   record = history_file.read_sitting(file, number) catch e { return report(e.message) }
-  folder.fill(to, (edit tree) => add_recorded_pages(edit tree, record)) catch e {
-    return report("can't make {to}: {e}")
+  var left = Remains {}
+  folder.fill(to, edit left.pages, add => {
+    left.entry = :recorded(number)
+    record.pages.each_file(add)
+  }) catch e {
+    return report_remains("can't make {to}: {e}", to, left)
   }
 
-  print_summary(record.paper_count, record.questions_per_paper, record.seed)
-  Console.print("Reprinted sitting {number}")
-  0
+  wrote = summary(record.paper_count, record.questions_per_paper, record.seed)
+  finish("{wrote}Reprinted sitting {number}\n", to, left)
 }
 
 fn make_sitting(options: Options) -> u8 {
@@ -76,80 +83,71 @@ fn make_sitting(options: Options) -> u8 {
 
   seed = options.seed else Random.below(Int.max_value())
   to = options.folder.path()
+  var left = Remains {}
   {
     if options.history is some(file) {
-      number = save_and_record(to, file.path(), request, seed, options.title, options.recent)
-      print_summary(request.paper_count, request.questions_per_paper, seed)
-      Console.print("Recorded as sitting {number}")
+      save_and_record(to, edit left, file.path(), request, seed, options.title, options.recent)
     } else {
-      save(to, Sitting.compose(request, seed), options.title)
-      print_summary(request.paper_count, request.questions_per_paper, seed)
+      save(to, edit left, Sitting.compose(request, seed), options.title)
     }
   } catch e {
-    return report(match e {
+    message = match e {
       TooFewQuestions(shortage) => shortage_message(request, shortage, options.history is not none)
       Unusable(unusable) => unusable.message
       else => "can't make {to}: {e}"
-    })
+    }
+
+    return report_remains(message, to, left)
+  }
+
+  var output = summary(request.paper_count, request.questions_per_paper, seed)
+  if left.entry is :recorded(number) { output.add("Recorded as sitting {number}\n") }
+  finish(output, to, left)
+}
+
+fn summary(paper_count: Count, questions_per_paper: Count, seed: Int) -> Text {
+  "Wrote {paper_count.with_noun("paper", "papers")} of "
+    + "{questions_per_paper.with_noun("question", "questions")}, with --seed {seed}\n"
+}
+
+fn finish(output: Str, to: Path, left: Remains) -> u8 {
+  io.write_stdout(output) catch e {
+    return report_remains("can't write to standard output: {e.reason}", to, left)
   }
 
   0
 }
 
-fn print_summary(paper_count: Count, questions_per_paper: Count, seed: Int) {
-  Console.print(
-    "Wrote {paper_count.with_noun("paper", "papers")} of "
-      + "{questions_per_paper.with_noun("question", "questions")}, with --seed {seed}"
-  )
-}
-
-// Returns the sitting's number. It's recorded after the folder has been accepted, so that a refusal
-// records nothing, and before any page is written, so that no paper goes unrecorded.
+// The sitting is recorded after the folder has been accepted, so that a refusal records nothing,
+// and before any page is written, so that no paper goes unrecorded.
 fn save_and_record(
   to: Path,
+  edit left: Remains,
   file: Path,
   request: Request,
   seed: Int,
   title: Str,
   recent: Count?,
-) -> Int {
-  claim before add_file(_, _, _) { history_file.add_sitting returned _ }
+) {
+  claim before TreeWriter.add_file(_, _, _, _) { history_file.add_sitting returned _ }
 
   // There, it would be cleared out with the pages.
   if history_file.is_in(file, to) {
     fail history_file.unusable(file, "it's in the output folder")
   }
 
-  var sitting_number = 0
-  folder.fill(to, (edit tree) => {
-    recorded = history_file.add_sitting(file, request, seed, title, recent)
-    sitting_number = recorded.records.size
-    add_recorded_pages(edit tree, recorded.records[sitting_number - 1])
-  }) catch e {
-    if sitting_number > 0 {
-      Log.line("foldpunch: the sitting is recorded, and --reprint {sitting_number} can write it")
+  var recorded: Record? = none
+  folder.fill(to, edit left.pages, add => {
+    if recorded is none {
+      recorded = history_file.add_sitting(file, edit left.entry, request, seed, title, recent)
     }
 
-    fail e
-  }
-
-  sitting_number
+    if recorded is some(record) { record.pages.each_file(add) }
+  })
 }
 
-fn add_recorded_pages(edit tree: TreeWriter, record: Record) {
-  record.pages.each_file((name, contents) => add_file(edit tree, name, contents))
-}
-
-fn save(to: Path, sitting: Sitting, title: Str) {
-  folder.fill(to, (edit tree) => add_pages(edit tree, sitting, title))
-}
-
-fn add_pages(edit tree: TreeWriter, sitting: Sitting, title: Str) {
-  pages.each_file(sitting, title, (name, contents) => add_file(edit tree, name, contents))
-}
-
-fn add_file(edit tree: TreeWriter, name: Str, contents: Str) {
-  tree.add_file(name, fill: add => add(contents))
+fn save(to: Path, edit left: Remains, sitting: Sitting, title: Str) {
+  folder.fill(to, edit left.pages, add => pages.each_file(sitting, title, add))
 }
 
 fn shortage_message(request: Request, shortage: TooFewQuestions, has_history: Bool) -> Text {
@@ -169,3 +167,9 @@ fn shortage_message(request: Request, shortage: TooFewQuestions, has_history: Bo
 }
 
 fn report(message: Str) -> u8 { io.report(1, "foldpunch: {system.unquoted_line(message)}") }
+
+fn report_remains(message: Str, to: Path, left: Remains) -> u8 {
+  exit_code = report(message)
+  for line in left.lines(to.display()) { _ = report(line) }
+  exit_code
+}

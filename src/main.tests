@@ -97,7 +97,8 @@ test "whatever fails in an empty folder, it has all its pages, none, or a warnin
   })
 }
 
-test "a run that fails without a crash leaves an empty folder empty" with scenarios {
+test "a run that fails without a crash leaves an empty folder empty, unless it only can't print"
+    with scenarios {
   with_empty_folder(() => {
     command = "out --papers 2 --questions 1 --grid 4 --seed 1"
     run = simulate(except: [:crash, :power_loss], () => run_command(command))
@@ -108,6 +109,9 @@ test "a run that fails without a crash leaves an empty folder empty" with scenar
       expect pages_left.is_empty()
         or pages_left == small_sitting_files
         or left.has("UNFINISHED.txt")
+    } else if run.stderr.contains("can't write to standard output") {
+      expect run.stderr.contains("the pages are all written to out")
+      expect small_sitting_files.all(name => left.has(name)) and not left.has("UNFINISHED.txt")
     } else if run.exit_code != 0 {
       expect left.is_empty()
     }
@@ -125,7 +129,7 @@ test "whichever change to the disk fails, the folder ends up full or empty"
     with Fs, Disk, FileInfo, FileControl = FakeDisk.new(), Process = FakeProcess.new() {
   io.make_folders("out")
   Fs.failing_changes = [each(0..60)]
-  save("out", small_sitting(), "Test") catch _ {
+  save_small("out") catch _ {
     expect io.list_names("out").is_empty()
     return
   }
@@ -136,12 +140,14 @@ test "whichever change to the disk fails, the folder ends up full or empty"
 test "a run that fails doesn't take back a key that someone else has just put there"
     with Fs, Disk, FileInfo, FileControl = FakeDisk.new(), Process = FakeProcess.new() {
   io.make_folders("out")
-  expect folder.fill("out", (edit tree) => {
-    add_pages(edit tree, small_sitting(), "Test")
+  var left = Remains {}
+  expect folder.fill("out", edit left.pages, add => {
+    pages.each_file(small_sitting(), "Test", add)
     io.save("out/key-2.html", "theirs")
   }) fails _
 
   expect io.list_names("out") == ["key-2.html"] and io.read_text("out/key-2.html") == "theirs"
+  expect left.pages is :absent
 }
 
 test "someone else's UNFINISHED.txt is left alone" with scenarios {
@@ -182,13 +188,18 @@ fn small_sitting() -> Sitting {
   )
 }
 
+fn save_small(to: Path) {
+  var left = Remains {}
+  save(to, edit left, small_sitting(), "Test")
+}
+
 const markers = 50
 
 test "keys in a folder for the markers' group aren't opened to another group"
     with Fs, Disk, FileInfo, FileControl = FakeDisk.new(), Process = FakeProcess.new() {
   file_details.make_folder("out", 0o750)
   file_details.chown("out", none, markers)
-  save("out", small_sitting(), "Test")
+  save_small("out")
   expect io.exists("out/key-1.html")
   expect file_details.metadata("out", follow: true)?.group == markers
 }
@@ -209,7 +220,7 @@ test "an empty folder is filled and not replaced, whoever it's for and however i
   file_details.chmod("out", each(0o700, 0o750, 0o755, 0o2770, 0o1777))
   before = identity("out")
   names: List<Path> = ["out", "out/", "out/.", "link"]
-  save(names[each(0..4)], small_sitting(), "Test")
+  save_small(names[each(0..4)])
   expect identity("out") == before
   expect io.list_names("out") == small_sitting_files
 }
@@ -218,7 +229,7 @@ test "an empty folder stays empty if the disk has no room for every file"
     with Fs, Disk, FileInfo, FileControl = FakeDisk.new(), Process = FakeProcess.new() {
   io.make_folders("out")
   Fs.free_bytes = each(0, 10_000, 20_000)
-  expect save("out", small_sitting(), "Test") fails _
+  expect save_small("out") fails _
   expect io.list_names("out").is_empty()
 }
 
@@ -359,13 +370,16 @@ test "a new history is private, and an existing one keeps its group and permissi
   file_details.make_symlink("log", "link")
   names: List<Path> = ["log", "link"]
   file = names[each(0..2)]
-  expect save_and_record("mon", file, request, 1, "Test", none) == 1
+  var left = Remains {}
+  save_and_record("mon", edit left, file, request, 1, "Test", none)
+  expect left.entry == :recorded(1)
   expect file_details.metadata("log", follow: true)?.mode == 0o600
 
   mode = each(0o600, 0o640, 0o664)
   file_details.chown("log", none, markers)
   file_details.chmod("log", mode)
-  expect save_and_record("tue", file, request, 1, "Test", none) == 2
+  save_and_record("tue", edit left, file, request, 1, "Test", none)
+  expect left.entry == :recorded(2)
   (_, _, group, kept_mode) = identity("log")
   expect group == markers and kept_mode == mode
 }
@@ -657,36 +671,40 @@ fn check_what_is_told(has_one_fault: Bool, run_with_faults: fn(Str) -> CommandRe
     == (is_named and not told.contains("the pages are all written"))
 }
 
+// A run with one paper makes fewer calls than this, and fewer of them change the disk.
+const most_calls = 450
+const most_changes = 100
+
+// Each entry of `failing` lets that many calls through, and then fails one.
+fn run_on_faulty_disk(command: Str, failing: [Int], only_changes: Bool) -> CommandResult {
+  main_host().edit_disk(disk => {
+    if only_changes { disk.failing_changes = failing } else { disk.failing_calls = failing }
+  })
+
+  run = run_command(command)
+  unused = main_host().edit_disk(disk => {
+    replace(edit disk.failing_changes, []) + replace(edit disk.failing_calls, [])
+  })
+
+  if failing[0] == if only_changes { most_changes } else { most_calls } {
+    expect unused.size == failing.size  // So no call was left out.
+  }
+
+  run
+}
+
 test "whichever call to the disk fails, a run says just what it left" with scenarios {
   set_time_limit(120s)
   with_empty_folder(() => check_what_is_told(true, command => {
-    passed = each(0..=most_calls)
-    main_host().edit_disk(disk => { disk.failing_calls = [passed] })
-    run = run_command(command)
-    is_unused = main_host().edit_disk(disk => not replace(edit disk.failing_calls, []).is_empty())
-    if passed == most_calls { expect is_unused }
-    run
+    run_on_faulty_disk(command, [each(0..=most_calls)], false)
   }))
 }
 
 test "if the disk stops working at any call, a run says what it may have left" with scenarios {
   set_time_limit(120s)
   with_empty_folder(() => check_what_is_told(false, command => {
-    failing = [each(0..=most_calls)] + List.filled(1000, 0)
     is_readable = each(false, true)
-    main_host().edit_disk(disk => {
-      if is_readable { disk.failing_changes = failing } else { disk.failing_calls = failing }
-    })
-
-    run = run_command(command)
-    main_host().edit_disk(disk => {
-      disk.failing_calls = []
-      disk.failing_changes = []
-    })
-
-    run
+    passed = each(0..=if is_readable { most_changes } else { most_calls })
+    run_on_faulty_disk(command, [passed] + List.filled(1000, 0), is_readable)
   }))
 }
-
-// More than a run with one paper makes.
-const most_calls = 200
