@@ -4,8 +4,8 @@ import system { FakeDisk }
 import unix { FakeProcess }
 import ./history { History }
 import server/scenarios {
-  CommandResult, check_all_or_nothing, check_concurrent, main_host, read_file, read_file_bytes,
-  run_command, start_command, write_file,
+  CommandResult, becomes_true, set_disk_fault, check_all_or_nothing, check_concurrent, main_host,
+  read_file, read_file_bytes, run_command, start_command, write_file,
 }
 
 fn with_tool(scene: fn()) {
@@ -707,4 +707,16 @@ test "if the disk stops working at any call, a run says what it may have left" w
     passed = each(0..=if is_readable { most_changes } else { most_calls })
     run_on_faulty_disk(command, [passed] + List.filled(1000, 0), is_readable)
   }))
+}
+
+test "an empty folder that's made after the sitting is recorded is filled" with scenarios {
+  with_tool(() => {
+    process = start_command("mon --history log --papers 2 --seed 1")
+    set_disk_fault(:slow(1s))
+    expect becomes_true(1m, () => read_file_bytes("log") is not none)
+    main_host().run_function(() => file_details.make_folder("mon", 0o750, durable: false))
+    set_disk_fault(:ok)
+    expect process.wait_for_exit(1m) == 0
+    expect files_in("mon") == small_sitting_files and records_in("log").size == 1
+  })
 }
