@@ -1,5 +1,6 @@
 // These tests run the real main on a simulated machine, or its saving on a fake disk.
 import file_details
+import sim
 import system { FakeDisk }
 import unix { FakeProcess }
 import ./history { History }
@@ -718,5 +719,43 @@ test "an empty folder that's made after the sitting is recorded is filled" with 
     set_disk_fault(:ok)
     expect process.wait_for_exit(1m) == 0
     expect files_in("mon") == small_sitting_files and records_in("log").size == 1
+  })
+}
+
+test "whenever its folder is made, a run fills it if it's empty and else leaves it alone"
+    with scenarios {
+  set_time_limit(120s)
+  with_tool(() => {
+    options = "--questions 1 --grid 4 --seed 1"
+    expect run_command("mon --history log {options}").exit_code == 0
+    arguments = each(options, "--history log {options}", "--history log --reprint 1")
+    is_empty = each(true, false)
+    operation = each(1..=most_calls)
+    (run, paused) = sim.pause_at_file_operation(
+      operation,
+      1m,
+      () => run_command("tue {arguments}"),
+      _ => main_host().run_function(() => {
+        // It's too late if the run has made it.
+        if io.exists("tue") { return none }
+        file_details.make_folder("tue", 0o750)
+        if not is_empty { io.save("tue/key-1.html", "theirs") }
+        some(identity("tue"))
+      }),
+    )
+
+    if operation == most_calls { expect paused is none }  // So no operation was left out.
+    some(some(made)) = paused else return
+    expect main_host().run_function(() => identity("tue")) == made
+    added = records_in("log").size - 1
+    if is_empty {
+      expect run.exit_code == 0 and run.stderr == "" and files_in("tue") == one_paper
+      expect added == if run.stdout.ends_with("Recorded as sitting 2\n") { 1 } else { 0 }
+    } else {
+      expect run.exit_code == 1 and run.stderr.starts_with("foldpunch: can't make tue: it already")
+      expect files_in("tue") == ["key-1.html"] and contents("tue/key-1.html") == "theirs"
+      expect not run.stderr.contains("pages")
+      expect added == run.stderr.count("sitting 2 is recorded, and --reprint 2 can write it")
+    }
   })
 }
