@@ -69,8 +69,8 @@
   doesn't exist yet, and it takes several links or a link to a folder to get there, the message says
   that access is denied or that there's no such file, and not that it's in the output folder.
 - A history that's empty, cut short, damaged or something else is refused by name, and left as it is.
-- A run that's refused records nothing. A crash or a disk fault may leave a sitting recorded without
-  its papers.
+- A run that's refused records nothing. A crash, a disk fault or something that's put in the output
+  folder during the run may leave a sitting recorded without its papers.
 - A sitting "may be recorded" if saving the history failed, and the file then has it or can't be read.
 - A pipe that's closed before the summary is printed is a failure like a full disk, with exit 1.
 - Runs that use one history take turns, and wait as long as that takes.

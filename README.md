@@ -19,6 +19,9 @@ Each run makes a new folder, or fills an empty one. Open its files in a browser 
 - `key-1.html`, `key-2.html` and so on are for the marker. A key lists the answers, unfolds each
   sheet step by step, and draws and explains the mistakes behind each wrong choice.
 
+An empty folder that's made while the run is at work is filled too. If there's something in it by the
+time that the pages are ready, that's left alone and the run fails, though its sitting may be recorded.
+
 A run that fails says what it left. If it fails at the very end, as when it can't print its summary, its
 pages may stay, and it says that they're all written. If its sitting is or may be recorded, it gives the
 number, and advises `--reprint` if the pages aren't there. Running it again would use up more questions.
@@ -72,7 +75,7 @@ the output folder, even by way of links. When too few questions are left, the me
 and `--recent` lets older ones come back.
 
 `--reprint` takes no option but `--history`. It writes a sitting's papers and keys exactly as they
-were, to a new or empty folder. Use it too if a crash has left a sitting recorded without its papers.
+were, to a new or empty folder. Use it too if a run has left a sitting recorded without its papers.
 
 The file holds every paper and key, in 10 to 30 KB for each default paper, so a reprint
 doesn't depend on the version that makes it. Keep it as secret as the keys, and back it up: one that's
@@ -207,6 +210,7 @@ src/sitting.stet, without the code that scores and picks choices.
 - That a new folder is written whole or not at all. An empty one keeps its permissions, is left empty
   by a run that fails to fill it, and has `UNFINISHED.txt` beside any pages that a crash leaves.
 - That a run which fails says what it left of its pages and its sitting, whichever call to the disk fails.
+- That a folder which is made at any moment of a run is filled if it's empty, and else left alone.
 - That two runs at once never mix their files, and that runs with one history take turns.
 - That a sitting's recorded pages show its recorded questions, and that a reprint has the same bytes.
   test/keep_a_history.py compares the files, and looks for repeats in their pictures.

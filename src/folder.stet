@@ -43,18 +43,23 @@ pub fn fill<E>(
 }
 
 fn save_tree<E>(folder: Path, add_pages: fn(edit TreeWriter) fails E | error.Error) {
-  if io.stat(folder)?.kind == :folder {
+  if is_folder(folder) { return fill_in_place(folder, add_pages) }
+  file_trees.save_tree_with(
+    folder, tree_options, add_pages,
+  ) catch error.Error { code: "exists", .. } {
+    // Someone may have made it since, and the run's questions may be used up by now.
+    if not is_folder(folder) { fail FsError.exists }
     fill_in_place(folder, add_pages)
-  } else {
-    file_trees.save_tree_with(folder, tree_options, add_pages)
   }
 }
+
+fn is_folder(path: Path) -> Bool { io.stat(path)?.kind == :folder }
 
 fn look_for_pages<E>(
   path: Path,
   each_page: fn(fn(Str, Str) fails error.Error) fails E | error.Error,
 ) -> Pages {
-  if io.stat(path)?.kind != :folder { return :absent }
+  if not is_folder(path) { return :absent }
   folder = io.Folder.open_to_read(path)
   var are_there = List<Bool>()
   each_page((name, contents) => {
