@@ -759,3 +759,24 @@ test "whenever its folder is made, a run fills it if it's empty and else leaves 
     }
   })
 }
+
+test "the example isn't blamed for a run that's refused without it too" with scenarios {
+  with_tool(() => {
+    expect run_command("over --papers 105 --example --seed 6") == refusal(
+      1,
+      "too few different questions: the 6 by 6 grid has 418 with 1 fold and 2 punches. "
+        + "Ask for fewer, or change --grid, --folds or --punches",
+    )
+    expect run_command("over --folds 1 --questions 418 --example --seed 6").stderr
+      .contains("Leave out --example")
+
+    // These use every one-fold question too, but the first to run out have two folds.
+    expect run_command("a --history north --grid 4 --folds 2 --questions 143 --seed 1").exit_code
+      == 0
+    expect run_command("c --history north --grid 4 --questions 105 --example --seed 2") == refusal(
+      1,
+      "too few different questions: the 4 by 4 grid has 143 with 2 folds and 2 punches, with 0 left. "
+        + "Ask for fewer, or change --grid, --folds, --punches or --recent",
+    )
+  })
+}
