@@ -780,3 +780,28 @@ test "the example isn't blamed for a run that's refused without it too" with sce
     )
   })
 }
+
+test "leaving out the example is advised just when that works, and else it changes no refusal"
+    with scenarios {
+  with_tool(() => {
+    // There are 9 of these with one fold, and 36 with two.
+    kind = "--grid 4 --punches 1"
+    spent =
+      each("", "--folds 1 --questions 5", "--folds 1 --questions 9", "--folds 2 --questions 35")
+    if spent != "" {
+      expect run_command("mon --history log {kind} {spent}").exit_code == 0
+    }
+
+    history = if spent == "" { "" } else { "--history log" }
+    size =
+      "{each("", "--folds 1", "--folds 2")} --questions {each(1, 4, 5, 9, 10, 12, 13, 27, 28, 99)}"
+    shown = run_command("shown {history} {kind} {size} --example --seed 1")
+    if shown.exit_code == 0 { return }
+    plain = run_command("plain {history} {kind} {size} --seed 1")
+    if plain.exit_code == 0 {
+      expect shown.exit_code == 1 and shown.stderr.contains("Leave out --example")
+    } else {
+      expect shown == plain and not shown.stderr.contains("example")
+    }
+  })
+}
