@@ -61,7 +61,8 @@ choices. It has no number and earns no mark. A seed gives the same numbered ques
 without it, under a different code.
 
 The example is never one of the run's numbered questions, and a history counts it as a used question.
-So it needs a one-fold question of its own, and the run is refused if none is left.
+So it needs a one-fold question of its own, and the run is refused if none is left. The message only
+advises leaving out `--example` if the run would then have enough questions.
 
 ## Keeping a history
 
@@ -165,6 +166,8 @@ say that a run finishes.
   The count of those left is exact, with a question's rotations and mirror images counted as one.
   Both rest on the program's list of ways to fold, which is only tested. So is the total that the
   message gives beside that count when there's a history.
+- A shortage is put down to the example if the same run works without it. If that's refused too, both
+  have the same shortage, and the example isn't blamed. That the message follows this is only tested.
 
 **The history**
 

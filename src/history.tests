@@ -25,6 +25,7 @@ test "just the recent sittings are avoided, and a refusal changes nothing" {
     fold_count: 1,
     available: 35,
     left: expected,
+    is_for_example: false,
   }
 
   expect history == before

@@ -153,7 +153,7 @@ fn save(to: Path, edit left: Remains, sitting: Sitting, title: Str) {
 fn shortage_message(request: Request, shortage: TooFewQuestions, has_history: Bool) -> Text {
   counts = "too few different questions: the {request.grid} by {request.grid} grid has {shortage.available} with "
     + "{shortage.fold_count.with_noun("fold", "folds")} and {request.punch_count.with_noun("punch", "punches")}"
-  advice = if request.has_example and shortage.fold_count == 1 {
+  advice = if shortage.is_for_example {
     "The example needs one of its own. Leave out --example, ask for fewer"
   } else {
     "Ask for fewer"

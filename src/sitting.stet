@@ -64,7 +64,13 @@ fn Request.kind(self, fold_count: FoldCount) -> Kind {
 
 // There are only `available` different questions with that many folds, and only `left` of those
 // aren't to be avoided.
-pub data TooFewQuestions { fold_count: FoldCount, available: Size, left: Size }
+pub data TooFewQuestions {
+  fold_count: FoldCount,
+  available: Size,
+  left: Size,
+  // Whether there were enough for the numbered questions.
+  is_for_example: Bool = false,
+}
 
 pub spec fn has_no_repeat(questions: [Question]) -> Bool {
   every j, later in questions {
@@ -178,7 +184,9 @@ fn numbered_questions(request: Request, seed: Int, avoided: [Recipe]) -> List<Qu
     is_full_set(request, avoided, result) and keeps_guessing_limit(request.grid, result)
   }
 
-  claim if fails TooFewQuestions(shortage) { is_true_shortage(request, avoided, shortage) }
+  claim if fails TooFewQuestions(shortage) {
+    is_true_shortage(request, avoided, shortage) and not shortage.is_for_example
+  }
 
   var rng = random.new(seed), memory = Memory.of(avoided), questions = List<Question>()
   var supplies = Map<FoldCount, Supply>(), tallies = Map<FoldCount, Tally>()
@@ -231,7 +239,9 @@ fn pick_example(request: Request, seed: Int, avoided: [Recipe], numbered: [Quest
       and not is_avoided(avoided, result.puzzle)
   }
 
-  claim if fails TooFewQuestions(shortage) { is_true_shortage(request, avoided, shortage) }
+  claim if fails TooFewQuestions(shortage) {
+    is_true_shortage(request, avoided, shortage) and shortage.is_for_example
+  }
 
   // With the numbered questions' random numbers, its answer could be a hint to one of theirs.
   var rng = random.stream(seed, 1), supply = Supply.new(request.kind(1))
@@ -241,7 +251,7 @@ fn pick_example(request: Request, seed: Int, avoided: [Recipe], numbered: [Quest
   next_question(edit supply, memory, Tally.new(), edit rng) else {
     proof shortage_is_real(request, 1, avoided, numbered, stock, memory)
     proof as_many_as_asked(request, 1, numbered)
-    fail too_few(request, 1, avoided, numbered)
+    fail TooFewQuestions { ..too_few(request, 1, avoided, numbered), is_for_example: true }
   }
 }
 
@@ -336,6 +346,20 @@ pub proof fn example_changes_no_question(request: Request, seed: Int, avoided: [
   claim if Sitting.compose(shown, seed, avoided) returns a
       and Sitting.compose(plain, seed, avoided) returns b {
     a.questions == b.questions
+  }
+}
+
+// The example is blamed just when the run works without it, and else it changes no refusal.
+pub proof fn example_is_blamed_fairly(request: Request, seed: Int, avoided: [Recipe]) {
+  spec plain = Request { ..request, has_example: false }
+  claim if Sitting.compose(request, seed, avoided) fails TooFewQuestions(shortage)
+      and Sitting.compose(plain, seed, avoided) returns _ {
+    shortage.is_for_example
+  }
+
+  claim if Sitting.compose(request, seed, avoided) fails TooFewQuestions(shortage)
+      and Sitting.compose(plain, seed, avoided) fails TooFewQuestions(without) {
+    shortage == without and not shortage.is_for_example
   }
 }
 

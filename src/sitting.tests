@@ -69,6 +69,7 @@ test "no question is a rotation of another, even when the papers use up all that
     fold_count: 1,
     available: 35,
     left: 35,
+    is_for_example: false,
   }
 }
 
@@ -90,6 +91,7 @@ test "a sitting can use all the questions that another left, and none of that on
     fold_count: 1,
     available: 35,
     left: 15,
+    is_for_example: false,
   }
 }
 
@@ -99,6 +101,7 @@ test "a question that's avoided twice, in any orientation, is only counted once"
     fold_count: 1,
     available: 35,
     left: 0,
+    is_for_example: false,
   }
 }
 
@@ -114,6 +117,7 @@ test "avoiding questions of another kind changes nothing" {
     fold_count: 1,
     available: 35,
     left: 35,
+    is_for_example: false,
   }
 }
 
@@ -179,6 +183,7 @@ test "a sitting is refused if no question is left for its example" {
     fold_count: 1,
     available: 35,
     left: 35,
+    is_for_example: true,
   }
 
   avoided = Sitting.compose(with_example(one_fold(34)), 1).recipes()
@@ -187,6 +192,7 @@ test "a sitting is refused if no question is left for its example" {
     fold_count: 1,
     available: 35,
     left: 0,
+    is_for_example: true,
   }
 }
 
