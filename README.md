@@ -83,6 +83,12 @@ doesn't depend on the version that makes it. Keep it as secret as the keys, and 
 damaged is refused, and can't be repaired. A seed only makes the same papers again with the history
 as it was before that run.
 
+A copy or a hard link of a history becomes a separate history, since each run replaces the file that it
+was given. Runs with the two can then repeat each other's questions. A symbolic link names the same one.
+
+Don't reuse a seed with `--recent`. Once its earlier sitting is no longer avoided, that can bring back a
+whole paper, with the same answers.
+
 ## Guessing
 
 There are three ways to score a choice without looking at a fold:
@@ -219,6 +225,7 @@ src/sitting.stet, without the code that scores and picks choices.
   test/keep_a_history.py compares the files, and looks for repeats in their pictures.
 - That a kill, a power cut or a disk fault harms no recorded sitting and leaves no page unrecorded, and
   that a refused folder records nothing.
+- That an option which is given twice is refused, and so is a history in the output folder.
 - That a history which is cut or changed is refused. A checksum finds accidents, and not forgery.
 - That a history is private or keeps its permissions, that old seeds make the same pages, and that a
   default run with 20,000 questions in its history takes under five seconds.
