@@ -805,3 +805,22 @@ test "leaving out the example is advised just when that works, and else it chang
     }
   })
 }
+
+test "a history stays out of an output folder that's made at any moment, whatever leads there"
+    with scenarios {
+  with_tool(() => {
+    make_link("door", "new")
+    make_link("link", "new/log")
+    file = each("new/log", "door/log", "link")
+    operation = each(1..=60)
+    (run, paused) = sim.pause_at_file_operation(
+      operation,
+      1m,
+      () => run_command("new --history {file} --questions 1 --grid 4"),
+      _ => main_host().run_function(() => io.make_folders("new")),
+    )
+
+    expect run.exit_code == 1 and files_in("new").is_empty()
+    if operation == 60 { expect paused is none }  // So no operation was left out.
+  })
+}
