@@ -27,6 +27,11 @@ fn leads_into(link: Path, folder: Path) -> Bool {
     fail e
   }
 
+  // The file's own folder has to exist by now. One that's made later could be the output folder.
+  if not io.exists(saved_at) and FileInfo.open_parent(saved_at, :read) is :failed(reason) {
+    fail io.error(link, reason)
+  }
+
   io.is_within(saved_at, folder)
 }
 
