@@ -46,12 +46,13 @@ the output folder or beside it.
 | `--reprint N` | Writes the history's sitting N again | |
 
 The papers of one run share no numbered question. Without a history, separate runs may share one by
-chance. Keep the seed as secret as the keys. Another version of the program may make different papers
-from it.
+chance. Only the key shows the seed, so keep it as secret as the keys. Another version of the program
+may make different papers from it.
 
 It exits with 2 for an option that's wrong or given twice, so a run can't have two histories. It exits
 with 1 if the folder can't be made, the history can't be used, there aren't enough different questions
-or the summary can't be printed. The default options have enough for 104 papers.
+or the summary can't be printed. The default options have enough for 104 papers. With too few questions,
+nothing is written, and the message says how many exist.
 
 ## A worked example
 
@@ -159,9 +160,9 @@ say that a run finishes.
   defines them. With no mistakes, that definition gives the real sheet's holes.
 - A wrong choice has one mistake, or two on different folds in the order of unfolding. It never has
   two where one would give the same holes.
-- A wrong mirror is a line through the middle of the paper as it was before that fold, and isn't the
-  crease. Each hole that it copies lands in a free cell that could be punched. The middle is that of
-  the smallest upright box that holds the paper.
+- A wrong mirror is a vertical, horizontal or diagonal line through the middle of the paper as it was
+  before that fold, and isn't the crease. Each hole that it copies lands in a free cell that could be
+  punched. The middle is that of the smallest upright box that holds the paper.
 - One wrong choice has the right number of holes, and one only forgets a fold.
 
 **The run**
@@ -203,8 +204,9 @@ src/sitting.stet, without the code that scores and picks choices.
 - That every paper and key shows the run's example, that its sentence names the right choice, and that
   nothing else on the pages changes but the code. test/work_the_example.py solves over 150 examples
   from their pictures, and tries a history from before there were examples.
-- That every crease looks dashed. test/see_the_creases.py works out the colors along each one. No
-  test opens the pages in a browser, so their layout in print is unchecked.
+- That every crease looks dashed, even along the edge of an earlier flap or under the arrow.
+  test/see_the_creases.py works out the colors along each one. No test opens the pages in a browser,
+  so their layout in print is unchecked.
 - That the key's words and lines give each wrong choice's mistakes.
 - That the list of ways to fold leaves none out, and that each flap is at least an eighth of the
   shape. The choice of the next fold is compared with a plain model for every shape that can come up.
