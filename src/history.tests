@@ -1,14 +1,10 @@
 import ./repeats { count_different }
+import ./samples { one_fold_request }
 import ./sitting { TooFewQuestions }
-
-// There are 35 of these.
-fn one_fold(questions_per_paper: Count) -> Request {
-  Request { paper_count: 1, questions_per_paper, grid: 4, fold_count: 1, punch_count: 2 }
-}
 
 fn history_of(sizes: [Count]) -> History {
   var history = History.new()
-  for size in sizes { history.add_sitting(one_fold(size), 1, "Test", none) }
+  for size in sizes { history.add_sitting(one_fold_request(size), 1, "Test", none) }
   history
 }
 
@@ -21,12 +17,12 @@ test "just the recent sittings are avoided, and a refusal changes nothing" {
   (recent, expected) = each((1, 30), (2, 10), (3, 0), (4, 0), (Int.max_value(), 0))
   before = history_of([10, 20, 5])
   var history = copy before
-  expect history.add_sitting(one_fold(expected + 1), 2, "Test", recent) fails TooFewQuestions {
-    fold_count: 1,
-    available: 35,
-    left: expected,
-    is_for_example: false,
-  }
+  expect history.add_sitting(
+    one_fold_request(expected + 1),
+    2,
+    "Test",
+    recent,
+  ) fails TooFewQuestions { fold_count: 1, available: 35, left: expected, is_for_example: false }
 
   expect history == before
 }
@@ -34,23 +30,28 @@ test "just the recent sittings are avoided, and a refusal changes nothing" {
 test "older questions can come back, and their sittings are kept" {
   before = history_of([10, 20, 5])
   var history = copy before
-  history.add_sitting(one_fold(30), 2, "Test", 1)
+  history.add_sitting(one_fold_request(30), 2, "Test", 1)
   expect history.records[..3] == before.records
   expect count_different(history.records[2].recipes + history.records[3].recipes) == 35
 }
 
 test "an example is used up with its sitting, and comes back with it" {
   var history = History.new()
-  history.add_sitting(Request { ..one_fold(10), has_example: true }, 1, "Test", none)
-  expect history.add_sitting(one_fold(25), 1, "Test", none) fails TooFewQuestions { left: 24, .. }
-  history.add_sitting(Request { ..one_fold(23), has_example: true }, 1, "Test", none)
+  history.add_sitting(Request { ..one_fold_request(10), has_example: true }, 1, "Test", none)
+  expect history.add_sitting(one_fold_request(25), 1, "Test", none) fails TooFewQuestions {
+    left: 24,
+    ..,
+  }
+
+  history.add_sitting(Request { ..one_fold_request(23), has_example: true }, 1, "Test", none)
   expect count_different(history.records[0].recipes + history.records[1].recipes) == 35
-  history.add_sitting(one_fold(11), 1, "Test", 1)
+  history.add_sitting(one_fold_request(11), 1, "Test", 1)
   expect count_different(history.records[1].recipes + history.records[2].recipes) == 35
 }
 
 test "a record has the sitting's paper and key" {
-  expect history_of([2]).records[0].pages == Bundle.of(Sitting.compose(one_fold(2), 1), "Test")
+  expect history_of([2]).records[0].pages
+    == Bundle.of(Sitting.compose(one_fold_request(2), 1), "Test")
 }
 
 test "a history reads back, unless it's cut anywhere, changed anywhere or added to" {

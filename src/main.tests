@@ -3,20 +3,13 @@ import file_details
 import sim
 import system { FakeDisk }
 import unix { FakeProcess }
-import ./history { History }
 import server/scenarios {
-  CommandResult, becomes_true, set_disk_fault, check_all_or_nothing, check_concurrent, main_host,
-  read_file, read_file_bytes, run_command, start_command, write_file,
+  CommandResult, becomes_true, check_all_or_nothing, check_concurrent, main_host, read_file,
+  read_file_bytes, run_command, set_disk_fault, start_command, write_file,
 }
-
-fn with_tool(scene: fn()) {
-  scenarios.run(main, autostart: false, files: [("used/notes", "mine")], scene)
-}
-
-fn contents(path: Str) -> Text { read_file(path) else panic("{path} is missing") }
-
-fn refusal(exit_code: Int, message: Str) -> CommandResult {
-  CommandResult { exit_code, stderr: "foldpunch: {message}\n" }
+import ./end_to_end/machine {
+  contents, files_in, identity, markers, most_calls, one_fold_options, one_paper, records_in,
+  refusal, two_papers, with_empty_folder, with_tool,
 }
 
 test "it writes the papers that were asked for" with scenarios {
@@ -77,23 +70,16 @@ test "whatever fails, the folder is whole or missing" with scenarios {
   with_tool(() => check_all_or_nothing("out --papers 2 --questions 1 --grid 4 --seed 1"))
 }
 
-fn with_empty_folder(scene: fn()) {
-  with_tool(() => {
-    main_host().edit_disk(disk => { disk.folders["out"] = true })
-    scene()
-  })
-}
-
 test "whatever fails in an empty folder, it has all its pages, none, or a warning" with scenarios {
   with_empty_folder(() => {
     options = "--papers 2 --questions 1 --grid 4 --seed 1"
     expect run_command("model {options}").exit_code == 0
     exit_code = simulate(() => run_command("out {options}").exit_code)
-    saved = small_sitting_files.filter(name => read_file("out/{name}") is not none)
+    saved = two_papers.filter(name => read_file("out/{name}") is not none)
     for name in saved { expect contents("out/{name}") == contents("model/{name}") }
     is_warned = read_file("out/UNFINISHED.txt") is not none
-    expect saved.is_empty() or saved == small_sitting_files or is_warned
-    if exit_code == 0 { expect saved == small_sitting_files and not is_warned }
+    expect saved.is_empty() or saved == two_papers or is_warned
+    if exit_code == 0 { expect saved == two_papers and not is_warned }
     expect run_command("out {options}").exit_code == if saved.is_empty() { 0 } else { 1 }
   })
 }
@@ -106,24 +92,15 @@ test "a run that fails without a crash leaves an empty folder empty, unless it o
     left = files_in("out")
     if run.stderr.contains("can't clear up") {
       // A second fault stopped it from taking its pages back.
-      pages_left = small_sitting_files.filter(name => left.has(name))
-      expect pages_left.is_empty()
-        or pages_left == small_sitting_files
-        or left.has("UNFINISHED.txt")
+      pages_left = two_papers.filter(name => left.has(name))
+      expect pages_left.is_empty() or pages_left == two_papers or left.has("UNFINISHED.txt")
     } else if run.stderr.contains("can't write to standard output") {
       expect run.stderr.contains("the pages are all written to out")
-      expect small_sitting_files.all(name => left.has(name)) and not left.has("UNFINISHED.txt")
+      expect two_papers.all(name => left.has(name)) and not left.has("UNFINISHED.txt")
     } else if run.exit_code != 0 {
       expect left.is_empty()
     }
   })
-}
-
-// Returns the files in a folder and below it, hidden or not.
-fn files_in(name: Str) -> List<Text> {
-  var paths = List<Text>()
-  main_host().edit_disk(disk => { paths = disk.files.keys() })
-  paths.filter_map(path => Text(try path.strip_prefix("{name}/"))).sorted()
 }
 
 test "whichever change to the disk fails, the folder ends up full or empty"
@@ -135,7 +112,7 @@ test "whichever change to the disk fails, the folder ends up full or empty"
     return
   }
 
-  expect io.list_names("out").filter(name => not name.starts_with(".")) == small_sitting_files
+  expect io.list_names("out").filter(name => not name.starts_with(".")) == two_papers
 }
 
 test "a run that fails doesn't take back a key that someone else has just put there"
@@ -194,8 +171,6 @@ fn save_small(to: Path) {
   save(to, edit left, small_sitting(), "Test")
 }
 
-const markers = 50
-
 test "keys in a folder for the markers' group aren't opened to another group"
     with Fs, Disk, FileInfo, FileControl = FakeDisk.new(), Process = FakeProcess.new() {
   file_details.make_folder("out", 0o750)
@@ -204,14 +179,6 @@ test "keys in a folder for the markers' group aren't opened to another group"
   expect io.exists("out/key-1.html")
   expect file_details.metadata("out", follow: true)?.group == markers
 }
-
-// Returns what makes a folder the one that its owner set up.
-fn identity(folder: Path) -> (Int, Int, Int, Int) {
-  found = file_details.metadata(folder, follow: true) else panic("the folder is missing")
-  (found.inode, found.user, found.group, found.mode)
-}
-
-const small_sitting_files: List<Text> = ["key-1.html", "key-2.html", "paper-1.html", "paper-2.html"]
 
 test "an empty folder is filled and not replaced, whoever it's for and however it's named"
     with Fs, Disk, FileInfo, FileControl = FakeDisk.new(), Process = FakeProcess.new() {
@@ -223,7 +190,7 @@ test "an empty folder is filled and not replaced, whoever it's for and however i
   names: List<Path> = ["out", "out/", "out/.", "link"]
   save_small(names[each(0..4)])
   expect identity("out") == before
-  expect io.list_names("out") == small_sitting_files
+  expect io.list_names("out") == two_papers
 }
 
 test "an empty folder stays empty if the disk has no room for every file"
@@ -234,28 +201,22 @@ test "an empty folder stays empty if the disk has no room for every file"
   expect io.list_names("out").is_empty()
 }
 
-// There are 35 of these.
-const one_fold = "--grid 4 --folds 1"
-
-fn records_in(path: Str) -> List<Record> {
-  saved = read_file_bytes(path) else return []
-  History.decode(saved).records
-}
-
 test "each run with a history is its next sitting, until too few questions are left"
     with scenarios {
   with_tool(() => {
-    expect run_command("mon --history log {one_fold} --questions 30 --seed 1") == CommandResult {
-      stdout: "Wrote 1 paper of 30 questions, with --seed 1\nRecorded as sitting 1\n",
-    }
+    expect run_command("mon --history log {one_fold_options} --questions 30 --seed 1")
+      == CommandResult {
+        stdout: "Wrote 1 paper of 30 questions, with --seed 1\nRecorded as sitting 1\n",
+      }
 
-    expect run_command("tue --history log {one_fold} --questions 6") == refusal(
+    expect run_command("tue --history log {one_fold_options} --questions 6") == refusal(
       1,
       "too few different questions: the 4 by 4 grid has 35 with 1 fold and 2 punches, with 5 left. "
         + "Ask for fewer, or change --grid, --folds, --punches or --recent",
     )
-    expect run_command("tue --history log {one_fold} --questions 5").stdout.ends_with("sitting 2\n")
-    expect run_command("wed --history log {one_fold} --questions 30 --recent 1").stdout
+    expect run_command("tue --history log {one_fold_options} --questions 5").stdout
+      .ends_with("sitting 2\n")
+    expect run_command("wed --history log {one_fold_options} --questions 30 --recent 1").stdout
       .ends_with("sitting 3\n")
     expect records_in("log").size == 3
   })
@@ -265,8 +226,8 @@ test "a new history makes the same pages as none" with scenarios {
   with_tool(() => {
     expect run_command("a --papers 2 --seed 5 --title Finals").exit_code == 0
     expect run_command("b --papers 2 --seed 5 --title Finals --history log").exit_code == 0
-    expect files_in("b") == small_sitting_files
-    for name in small_sitting_files { expect contents("a/{name}") == contents("b/{name}") }
+    expect files_in("b") == two_papers
+    for name in two_papers { expect contents("a/{name}") == contents("b/{name}") }
   })
 }
 
@@ -303,7 +264,8 @@ test "a run that's refused records nothing" with scenarios {
     }
 
     before = read_file_bytes("log")
-    arguments = each("used", "used/notes", "nowhere/tue", "log", "out {one_fold} --questions 36")
+    arguments =
+      each("used", "used/notes", "nowhere/tue", "log", "out {one_fold_options} --questions 36")
     expect run_command("{arguments} --history log").exit_code == 1
     expect read_file_bytes("log") == before and files_in("out").is_empty()
   })
@@ -332,7 +294,7 @@ test "whatever fails, no page goes unrecorded and no sitting is harmed" with sce
     after = records_in("log")
     expect after.first_items(before.size) == before and after.size <= before.size + 1
     arrived = files_in(to).filter(name => name.ends_with(".html"))
-    if exit_code == 0 { expect arrived == ["key-1.html", "paper-1.html"] }
+    if exit_code == 0 { expect arrived == one_paper }
     if not arrived.is_empty() { expect after.size == before.size + 1 }
 
     // These are read now, since a power cut may yet take away what a killed run hadn't synced.
@@ -340,7 +302,7 @@ test "whatever fails, no page goes unrecorded and no sitting is harmed" with sce
     expect run_command("next {options}").stdout.ends_with("sitting {after.size + 1}\n")
     if after.size > before.size {
       expect run_command("again --history log --reprint {after.size}").exit_code == 0
-      for name in ["key-1.html", "paper-1.html"] {
+      for name in one_paper {
         page = contents("again/{name}")
         if first_written.get(name) is some(first) { expect page == first }
       }
@@ -387,15 +349,17 @@ test "a new history is private, and an existing one keeps its group and permissi
 
 test "a reprint is what was first written, whatever has been recorded since" with scenarios {
   with_empty_folder(() => {
-    expect run_command("mon --history log {one_fold} --questions 20").exit_code == 0
-    first = run_command("tue --history log {one_fold} --papers 2 --questions 5 --title Finals")
-    expect run_command("wed --history log {one_fold} --questions 25 --recent 1").exit_code == 0
+    expect run_command("mon --history log {one_fold_options} --questions 20").exit_code == 0
+    first =
+      run_command("tue --history log {one_fold_options} --papers 2 --questions 5 --title Finals")
+    expect run_command("wed --history log {one_fold_options} --questions 25 --recent 1").exit_code
+      == 0
     before = read_file_bytes("log")
     to = each("new", "out")
     expect run_command("{to} --history log --reprint 2")
       == CommandResult { stdout: first.stdout.replace("Recorded as", "Reprinted") }
-    expect files_in(to) == small_sitting_files and read_file_bytes("log") == before
-    for name in small_sitting_files { expect contents("{to}/{name}") == contents("tue/{name}") }
+    expect files_in(to) == two_papers and read_file_bytes("log") == before
+    for name in two_papers { expect contents("{to}/{name}") == contents("tue/{name}") }
   })
 }
 
@@ -473,7 +437,7 @@ test "a reprint has its sitting's example" with scenarios {
       == CommandResult { stdout: "{wrote}Recorded as sitting 1\n" }
     expect run_command("again --history log --reprint 1")
       == CommandResult { stdout: "{wrote}Reprinted sitting 1\n" }
-    for name in small_sitting_files {
+    for name in two_papers {
       expect contents("again/{name}") == contents("tue/{name}")
       expect contents("again/{name}").contains("<h2>Example")
     }
@@ -486,9 +450,10 @@ test "a run with no question left for its example says so, and writes and record
     counts = "too few different questions: the 4 by 4 grid has 35 with 1 fold and 2 punches"
     advice =
       "The example needs one of its own. Leave out --example, ask for fewer, or change --grid"
-    expect run_command("out {one_fold} --questions 35 --example")
+    expect run_command("out {one_fold_options} --questions 35 --example")
       == refusal(1, "{counts}. {advice}, --folds or --punches")
-    expect run_command("mon --history log {one_fold} --questions 34 --example").exit_code == 0
+    expect run_command("mon --history log {one_fold_options} --questions 34 --example").exit_code
+      == 0
     before = read_file_bytes("log")
     expect run_command("out --history log --grid 4 --folds 2 --example")
       == refusal(1, "{counts}, with 0 left. {advice}, --folds, --punches or --recent")
@@ -605,7 +570,7 @@ test "whatever links lead to a history, it's refused just when it would be in th
       expect files_in("out").is_empty()
     } else {
       expect run.exit_code == 0 and records_in(place).size == 1
-      expect files_in("out") == ["key-1.html", "paper-1.html"]
+      expect files_in("out") == one_paper
     }
   })
 }
@@ -623,11 +588,9 @@ test "a run that can't print says that its pages are written, and which sitting 
     process.close_output()
     expect process.wait_for_exit(1m) == 1
     expect process.stderr().ends_with("foldpunch: the pages are all written to out\n{sitting_line}")
-    expect files_in("out") == ["key-1.html", "paper-1.html"]
+    expect files_in("out") == one_paper
   })
 }
-
-const one_paper: List<Text> = ["key-1.html", "paper-1.html"]
 
 // Runs a command of each kind through `run_with_faults`, and compares what it says with what it
 // left. It may only be unsure of something that isn't so if a second fault kept it from looking.
@@ -672,8 +635,7 @@ fn check_what_is_told(has_one_fault: Bool, run_with_faults: fn(Str) -> CommandRe
     == (is_named and not told.contains("the pages are all written"))
 }
 
-// A run with one paper makes fewer calls than this, and fewer of them change the disk.
-const most_calls = 450
+// A run with one paper makes fewer changes to the disk than this.
 const most_changes = 100
 
 // Each entry of `failing` lets that many calls through, and then fails one.
@@ -718,7 +680,7 @@ test "an empty folder that's made after the sitting is recorded is filled" with 
     main_host().run_function(() => file_details.make_folder("mon", 0o750, durable: false))
     set_disk_fault(:ok)
     expect process.wait_for_exit(1m) == 0
-    expect files_in("mon") == small_sitting_files and records_in("log").size == 1
+    expect files_in("mon") == two_papers and records_in("log").size == 1
   })
 }
 

@@ -1,6 +1,7 @@
-// Short ways for tests to write puzzles and patterns of holes.
+// Short ways for tests to write requests, puzzles and patterns of holes.
 import ./geometry { Direction, Fold, Point }
 import ./puzzle { Puzzle }
+import ./sitting { Count, Request }
 import ./stack { Grid, Stack, cell_centers }
 
 pub fn puzzle_of(grid: Grid, folds: [(Direction, Int)], punches: [(Int, Int)]) -> Puzzle {
@@ -19,4 +20,9 @@ pub fn sketch(grid: Grid, holes: Set<Point>) -> Text {
   }
 
   text
+}
+
+// Asks for one paper, of a kind that has 35 questions.
+pub fn one_fold_request(questions_per_paper: Count) -> Request {
+  Request { paper_count: 1, questions_per_paper, grid: 4, fold_count: 1, punch_count: 2 }
 }

@@ -1,5 +1,6 @@
 import ./geometry { Fold }
 import ./puzzle { Puzzle }
+import ./samples { one_fold_request }
 
 const usual = Request {
   paper_count: 1,
@@ -73,21 +74,16 @@ test "no question is a rotation of another, even when the papers use up all that
   }
 }
 
-// There are 35 of these.
-fn one_fold(questions_per_paper: Count) -> Request {
-  Request { ..usual, questions_per_paper, grid: 4, fold_count: 1 }
-}
-
 test "a sitting can use all the questions that another left, and none of that one's" {
-  first = Sitting.compose(one_fold(20), 1)
-  second = Sitting.compose(one_fold(15), each(1, 2), first.recipes())
+  first = Sitting.compose(one_fold_request(20), 1)
+  second = Sitting.compose(one_fold_request(15), each(1, 2), first.recipes())
   seen = Set.of(first.questions.map(question => turned(question.puzzle, 0)))
   for question in second.questions {
     for quarter_turns in 0..4 { expect not seen.has(turned(question.puzzle, quarter_turns)) }
   }
 
   expect count_different(first.recipes() + second.recipes()) == 35
-  expect Sitting.compose(one_fold(16), 2, first.recipes()) fails TooFewQuestions {
+  expect Sitting.compose(one_fold_request(16), 2, first.recipes()) fails TooFewQuestions {
     fold_count: 1,
     available: 35,
     left: 15,
@@ -96,8 +92,9 @@ test "a sitting can use all the questions that another left, and none of that on
 }
 
 test "a question that's avoided twice, in any orientation, is only counted once" {
-  avoided = Sitting.compose(one_fold(35), 1).recipes() + Sitting.compose(one_fold(30), 2).recipes()
-  expect Sitting.compose(one_fold(1), 3, avoided) fails TooFewQuestions {
+  avoided = Sitting.compose(one_fold_request(35), 1).recipes()
+    + Sitting.compose(one_fold_request(30), 2).recipes()
+  expect Sitting.compose(one_fold_request(1), 3, avoided) fails TooFewQuestions {
     fold_count: 1,
     available: 35,
     left: 0,
@@ -107,13 +104,14 @@ test "a question that's avoided twice, in any orientation, is only counted once"
 
 test "avoiding questions of another kind changes nothing" {
   other = each(
-    Request { ..one_fold(400), grid: 6 },
-    Request { ..one_fold(30), punch_count: 3 },
-    Request { ..one_fold(100), fold_count: 2 },
+    Request { ..one_fold_request(400), grid: 6 },
+    Request { ..one_fold_request(30), punch_count: 3 },
+    Request { ..one_fold_request(100), fold_count: 2 },
   )
   avoided = Sitting.compose(other, 1).recipes()
-  expect Sitting.compose(one_fold(35), 1, avoided) == Sitting.compose(one_fold(35), 1)
-  expect Sitting.compose(one_fold(36), 1, avoided) fails TooFewQuestions {
+  expect Sitting.compose(one_fold_request(35), 1, avoided)
+    == Sitting.compose(one_fold_request(35), 1)
+  expect Sitting.compose(one_fold_request(36), 1, avoided) fails TooFewQuestions {
     fold_count: 1,
     available: 35,
     left: 35,
@@ -165,29 +163,30 @@ test "an example has one fold and the run's grid and punches, and changes only t
 }
 
 test "a seed gives the same example again, and another gives a different one" {
-  request = with_example(one_fold(1))
+  request = with_example(one_fold_request(1))
   expect Sitting.compose(request, 7).example == Sitting.compose(request, 7).example
   expect Sitting.compose(request, 7).example != Sitting.compose(request, 8).example
 }
 
 test "the example is the one question that no paper has, and that isn't to be avoided" {
   seed = each(1, 2, 0, Int.min_value(), Int.max_value())
-  avoided = Sitting.compose(one_fold(14), 1).recipes()
-  sitting = Sitting.compose(with_example(Request { ..one_fold(5), paper_count: 4 }), seed, avoided)
+  avoided = Sitting.compose(one_fold_request(14), 1).recipes()
+  sitting =
+    Sitting.compose(with_example(Request { ..one_fold_request(5), paper_count: 4 }), seed, avoided)
   expect sitting.recipes().last() == example_of(sitting).puzzle.recipe()
   expect count_different(avoided + sitting.recipes()) == 35
 }
 
 test "a sitting is refused if no question is left for its example" {
-  expect Sitting.compose(with_example(one_fold(35)), 1) fails TooFewQuestions {
+  expect Sitting.compose(with_example(one_fold_request(35)), 1) fails TooFewQuestions {
     fold_count: 1,
     available: 35,
     left: 35,
     is_for_example: true,
   }
 
-  avoided = Sitting.compose(with_example(one_fold(34)), 1).recipes()
-  two_folds = with_example(Request { ..one_fold(1), fold_count: 2 })
+  avoided = Sitting.compose(with_example(one_fold_request(34)), 1).recipes()
+  two_folds = with_example(Request { ..one_fold_request(1), fold_count: 2 })
   expect Sitting.compose(two_folds, 2, avoided) fails TooFewQuestions {
     fold_count: 1,
     available: 35,
@@ -197,7 +196,7 @@ test "a sitting is refused if no question is left for its example" {
 }
 
 test "the example's letter is no hint to the first question's" {
-  request = with_example(one_fold(1))
+  request = with_example(one_fold_request(1))
   sittings = List.filled_by(500, seed => Sitting.compose(request, seed))
   matches = sittings.count(sitting => example_of(sitting).answer == sitting.questions[0].answer)
 
