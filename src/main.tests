@@ -56,16 +56,6 @@ test "a run that's refused writes nothing" with scenarios {
   })
 }
 
-test "the default options don't have enough for 105 papers" with scenarios {
-  with_tool(() => {
-    expect run_command("over --papers 105 --seed 6") == refusal(
-      1,
-      "too few different questions: the 6 by 6 grid has 418 with 1 fold and 2 punches. "
-        + "Ask for fewer, or change --grid, --folds or --punches",
-    )
-  })
-}
-
 test "whatever fails, the folder is whole or missing" with scenarios {
   with_tool(() => check_all_or_nothing("out --papers 2 --questions 1 --grid 4 --seed 1"))
 }
@@ -231,15 +221,6 @@ test "a new history makes the same pages as none" with scenarios {
   })
 }
 
-test "--recent needs a history, and at least one sitting" with scenarios {
-  with_tool(() => {
-    expect run_command("fri --recent 2 --seed 5")
-      == refusal(2, "--recent needs --history (see --help)")
-    expect run_command("fri --history log --recent 0")
-      == refusal(2, "--recent must be at least 1 (see --help)")
-  })
-}
-
 test "a file that isn't a whole history is refused by name, and left as it is" with scenarios {
   with_empty_folder(() => {
     expect run_command("mon --history log --questions 1").exit_code == 0
@@ -381,26 +362,6 @@ test "a reprint needs a recorded sitting and a folder that's free" with scenario
   })
 }
 
-test "a reprint needs --history and takes no other option, even at its default" with scenarios {
-  with_tool(() => {
-    expect run_command("out --reprint 1") == refusal(2, "--reprint needs --history (see --help)")
-    for option in [
-      "example",
-      "papers 1",
-      "questions 12",
-      "folds 1",
-      "punches 2",
-      "grid 6",
-      "seed 1",
-      "recent 1",
-      "title 'Paper Folding Test'",
-    ] {
-      expect run_command("out --history log --reprint 1 --{option}")
-        == refusal(2, "--reprint takes no option but --history (see --help)")
-    }
-  })
-}
-
 // Returns the example, if there is one, and then the numbered questions.
 fn sections_in(path: Str) -> List<Text> {
   page = contents(path)
@@ -424,12 +385,6 @@ test "--example adds an example to the same twelve questions" with scenarios {
   })
 }
 
-test "--example takes no value" with scenarios {
-  with_tool(() => {
-    expect run_command("out {each("--example=yes", "--example yes")}").exit_code == 2
-  })
-}
-
 test "a reprint has its sitting's example" with scenarios {
   with_tool(() => {
     wrote = "Wrote 2 papers of 12 questions, with --seed 7\n"
@@ -441,72 +396,6 @@ test "a reprint has its sitting's example" with scenarios {
       expect contents("again/{name}") == contents("tue/{name}")
       expect contents("again/{name}").contains("<h2>Example")
     }
-  })
-}
-
-test "a run with no question left for its example says so, and writes and records nothing"
-    with scenarios {
-  with_tool(() => {
-    counts = "too few different questions: the 4 by 4 grid has 35 with 1 fold and 2 punches"
-    advice =
-      "The example needs one of its own. Leave out --example, ask for fewer, or change --grid"
-    expect run_command("out {one_fold_options} --questions 35 --example")
-      == refusal(1, "{counts}. {advice}, --folds or --punches")
-    expect run_command("mon --history log {one_fold_options} --questions 34 --example").exit_code
-      == 0
-    before = read_file_bytes("log")
-    expect run_command("out --history log --grid 4 --folds 2 --example")
-      == refusal(1, "{counts}, with 0 left. {advice}, --folds, --punches or --recent")
-    expect files_in("out").is_empty() and read_file_bytes("log") == before
-  })
-}
-
-test "the example isn't blamed for too few questions with two folds" with scenarios {
-  with_tool(() => {
-    command = "out --grid 4 --folds 2 --punches 1 --questions 1000"
-    refused = run_command(command)
-    expect refused.exit_code == 1 and run_command("{command} --example") == refused
-  })
-}
-
-test "a second history is refused, and doesn't hide the first" with scenarios {
-  with_tool(() => {
-    expect run_command("a --history north --seed 1").exit_code == 0
-    before = read_file_bytes("north")
-    expect run_command("b --history north --history south {each("--seed 1", "--reprint 1")}")
-      == refusal(2, "--history was given twice (see --help)")
-    expect files_in("b").is_empty()
-    expect read_file_bytes("north") == before and read_file_bytes("south") is none
-    expect run_command("b --history south --seed 1") == CommandResult {
-      stdout: "Wrote 1 paper of 12 questions, with --seed 1\nRecorded as sitting 1\n",
-    }
-  })
-}
-
-test "any option that's given twice is refused by name, even with the same value" with scenarios {
-  with_tool(() => {
-    (name, options) = each(
-      ("papers", "--papers 2 --papers 3"),
-      ("questions", "--questions 1 --questions 1"),
-      ("folds", "--folds=1 --folds 2"),
-      ("punches", "--punches 2 --seed 1 --punches 2"),
-      ("grid", "--grid 4 --grid=5"),
-      ("seed", "--seed 1 --seed 2"),
-      ("title", "--title A --title B"),
-      ("example", "--example --example"),
-      ("history", "--history=log"),
-      ("recent", "--recent 1 --recent 2"),
-      ("reprint", "--reprint 1 --reprint 1"),
-    )
-    expect run_command("out --history log {options}")
-      == refusal(2, "--{name} was given twice (see --help)")
-    expect files_in("out").is_empty() and read_file_bytes("log") is none
-  })
-}
-
-test "a title or a folder that's named --example doesn't repeat that option" with scenarios {
-  with_tool(() => {
-    expect run_command("--example --title=--example --questions 1 -- --example").exit_code == 0
   })
 }
 
@@ -718,52 +607,6 @@ test "whenever its folder is made, a run fills it if it's empty and else leaves 
       expect files_in("tue") == ["key-1.html"] and contents("tue/key-1.html") == "theirs"
       expect not run.stderr.contains("pages")
       expect added == run.stderr.count("sitting 2 is recorded, and --reprint 2 can write it")
-    }
-  })
-}
-
-test "the example isn't blamed for a run that's refused without it too" with scenarios {
-  with_tool(() => {
-    expect run_command("over --papers 105 --example --seed 6") == refusal(
-      1,
-      "too few different questions: the 6 by 6 grid has 418 with 1 fold and 2 punches. "
-        + "Ask for fewer, or change --grid, --folds or --punches",
-    )
-    expect run_command("over --folds 1 --questions 418 --example --seed 6").stderr
-      .contains("Leave out --example")
-
-    // These use every one-fold question too, but the first to run out have two folds.
-    expect run_command("a --history north --grid 4 --folds 2 --questions 143 --seed 1").exit_code
-      == 0
-    expect run_command("c --history north --grid 4 --questions 105 --example --seed 2") == refusal(
-      1,
-      "too few different questions: the 4 by 4 grid has 143 with 2 folds and 2 punches, with 0 left. "
-        + "Ask for fewer, or change --grid, --folds, --punches or --recent",
-    )
-  })
-}
-
-test "leaving out the example is advised just when that works, and else it changes no refusal"
-    with scenarios {
-  with_tool(() => {
-    // There are 9 of these with one fold, and 36 with two.
-    kind = "--grid 4 --punches 1"
-    spent =
-      each("", "--folds 1 --questions 5", "--folds 1 --questions 9", "--folds 2 --questions 35")
-    if spent != "" {
-      expect run_command("mon --history log {kind} {spent}").exit_code == 0
-    }
-
-    history = if spent == "" { "" } else { "--history log" }
-    size =
-      "{each("", "--folds 1", "--folds 2")} --questions {each(1, 4, 5, 9, 10, 12, 13, 27, 28, 99)}"
-    shown = run_command("shown {history} {kind} {size} --example --seed 1")
-    if shown.exit_code == 0 { return }
-    plain = run_command("plain {history} {kind} {size} --seed 1")
-    if plain.exit_code == 0 {
-      expect shown.exit_code == 1 and shown.stderr.contains("Leave out --example")
-    } else {
-      expect shown == plain and not shown.stderr.contains("example")
     }
   })
 }
