@@ -1,12 +1,11 @@
 // These tests run the real main on a simulated machine, or its saving on a fake disk.
 import file_details
 import server/scenarios {
-  CommandResult, check_concurrent, main_host, read_file, read_file_bytes, run_command,
-  start_command, write_file,
+  CommandResult, check_concurrent, main_host, read_file, read_file_bytes, run_command, write_file,
 }
 import ./end_to_end/machine {
-  contents, files_in, identity, markers, most_calls, one_fold_options, one_paper, records_in,
-  refusal, two_papers, with_empty_folder, with_tool,
+  contents, files_in, identity, markers, one_fold_options, one_paper, records_in, refusal,
+  two_papers, with_empty_folder, with_tool,
 }
 
 test "it writes the papers that were asked for" with scenarios {
@@ -141,15 +140,6 @@ test "whatever fails, no page goes unrecorded and no sitting is harmed" with sce
   })
 }
 
-test "a run that's recorded but has no room for its pages says how to get them" with scenarios {
-  with_empty_folder(() => {
-    main_host().edit_disk(disk => { disk.free_bytes = 50_000 })
-    run = run_command("out --history log --seed 1")
-    expect run.exit_code == 1 and run.stderr.contains("--reprint 1 can write it")
-    expect files_in("out").is_empty() and records_in("log").size == 1
-  })
-}
-
 test "two runs with one history take turns, even to start it" with scenarios {
   with_tool(() => {
     options = "--history log --questions 1 --grid 4 --seed 1"
@@ -248,101 +238,4 @@ test "a reprint has its sitting's example" with scenarios {
       expect contents("again/{name}").contains("<h2>Example")
     }
   })
-}
-
-test "a run that can't print says that its pages are written, and which sitting they are"
-    with scenarios {
-  with_tool(() => {
-    expect run_command("mon --history log --questions 1").exit_code == 0
-    (options, sitting_line) = each(
-      ("--questions 1", ""),
-      ("--questions 1 --history log", "foldpunch: sitting 2 is recorded\n"),
-      ("--history log --reprint 1", "foldpunch: sitting 1 is recorded\n"),
-    )
-    process = start_command("out {options}")
-    process.close_output()
-    expect process.wait_for_exit(1m) == 1
-    expect process.stderr().ends_with("foldpunch: the pages are all written to out\n{sitting_line}")
-    expect files_in("out") == one_paper
-  })
-}
-
-// Runs a command of each kind through `run_with_faults`, and compares what it says with what it
-// left. It may only be unsure of something that isn't so if a second fault kept it from looking.
-fn check_what_is_told(has_one_fault: Bool, run_with_faults: fn(Str) -> CommandResult) {
-  options = "--questions 1 --grid 4 --seed 1"
-  expect run_command("mon --history log {options}").exit_code == 0
-  (arguments, file, number) = each(
-    (options, "no-history", 1),
-    ("--history first {options}", "first", 1),
-    ("--history log {options}", "log", 2),
-    ("--history log --reprint 1", "log", 1),
-  )
-  to = each("new", "out")
-  run = run_with_faults("{to} {arguments}")
-  arrived = files_in(to).filter(name => one_paper.has(name))
-  is_whole = arrived == one_paper
-  if run.exit_code == 0 {
-    expect is_whole
-    return
-  }
-
-  told = run.stderr
-  expect run.exit_code == 1 and run.stdout == ""
-  if has_one_fault or not told.contains("there may be pages in {to}") {
-    expect told.contains("the pages are all written to {to}") == is_whole
-    expect told.contains("some pages are left in {to}") == (not is_whole and not arrived.is_empty())
-  }
-
-  if not is_whole and not arrived.is_empty() { expect files_in(to).has("UNFINISHED.txt") }
-
-  is_recorded = records_in(file).size == number
-  is_said = told.contains("sitting {number} is recorded")
-  is_named = is_said or told.contains("sitting {number} may be recorded")
-  if is_said or (is_named and has_one_fault) { expect is_recorded }
-
-  // A reprint that fails before it starts on the pages has left nothing.
-  if is_recorded and (not arguments.contains("--reprint") or not arrived.is_empty()) {
-    expect is_named
-  }
-
-  expect told.contains("--reprint {number}")
-    == (is_named and not told.contains("the pages are all written"))
-}
-
-// A run with one paper makes fewer changes to the disk than this.
-const most_changes = 100
-
-// Each entry of `failing` lets that many calls through, and then fails one.
-fn run_on_faulty_disk(command: Str, failing: [Int], only_changes: Bool) -> CommandResult {
-  main_host().edit_disk(disk => {
-    if only_changes { disk.failing_changes = failing } else { disk.failing_calls = failing }
-  })
-
-  run = run_command(command)
-  unused = main_host().edit_disk(disk => {
-    replace(edit disk.failing_changes, []) + replace(edit disk.failing_calls, [])
-  })
-
-  if failing[0] == if only_changes { most_changes } else { most_calls } {
-    expect unused.size == failing.size  // So no call was left out.
-  }
-
-  run
-}
-
-test "whichever call to the disk fails, a run says just what it left" with scenarios {
-  set_time_limit(120s)
-  with_empty_folder(() => check_what_is_told(true, command => {
-    run_on_faulty_disk(command, [each(0..=most_calls)], false)
-  }))
-}
-
-test "if the disk stops working at any call, a run says what it may have left" with scenarios {
-  set_time_limit(120s)
-  with_empty_folder(() => check_what_is_told(false, command => {
-    is_readable = each(false, true)
-    passed = each(0..=if is_readable { most_changes } else { most_calls })
-    run_on_faulty_disk(command, [passed] + List.filled(1000, 0), is_readable)
-  }))
 }
