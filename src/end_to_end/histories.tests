@@ -1,55 +1,11 @@
-// These tests run the real main on a simulated machine, or its saving on a fake disk.
+// How sittings are recorded in a history, and reprinted from it.
 import file_details
 import server/scenarios {
   CommandResult, check_concurrent, main_host, read_file, read_file_bytes, run_command, write_file,
 }
-import ./end_to_end/machine {
+import ./machine {
   contents, files_in, identity, markers, one_fold_options, one_paper, records_in, refusal,
   two_papers, with_empty_folder, with_tool,
-}
-
-test "it writes the papers that were asked for" with scenarios {
-  with_tool(() => {
-    expect run_command("out --papers 2 --questions 3 --folds 2 --grid 4 --seed 5")
-      == CommandResult { stdout: "Wrote 2 papers of 3 questions, with --seed 5\n" }
-    expect contents("out/paper-2.html").count("<section>") == 3
-    expect contents("out/paper-2.html").count(">Fold 2<") == 3
-    expect read_file("out/paper-3.html") is none
-  })
-}
-
-test "each run is fresh, unless it's given the seed that another printed" with scenarios {
-  with_tool(() => {
-    (_, some(seed)) = run_command("a --folds 1").stdout.trim().cut_last(' ') else panic("no seed")
-    expect run_command("b --folds 1").exit_code == 0
-    expect run_command("c --folds 1 --seed {seed}").exit_code == 0
-    expect contents("a/paper-1.html") != contents("b/paper-1.html")
-    expect contents("a/paper-1.html") == contents("c/paper-1.html")
-    expect not contents("a/paper-1.html").contains(seed)
-  })
-}
-
-test "the title is escaped" with scenarios {
-  with_tool(() => {
-    expect run_command("out --questions 1 --title '<R&D>'").exit_code == 0
-    expect contents("out/paper-1.html").contains("<h1>&lt;R&amp;D&gt;</h1>")
-  })
-}
-
-// Returns the code that's printed at the top of a paper or a key.
-fn code_on(path: Str) -> Text {
-  page = contents(path)
-  (_, some(rest)) = page.cut_text("<p>Paper ") else panic("{path} has no code")
-  rest.cut(',').0
-}
-
-test "a paper doesn't have the code of another paper's key" with scenarios {
-  with_tool(() => {
-    expect run_command("a --seed 28 --grid 6 --punches 1").exit_code == 0
-    expect run_command("b --seed 28 --grid 7 --punches 2").exit_code == 0
-    expect code_on("a/paper-1.html") == code_on("a/key-1.html")
-    expect code_on("a/paper-1.html") != code_on("b/key-1.html")
-  })
 }
 
 test "each run with a history is its next sitting, until too few questions are left"
@@ -79,6 +35,27 @@ test "a new history makes the same pages as none" with scenarios {
     expect run_command("b --papers 2 --seed 5 --title Finals --history log").exit_code == 0
     expect files_in("b") == two_papers
     for name in two_papers { expect contents("a/{name}") == contents("b/{name}") }
+  })
+}
+
+test "a new history is private, and an existing one keeps its group and permissions"
+    with scenarios {
+  with_tool(() => {
+    main_host().run_function(() => file_details.make_symlink("log", "link"))
+    options = "--history {each("log", "link")} {one_fold_options} --papers 2 --questions 1 --seed 1"
+    expect run_command("mon {options}").stdout.ends_with("Recorded as sitting 1\n")
+    (_, _, _, first_mode) = main_host().run_function(() => identity("log"))
+    expect first_mode == 0o600
+
+    mode = each(0o600, 0o640, 0o664)
+    main_host().run_function(() => {
+      file_details.chown("log", none, markers)
+      file_details.chmod("log", mode)
+    })
+
+    expect run_command("tue {options}").stdout.ends_with("Recorded as sitting 2\n")
+    (_, _, group, kept_mode) = main_host().run_function(() => identity("log"))
+    expect group == markers and kept_mode == mode
   })
 }
 
@@ -148,27 +125,6 @@ test "two runs with one history take turns, even to start it" with scenarios {
   })
 }
 
-test "a new history is private, and an existing one keeps its group and permissions"
-    with scenarios {
-  with_tool(() => {
-    main_host().run_function(() => file_details.make_symlink("log", "link"))
-    options = "--history {each("log", "link")} {one_fold_options} --papers 2 --questions 1 --seed 1"
-    expect run_command("mon {options}").stdout.ends_with("Recorded as sitting 1\n")
-    (_, _, _, first_mode) = main_host().run_function(() => identity("log"))
-    expect first_mode == 0o600
-
-    mode = each(0o600, 0o640, 0o664)
-    main_host().run_function(() => {
-      file_details.chown("log", none, markers)
-      file_details.chmod("log", mode)
-    })
-
-    expect run_command("tue {options}").stdout.ends_with("Recorded as sitting 2\n")
-    (_, _, group, kept_mode) = main_host().run_function(() => identity("log"))
-    expect group == markers and kept_mode == mode
-  })
-}
-
 test "a reprint is what was first written, whatever has been recorded since" with scenarios {
   with_empty_folder(() => {
     expect run_command("mon --history log {one_fold_options} --questions 20").exit_code == 0
@@ -182,6 +138,20 @@ test "a reprint is what was first written, whatever has been recorded since" wit
       == CommandResult { stdout: first.stdout.replace("Recorded as", "Reprinted") }
     expect files_in(to) == two_papers and read_file_bytes("log") == before
     for name in two_papers { expect contents("{to}/{name}") == contents("tue/{name}") }
+  })
+}
+
+test "a reprint has its sitting's example" with scenarios {
+  with_tool(() => {
+    wrote = "Wrote 2 papers of 12 questions, with --seed 7\n"
+    expect run_command("tue --history log --folds 2 --papers 2 --example --seed 7")
+      == CommandResult { stdout: "{wrote}Recorded as sitting 1\n" }
+    expect run_command("again --history log --reprint 1")
+      == CommandResult { stdout: "{wrote}Reprinted sitting 1\n" }
+    for name in two_papers {
+      expect contents("again/{name}") == contents("tue/{name}")
+      expect contents("again/{name}").contains("<h2>Example")
+    }
   })
 }
 
@@ -200,42 +170,5 @@ test "a reprint needs a recorded sitting and a folder that's free" with scenario
     expect run_command("used --history log --reprint 1")
       == refusal(1, "can't make used: it already exists")
     expect files_in("out").is_empty() and read_file("gone") is none
-  })
-}
-
-// Returns the example, if there is one, and then the numbered questions.
-fn sections_in(path: Str) -> List<Text> {
-  page = contents(path)
-  page.split_text("<section>").filter_map(part => {
-    (inside, rest) = part.cut_text("</section>")
-    if rest is none { none } else { some(Text(inside)) }
-  })
-}
-
-test "--example adds an example to the same twelve questions" with scenarios {
-  with_tool(() => {
-    wrote = CommandResult { stdout: "Wrote 1 paper of 12 questions, with --seed 5\n" }
-    expect run_command("mon --example --seed 5") == wrote
-    expect run_command("plain --seed 5") == wrote
-    for name in ["paper-1.html", "key-1.html"] {
-      shown = sections_in("mon/{name}")
-      expect shown.size == 13 and shown[0].contains("<h2>Example")
-      expect shown[1..] == sections_in("plain/{name}")
-      expect not contents("plain/{name}").contains("Example")
-    }
-  })
-}
-
-test "a reprint has its sitting's example" with scenarios {
-  with_tool(() => {
-    wrote = "Wrote 2 papers of 12 questions, with --seed 7\n"
-    expect run_command("tue --history log --folds 2 --papers 2 --example --seed 7")
-      == CommandResult { stdout: "{wrote}Recorded as sitting 1\n" }
-    expect run_command("again --history log --reprint 1")
-      == CommandResult { stdout: "{wrote}Reprinted sitting 1\n" }
-    for name in two_papers {
-      expect contents("again/{name}") == contents("tue/{name}")
-      expect contents("again/{name}").contains("<h2>Example")
-    }
   })
 }
