@@ -6,8 +6,8 @@ import sim
 import system { FakeDisk }
 import unix { FakeProcess }
 import server/scenarios {
-  becomes_true, check_all_or_nothing, check_concurrent, main_host, read_file, read_file_bytes,
-  run_command, set_disk_fault, start_command, write_file,
+  CommandResult, becomes_true, check_all_or_nothing, check_concurrent, main_host, read_file,
+  read_file_bytes, run_command, set_disk_fault, start_command, write_file,
 }
 import ../folder
 import ../pages
@@ -45,6 +45,20 @@ test "a run that's refused writes nothing" with scenarios {
     )
     expect contents("used/notes") == "mine"
     expect read_file("used/paper-1.html") is none and read_file("out/paper-1.html") is none
+  })
+}
+
+test "a folder that has only a crashed run's UNFINISHED.txt is filled, and loses it"
+    with scenarios {
+  with_empty_folder(() => {
+    write_file(
+      "out/UNFINISHED.txt",
+      "The run that was filling this folder hasn't finished, so papers or keys may be missing.\n"
+        + "Print nothing from it. If the run has stopped, empty the folder before you use it again.\n",
+    )
+    expect run_command("out --seed 5")
+      == CommandResult { stdout: "Wrote 1 paper of 12 questions, with --seed 5\n" }
+    expect files_in("out") == one_paper
   })
 }
 

@@ -90,6 +90,20 @@ test "a run that's refused records nothing" with scenarios {
   })
 }
 
+test "a refused run takes no sitting's number, and a reprint can't replace its pages"
+    with scenarios {
+  with_tool(() => {
+    expect run_command("used --history log --seed 1")
+      == refusal(1, "can't make used: it already exists")
+    expect run_command("tue --history log --folds 2 --questions 1000 --seed 1") == CommandResult {
+      stdout: "Wrote 1 paper of 1,000 questions, with --seed 1\nRecorded as sitting 1\n",
+    }
+
+    expect run_command("tue --history log --reprint 1")
+      == refusal(1, "can't make tue: it already exists")
+  })
+}
+
 test "whatever fails, no page goes unrecorded and no sitting is harmed" with scenarios {
   set_time_limit(120s)
   with_empty_folder(() => {

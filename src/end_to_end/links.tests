@@ -32,6 +32,14 @@ test "a history has to be in a folder that exists, and not in the output folder"
   })
 }
 
+test "a history can't be in an output folder that isn't made yet" with scenarios {
+  with_tool(() => {
+    expect run_command("wed --history wed/used --seed 1")
+      == refusal(1, "can't use the history wed/used: it's in the output folder")
+    expect files_in("wed").is_empty()
+  })
+}
+
 test "a link doesn't get a history into the output folder, even one that isn't made yet"
     with scenarios {
   with_empty_folder(() => {

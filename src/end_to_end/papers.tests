@@ -39,6 +39,13 @@ test "each run is fresh, unless it's given the seed that another printed" with s
   })
 }
 
+test "a seed may be negative, and a paper may have just one question" with scenarios {
+  with_tool(() => {
+    expect run_command("one --questions 1 --title 'R&D intake' --seed=-3")
+      == CommandResult { stdout: "Wrote 1 paper of 1 question, with --seed -3\n" }
+  })
+}
+
 test "the title is escaped" with scenarios {
   with_tool(() => {
     expect run_command("out --questions 1 --title '<R&D>'").exit_code == 0
