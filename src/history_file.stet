@@ -1,8 +1,7 @@
 // Keeps a history in a file, which is only ever replaced whole.
-import file_details
 import io
-import system
 import ./history { Flaw, History, Record }
+import ./links
 import ./remains { Entry }
 import ./sitting { Count, Request, TooFewQuestions }
 
@@ -17,30 +16,7 @@ pub fn is_in(path: Path, folder: Path) -> Bool {
   if io.is_within(path, folder) { return true }
 
   // That doesn't follow a link to a missing file, but a save does.
-  leads_into(path, folder) catch e { fail unusable(path, "{e.reason}") }
-}
-
-fn leads_into(link: Path, folder: Path) -> Bool {
-  saved_at = file_details.resolve_link(link) catch e {
-    // It won't follow a link into a missing folder, as a new output folder is.
-    if e.reason is :denied and io.is_within(first_target(link), folder) { return true }
-    fail e
-  }
-
-  // The file's own folder has to exist by now. One that's made later could be the output folder.
-  if not io.exists(saved_at) and FileInfo.open_parent(saved_at, :read) is :failed(reason) {
-    fail io.error(link, reason)
-  }
-
-  io.is_within(saved_at, folder)
-}
-
-// Returns the path that a link names. The limits don't let any further link be read.
-fn first_target(link: Path) -> Path {
-  target = system.decode_file_name(file_details.link_target(link))
-  name = link.display()
-  (above, last) = name.cut_last('/')
-  system.any_path(if target.starts_with("/") or last is none { target } else { "{above}/{target}" })
+  links.leads_into(path, folder) catch e { fail unusable(path, "{e.reason}") }
 }
 
 // Another run started the file while this one waited for its turn.
