@@ -3,7 +3,7 @@ import io
 import ./history { Flaw, History, Record }
 import ./links
 import ./remains { Entry }
-import ./sitting { Count, Request, TooFewQuestions }
+import ./sitting { Plan }
 
 pub data Unusable { message: Text }
 
@@ -11,71 +11,85 @@ pub fn unusable(path: Path, reason: Str) -> Unusable {
   Unusable { message: "can't use the history {path}: {reason}" }
 }
 
+// Runs `work`, and puts any fault of the disk or of the file's contents down to the history.
+fn or_unusable<T, E>(path: Path, work: fn() -> T fails E | io.Error | Flaw) -> T {
+  {
+    work() catch Flaw(flaw) { fail unusable(path, flaw.message) }
+  } catch io.Error(failure) {
+    fail unusable(path, "{failure.reason}")
+  }
+}
+
 // Whether the file is in this folder, or would be once it's started.
 pub fn is_in(path: Path, folder: Path) -> Bool {
   if io.is_within(path, folder) { return true }
 
   // That doesn't follow a link to a missing file, but a save does.
-  links.leads_into(path, folder) catch e { fail unusable(path, "{e.reason}") }
+  or_unusable(path, () => links.leads_into(path, folder))
+}
+
+// A sitting that a run has made, and has saved or tried to.
+type NewSitting { number: Int, record: Record }
+
+// Makes the next sitting, and returns it once it's safely in the file. It sets `entry` to what the
+// file has of it, even if it fails.
+pub fn add_sitting(path: Path, edit entry: Entry, plan: Plan) -> Record {
+  var made: NewSitting? = none
+  or_unusable(path, () => add_in_turn(path, plan, edit made)) catch e {
+    // A save can fail after it has replaced the file.
+    if made is some(sitting) and may_have(path, sitting) { entry = :possible(sitting.number) }
+    fail e
+  }
+
+  sitting = made.take() else panic("a sitting was saved")
+  entry = :recorded(sitting.number)
+  sitting.record
+}
+
+// It's only false if the file is seen not to have this sitting.
+fn may_have(path: Path, sitting: NewSitting) -> Bool {
+  {
+    io.exists(path) and History.decode(io.read(path)).sitting(sitting.number) == sitting.record
+  } catch _ {
+    true
+  }
 }
 
 // Another run started the file while this one waited for its turn.
 type Overtaken {}
 
-// Makes the next sitting, and returns it once it's safely in the file. It sets `entry` to what the
-// file has of it, even if it fails.
-pub fn add_sitting(
-  path: Path,
-  edit entry: Entry,
-  request: Request,
-  seed: Int,
-  title: Str,
-  recent: Count?,
-) -> Record {
-  var changed: List<u8>? = none
-  update(path, edit changed, saved => {
-    var history = if saved is some(bytes) { History.decode(bytes) } else { History.new() }
-    history.add_sitting(request, seed, title, recent)
-    history.encode()
-  }) catch e {
-    // A save can fail after it has replaced the file.
-    if changed is some(bytes) {
-      (number, record) = last_sitting(bytes)
-      if may_have(path, number, record) { entry = :possible(number) }
-    }
-
-    match e {
-      io.Error(failure) => fail unusable(path, "{failure.reason}")
-      Flaw(flaw) => fail unusable(path, flaw.message)
-      TooFewQuestions(shortage) => fail shortage
-    }
+// A sitting depends on those before it, so it can only be made during this run's turn at the file.
+// It's handed out through `made`, since it's needed even if the save then fails.
+fn add_in_turn(path: Path, plan: Plan, edit made: NewSitting?) {
+  // A new file is private.
+  if io.stat(path) is none {
+    {
+      return io.update_private(path, f: saved => {
+        if saved is not none { fail Overtaken {} }
+        encode_with_next(History.new(), plan, edit made)
+      })
+    } catch Overtaken {} {}
   }
 
-  (number, record) = last_sitting(changed else panic("the file was changed"))
-  entry = :recorded(number)
-  record
+  // An existing one keeps its group and permissions.
+  io.update(path, f: saved => {
+    bytes = saved else fail io.error(path, :missing)
+    encode_with_next(History.decode(bytes), plan, edit made)
+  })
 }
 
-fn last_sitting(encoded: [u8]) -> (Int, Record) {
-  history = History.decode(encoded) catch _ { panic("a history reads back") }
-  (history.records.size, history.records[history.records.size - 1])
-}
-
-// It's only false if the file is seen not to have this sitting.
-fn may_have(path: Path, number: Int, record: Record) -> Bool {
-  (io.exists(path) and History.decode(io.read(path)).sitting(number) == record) catch _ { true }
+// Makes the history's next sitting, and returns the bytes to save.
+fn encode_with_next(take history: History, plan: Plan, edit made: NewSitting?) -> List<u8> {
+  history.add_sitting(plan.request, plan.seed, plan.title, plan.recent)
+  number = history.records.size
+  made = NewSitting { number, record: history.records[number - 1] }
+  history.encode()
 }
 
 // Returns a recorded sitting. It needs no turn, since it sees the file from before a change or
 // after.
 pub fn read_sitting(path: Path, number: Int) -> Record {
-  history = load(path) catch e {
-    match e {
-      io.Error(failure) => fail unusable(path, "{failure.reason}")
-      Flaw(flaw) => fail unusable(path, flaw.message)
-    }
-  }
-
+  history = or_unusable(path, () => load(path))
   history.sitting(number) else fail unusable(path, "it has no sitting {number}")
 }
 
@@ -87,32 +101,4 @@ fn load(path: Path) -> History {
   // The run that saved it may have been killed first, and papers mustn't outlast their record.
   io.sync_parent(path)
   History.decode(saved)
-}
-
-// Changes the file in its turn, and sets `changed` to what it tried to save. A new file is private,
-// and an existing one keeps its group and permissions.
-fn update(
-  path: Path,
-  edit changed: List<u8>?,
-  change: pure fn([u8]?) -> List<u8> fails Flaw | TooFewQuestions,
-) {
-  if io.stat(path) is none {
-    {
-      io.update_private(path, f: saved => {
-        if saved is not none { fail Overtaken {} }
-        bytes = change(none)
-        changed = bytes
-        bytes
-      })
-
-      return
-    } catch Overtaken {} {}
-  }
-
-  io.update(path, f: saved => {
-    if saved is none { fail io.error(path, :missing) }
-    bytes = change(saved)
-    changed = bytes
-    bytes
-  })
 }

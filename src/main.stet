@@ -8,7 +8,7 @@ import ./history { Record }
 import ./history_file { Unusable }
 import ./pages
 import ./remains { Remains }
-import ./sitting { Count, FoldCount, PunchCount, Request, Sitting, TooFewQuestions }
+import ./sitting { Count, FoldCount, Plan, PunchCount, Request, Sitting, TooFewQuestions }
 import ./stack { Grid }
 
 // Writes fold-and-punch question papers and their keys to a new folder.
@@ -86,7 +86,8 @@ fn make_sitting(options: Options) -> u8 {
   var left = Remains {}
   {
     if options.history is some(file) {
-      save_and_record(to, edit left, file.path(), request, seed, options.title, options.recent)
+      plan = Plan { request, seed, title: options.title, recent: options.recent }
+      save_and_record(to, edit left, file.path(), plan)
     } else {
       save(to, edit left, Sitting.compose(request, seed), options.title)
     }
@@ -120,15 +121,7 @@ fn finish(output: Str, to: Path, left: Remains) -> u8 {
 
 // The sitting is recorded after the folder has been accepted, so that a refusal records nothing,
 // and before any page is written, so that no paper goes unrecorded.
-fn save_and_record(
-  to: Path,
-  edit left: Remains,
-  file: Path,
-  request: Request,
-  seed: Int,
-  title: Str,
-  recent: Count?,
-) {
+fn save_and_record(to: Path, edit left: Remains, file: Path, plan: Plan) {
   claim before TreeWriter.add_file(_, _, _, _) { history_file.add_sitting returned _ }
 
   // There, it would be cleared out with the pages.
@@ -139,7 +132,7 @@ fn save_and_record(
   var recorded: Record? = none
   folder.fill(to, edit left.pages, add => {
     if recorded is none {
-      recorded = history_file.add_sitting(file, edit left.entry, request, seed, title, recent)
+      recorded = history_file.add_sitting(file, edit left.entry, plan)
     }
 
     if recorded is some(record) { record.pages.each_file(add) }

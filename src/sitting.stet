@@ -29,6 +29,15 @@ pub data Request {
   has_example: Bool = false,
 }
 
+// All that a run is told about the sitting that it's to make.
+pub data Plan {
+  request: Request,
+  seed: Int,
+  title: Text,
+  // How many of a history's last sittings to avoid. If it's none, they're all avoided.
+  recent: Count?,
+}
+
 // A question of a rising paper has a fold for each third of the paper that has begun.
 pub spec fn folds_asked(request: Request, at: Int) -> Int {
   request.fold_count else (1 + 3 * at / request.questions_per_paper)
