@@ -3,57 +3,20 @@ import cli
 import file_trees { TreeWriter }
 import io
 import system
+import ./command_line { Options }
 import ./folder
 import ./history { Record }
 import ./history_file { Unusable }
 import ./pages
 import ./remains { Remains }
-import ./sitting { Count, FoldCount, Plan, PunchCount, Request, Sitting, TooFewQuestions }
-import ./stack { Grid }
-
-// Writes fold-and-punch question papers and their keys to a new folder.
-data Options {
-  folder: cli.File,  // the folder to make, or an empty one to fill
-  papers: Count = 1,  // how many papers, none of which share a question
-  questions: Count = 12,  // how many questions on each paper
-  folds: FoldCount?,  // folds in each question; without it, a paper rises from 1 to 3
-  punches: PunchCount = 2,  // punches in each question
-  grid: Grid = 6,  // cells along each side of the sheet
-  seed: Int?,  // make the same papers as an earlier run; without it, they're fresh
-  title: Text = "Paper Folding Test",  // the heading of each paper
-  example: Bool,  // show a worked example before question 1
-  history: cli.File?,  // use no question that this file records, and record the run in it
-  recent: Count?,  // avoid only the last N sittings of the history
-  reprint: Int?,  // write the pages of the history's sitting N again
-}
-  where recent is none or history is not none, "--recent needs --history",
-    reprint is none or history is not none, "--reprint needs --history"
-
-Options is cli.Cli { folder as "FOLDER" }
-
-// All that a reprint may be given. Options can't show whether a default was given or left out.
-data ReprintOptions { folder: Text, history: Text, reprint: Int }
-
-ReprintOptions is cli.Cli { folder as "FOLDER" }
+import ./sitting { Count, Plan, Request, Sitting, TooFewQuestions }
 
 fn main() -> u8 {
   // A print that's lost ends the run without a word about what it left.
   claim never uses Console except [cli.read, cli.report, finish]
 
-  options = cli.read<Options>("foldpunch", reject_repeats: true) catch e { return cli.report(e) }
-  arguments = Env.args()
-  words = arguments.map(word => word[..])
-
-  // `reject_repeats` only covers the options that take a value.
-  if words[..words.find("--") else words.size].count(word => word == "--example") > 1 {
-    return cli.report(cli.invalid("foldpunch", "--example was given twice"))
-  }
-
+  options = command_line.read_options() catch e { return cli.report(e) }
   (some(file), some(number)) = (options.history, options.reprint) else return make_sitting(options)
-  _ = cli.parse<ReprintOptions>("foldpunch", words) catch _ {
-    return cli.report(cli.invalid("foldpunch", "--reprint takes no option but --history"))
-  }
-
   reprint(options.folder.path(), file.path(), number)
 }
 
@@ -72,15 +35,7 @@ fn reprint(to: Path, file: Path, number: Int) -> u8 {
 }
 
 fn make_sitting(options: Options) -> u8 {
-  request = Request {
-    paper_count: options.papers,
-    questions_per_paper: options.questions,
-    grid: options.grid,
-    fold_count: options.folds,
-    punch_count: options.punches,
-    has_example: options.example,
-  }
-
+  request = options.request()
   seed = options.seed else Random.below(Int.max_value())
   to = options.folder.path()
   var left = Remains {}
