@@ -7,12 +7,12 @@ import ./sitting { Plan }
 
 pub data Unusable { message: Text }
 
-pub fn unusable(path: Path, reason: Str) -> Unusable {
+fn unusable(path: Path, reason: Str) -> Unusable {
   Unusable { message: "can't use the history {path}: {reason}" }
 }
 
 // Runs `work`, and puts any fault of the disk or of the file's contents down to the history.
-fn or_unusable<T, E>(path: Path, work: fn() -> T fails E | io.Error | Flaw) -> T {
+fn using_history<T, E>(path: Path, work: fn() -> T fails E | io.Error | Flaw) -> T {
   {
     work() catch Flaw(flaw) { fail unusable(path, flaw.message) }
   } catch io.Error(failure) {
@@ -20,12 +20,13 @@ fn or_unusable<T, E>(path: Path, work: fn() -> T fails E | io.Error | Flaw) -> T
   }
 }
 
-// Whether the file is in this folder, or would be once it's started.
-pub fn is_in(path: Path, folder: Path) -> Bool {
-  if io.is_within(path, folder) { return true }
-
-  // That doesn't follow a link to a missing file, but a save does.
-  or_unusable(path, () => links.leads_into(path, folder))
+// Refuses a file that's in the output folder, or would be once it's started. There, it would be
+// cleared out with the pages.
+pub fn check_outside(path: Path, output: Path) {
+  // `is_within` doesn't follow a link to a missing file, but a save does.
+  if io.is_within(path, output) or using_history(path, () => links.leads_into(path, output)) {
+    fail unusable(path, "it's in the output folder")
+  }
 }
 
 // A sitting that a run has made, and has saved or tried to.
@@ -35,7 +36,7 @@ type NewSitting { number: Int, record: Record }
 // file has of it, even if it fails.
 pub fn add_sitting(path: Path, edit entry: Entry, plan: Plan) -> Record {
   var made: NewSitting? = none
-  or_unusable(path, () => add_in_turn(path, plan, edit made)) catch e {
+  using_history(path, () => add_in_turn(path, plan, edit made)) catch e {
     // A save can fail after it has replaced the file.
     if made is some(sitting) and may_have(path, sitting) { entry = :possible(sitting.number) }
     fail e
@@ -89,7 +90,7 @@ fn encode_with_next(take history: History, plan: Plan, edit made: NewSitting?) -
 // Returns a recorded sitting. It needs no turn, since it sees the file from before a change or
 // after.
 pub fn read_sitting(path: Path, number: Int) -> Record {
-  history = or_unusable(path, () => load(path))
+  history = using_history(path, () => load(path))
   history.sitting(number) else fail unusable(path, "it has no sitting {number}")
 }
 
