@@ -1,4 +1,4 @@
-import ./sitting { Request }
+import ./request { Request }
 
 test "a bundle gives back each paper and key as it was, whatever the title" (title: Text) {
   request = Request {

@@ -1,6 +1,6 @@
 // Reads the options, and refuses any that are wrong or don't go together.
 import cli
-import ./sitting { Count, FoldCount, PunchCount, Request }
+import ./request { Count, FoldCount, PunchCount, Request }
 import ./stack { Grid }
 
 // Writes fold-and-punch question papers and their keys to a new folder.

@@ -4,7 +4,8 @@ import xxh
 import ./bundle { Bundle }
 import ./puzzle { Recipe }
 import ./repeats { is_alike }
-import ./sitting { Count, Request, Sitting }
+import ./request { Count, Request }
+import ./sitting { Sitting }
 
 pub data Record {
   paper_count: Count,

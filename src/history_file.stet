@@ -3,7 +3,7 @@ import io
 import ./history { Flaw, History, Record }
 import ./links
 import ./remains { Entry }
-import ./sitting { Plan }
+import ./request { Plan }
 
 pub data Unusable { message: Text }
 

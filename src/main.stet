@@ -6,8 +6,9 @@ import ./command_line { Options }
 import ./history_file { Unusable }
 import ./messages
 import ./remains { Remains }
+import ./request { Plan }
 import ./saving
-import ./sitting { Plan, TooFewQuestions }
+import ./sitting { TooFewQuestions }
 
 fn main() -> u8 {
   // A print that's lost ends the run without a word about what it left.

@@ -1,7 +1,8 @@
 // Words a run's summary, and its refusal when there are too few questions.
 import ./history { Record }
 import ./remains { Entry }
-import ./sitting { Count, Plan, Request, TooFewQuestions }
+import ./request { Count, Plan, Request }
+import ./sitting { TooFewQuestions }
 
 pub fn made(plan: Plan, entry: Entry) -> Text {
   wrote = summary(plan.request.paper_count, plan.request.questions_per_paper, plan.seed)

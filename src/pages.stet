@@ -5,7 +5,8 @@ import ./geometry { Point }
 import ./mistakes { Choice }
 import ./puzzle { Puzzle }
 import ./question { Question, letter }
-import ./sitting { Count, Sitting }
+import ./request { Count }
+import ./sitting { Sitting }
 
 const style: Html = embed "style.html"
 

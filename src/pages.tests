@@ -2,8 +2,9 @@ import random
 import ./geometry { Fold }
 import ./mistakes { Choice, Mistake }
 import ./question { Question, letter }
+import ./request { Request }
 import ./samples { puzzle_of }
-import ./sitting { Request, Sitting }
+import ./sitting { Sitting }
 import ./tricks { Tally }
 
 fn folded_in_half() -> Question {

@@ -1,7 +1,7 @@
 // Short ways for tests to write requests, puzzles and patterns of holes.
 import ./geometry { Direction, Fold, Point }
 import ./puzzle { Puzzle }
-import ./sitting { Count, Request }
+import ./request { Count, Request }
 import ./stack { Grid, Stack, cell_centers }
 
 pub fn puzzle_of(grid: Grid, folds: [(Direction, Int)], punches: [(Int, Int)]) -> Puzzle {

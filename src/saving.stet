@@ -5,7 +5,8 @@ import ./history { Record }
 import ./history_file
 import ./pages
 import ./remains { Remains }
-import ./sitting { Plan, Sitting }
+import ./request { Plan }
+import ./sitting { Sitting }
 
 // Makes a sitting without a history.
 pub fn save(to: Path, edit left: Remains, plan: Plan) {

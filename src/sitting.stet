@@ -9,39 +9,10 @@ import ./question { Question, is_fair, same_puzzle_is_as_fair, with_folds }
 import ./repeats {
   Memory, count_different, has_seen, is_alike, is_repeat, remembers, same_is_a_repeat,
 }
+import ./request { Count, FoldCount, Request, folds_asked, is_as_asked }
 import ./stack { Grid }
 import ./supply { Kind, Supply, is_left, is_stocked }
 import ./tricks { Tally, reward_a_trick }
-
-pub type Count = Int where it >= 1
-
-// A question's pictures share one printed row, which has room for four folds.
-pub type FoldCount = Int where 1 <= it <= 4
-pub type PunchCount = Int where 1 <= it <= 3
-
-pub data Request {
-  paper_count: Count,
-  questions_per_paper: Count,
-  grid: Grid,
-  // If it's none, each paper rises from one fold to three.
-  fold_count: FoldCount?,
-  punch_count: PunchCount,
-  has_example: Bool = false,
-}
-
-// All that a run is told about the sitting that it's to make.
-pub data Plan {
-  request: Request,
-  seed: Int,
-  title: Text,
-  // How many of a history's last sittings to avoid. If it's none, they're all avoided.
-  recent: Count?,
-}
-
-// A question of a rising paper has a fold for each third of the paper that has begun.
-pub spec fn folds_asked(request: Request, at: Int) -> Int {
-  request.fold_count else (1 + 3 * at / request.questions_per_paper)
-}
 
 // How many questions with this many folds are on all the papers together.
 spec fn questions_asked(request: Request, fold_count: Int) -> Int {
@@ -52,23 +23,6 @@ spec fn questions_asked(request: Request, fold_count: Int) -> Int {
 // The example takes one more of the questions that have one fold.
 spec fn questions_needed(request: Request, fold_count: Int) -> Int {
   questions_asked(request, fold_count) + if request.has_example and fold_count == 1 { 1 } else { 0 }
-}
-
-// Whether the question at this position on a paper has the grid, folds and punches of the request.
-pub spec fn is_as_asked(request: Request, at: Int, question: Question) -> Bool {
-  is_of_kind(question.puzzle, request.grid, folds_asked(request, at), request.punch_count)
-}
-
-// Returns how many folds the question at this position on a paper has.
-fn Request.folds_at(self, at: Size) -> FoldCount {
-  claim if at < @questions_per_paper { result == folds_asked(self, at) }
-
-  if @fold_count is some(count) { return count }
-  if 3 * at < @questions_per_paper { 1 } else if 3 * at / 2 < @questions_per_paper { 2 } else { 3 }
-}
-
-fn Request.kind(self, fold_count: FoldCount) -> Kind {
-  Kind { grid: @grid, fold_count, punch_count: @punch_count }
 }
 
 // There are only `available` different questions with that many folds, and only `left` of those

@@ -12,7 +12,8 @@ import server/scenarios {
 import ../folder
 import ../pages
 import ../remains { Remains }
-import ../sitting { Request, Sitting }
+import ../request { Request }
+import ../sitting { Sitting }
 import ./machine {
   contents, files_in, identity, markers, most_calls, one_paper, records_in, refusal, two_papers,
   with_empty_folder, with_tool,
