@@ -1,8 +1,8 @@
-// What the six guessing tricks get, in terms of the holes that a candidate sees. Claims hold the
-// scoring in tricks.stet to these definitions, so they mustn't use any of it.
+// What the six guessing tricks get, in terms of the holes that a candidate sees, and their limit.
+// Claims hold the scoring in tricks.stet to these definitions, so they mustn't use any of it.
 import ./geometry { Point }
 import ./mistakes { Choice }
-import ./question { Question }
+import ./question { Question, with_folds }
 
 pub type Score = holes | shared_holes | difference
 
@@ -56,4 +56,16 @@ pub spec fn resists_tricks(questions: [Question]) -> Bool {
   every trick: Trick {
     100 * total_winnings(trick, questions) <= 30 * 60 * questions.size
   }
+}
+
+// No trick may get over 30% of a long run on a large grid, unless all its questions have one fold.
+// The run is judged as a whole, and so is each number of folds above one, since a candidate can
+// tell them apart.
+pub spec fn keeps_guessing_limit(grid: Int, questions: [Question]) -> Bool {
+  is_covered = grid >= 6
+    and questions.size >= 1000
+    and any question in questions { question.puzzle.stack.folds.size > 1 }
+  if not is_covered { return true }
+  resists_tricks(questions)
+    and every count in 2..=4 { resists_tricks(with_folds(questions, count)) }
 }

@@ -3,16 +3,15 @@ part proofs/sitting
 
 import random { Rng }
 import xxh { Xxh32 }
-import ./guessing { resists_tricks }
+import ./guessing { keeps_guessing_limit }
 import ./puzzle { Puzzle, Recipe, is_of_kind, is_same, recipe_of }
 import ./question { Question, is_fair, same_puzzle_is_as_fair, with_folds }
 import ./repeats {
   Memory, count_different, has_seen, is_alike, is_repeat, remembers, same_is_a_repeat,
 }
 import ./request { Count, FoldCount, Request, folds_asked, is_as_asked }
-import ./stack { Grid }
 import ./supply { Kind, Supply, is_left, is_stocked }
-import ./tricks { Tally, reward_a_trick }
+import ./tricks { Tally, is_guessable }
 
 // How many questions with this many folds are on all the papers together.
 spec fn questions_asked(request: Request, fold_count: Int) -> Int {
@@ -68,27 +67,6 @@ spec fn is_census(kind: Kind, avoided: [Recipe], questions: [Question]) -> Bool 
 
 spec fn is_count(kind: Kind, avoided: [Recipe], count: Int) -> Bool {
   any all: List<Question> { all.size == count and is_census(kind, avoided, all) }
-}
-
-// No trick may get over 30% of a long run on a large grid, unless all its questions have one fold.
-// The run is judged as a whole, and so is each number of folds above one, since a candidate can
-// tell them apart.
-spec fn keeps_guessing_limit(grid: Int, questions: [Question]) -> Bool {
-  is_covered = grid >= 6
-    and questions.size >= 1000
-    and any question in questions { question.puzzle.stack.folds.size > 1 }
-  if not is_covered { return true }
-  resists_tricks(questions)
-    and every count in 2..=4 { resists_tricks(with_folds(questions, count)) }
-}
-
-fn is_guessable(grid: Grid, questions: [Question]) -> Bool {
-  claim result == not keeps_guessing_limit(grid, questions)
-
-  if grid < 6 or questions.size < 1000 { return false }
-  if questions.all(question => question.puzzle.fold_count() <= 1) { return false }
-  if reward_a_trick(questions, none) { return true }
-  [2, 3, 4].any(count => reward_a_trick(questions, count))
 }
 
 pub type Sitting {

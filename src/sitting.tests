@@ -119,17 +119,6 @@ test "avoiding questions of another kind changes nothing" {
   }
 }
 
-test "a long run on a large grid is guessable if its right choices stand out" {
-  questions = Sitting.compose(Request { ..usual, fold_count: 3 }, 1).questions
-  obvious = questions.first_where(question => {
-    question.choices.count(choice => choice.holes.size >= question.puzzle.layers_punched()) <= 3
-  }) else panic("in some question, the most holes is a good guess")
-
-  expect is_guessable(6, List.filled(1000, obvious))
-  expect not is_guessable(6, List.filled(999, obvious))
-  expect not is_guessable(5, List.filled(1000, obvious))
-}
-
 test "papers only have the same code if they have the same questions" {
   var questions_by_code = Map<Text, List<Question>>()
   seed = each(9, 13)

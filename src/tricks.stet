@@ -4,8 +4,8 @@
 part proofs/tricks
 
 import ./guessing {
-  Score, Trick, holes_in_both, holes_in_just_one, resists_tricks, score_of, sixtieths_for,
-  total_winnings, winnings,
+  Score, Trick, holes_in_both, holes_in_just_one, keeps_guessing_limit, resists_tricks, score_of,
+  sixtieths_for, total_winnings, winnings,
 }
 import ./mistakes { Choice }
 import ./patterns { Pattern, bits_count_holes, encodes }
@@ -131,14 +131,6 @@ pub fn Tally.record(edit self, question: Question) {
   @add(patterns, question.answer)
 }
 
-// Whether any of the six tricks gets over 30% of the questions that have this many folds, or of all
-// of them if it's none.
-pub fn reward_a_trick(questions: [Question], fold_count: Size?) -> Bool {
-  claim result == not resists_tricks(counted(questions, fold_count))
-
-  Tally.of(questions, fold_count).rewards_a_trick()
-}
-
 // Measures how unevenly the marks would be spread after one more question. Keeping this low puts
 // the right choice at every rank about as often. If it only kept away from the ends, a candidate
 // could rule those out, or pick from the middle.
@@ -148,8 +140,26 @@ pub fn Tally.unevenness_after(self, choices: [Pattern], answer: Size) -> i128 {
   after.marks.sum(by_rank => by_rank.sum(marks => i128(marks) * marks))
 }
 
+// Whether a run breaks the guessing limit.
+pub fn is_guessable(grid: Grid, questions: [Question]) -> Bool {
+  claim result == not keeps_guessing_limit(grid, questions)
+
+  if grid < 6 or questions.size < 1000 { return false }
+  if questions.all(question => question.puzzle.fold_count() <= 1) { return false }
+  if has_winning_trick(questions, none) { return true }
+  [2, 3, 4].any(count => has_winning_trick(questions, count))
+}
+
+// Whether any of the six tricks gets over 30% of the questions that have this many folds, or of all
+// of them if it's none.
+fn has_winning_trick(questions: [Question], fold_count: Size?) -> Bool {
+  claim result == not resists_tricks(counted(questions, fold_count))
+
+  Tally.of(questions, fold_count).exceeds_limit()
+}
+
 // Whether any trick that has a limit gets over 30% of the questions.
-fn Tally.rewards_a_trick(self) -> Bool {
+fn Tally.exceeds_limit(self) -> Bool {
   claim result == any trick: Trick { is_over_limit(self, trick) }
 
   proof there_are_six_tricks(self)

@@ -1,4 +1,6 @@
 import ./patterns { Pattern }
+import ./request { Request }
+import ./sitting { Sitting }
 
 const sample: [Pattern; 5] = [0b00111, 0b00011, 0b01011, 0b10101, 0b11110]
 
@@ -24,9 +26,9 @@ test "a trick may get 30%, and no more" {
     tally.add(sample, if at < 30 { picked } else { 2 })
   }
 
-  expect not tally.rewards_a_trick()
+  expect not tally.exceeds_limit()
   tally.add(sample, picked)
-  expect tally.rewards_a_trick()
+  expect tally.exceeds_limit()
 }
 
 test "a rank that the right choice has had is worse than a fresh one" {
@@ -34,4 +36,23 @@ test "a rank that the right choice has had is worse than a fresh one" {
   used = each(0..5)
   tally.add(sample, used)
   expect [0, 1, 2, 3, 4].max_by(answer => tally.unevenness_after(sample, answer)) == used
+}
+
+test "a long run on a large grid is guessable if its right choices stand out" {
+  request = Request {
+    paper_count: 1,
+    questions_per_paper: 12,
+    grid: 6,
+    fold_count: 3,
+    punch_count: 2,
+  }
+
+  questions = Sitting.compose(request, 1).questions
+  obvious = questions.first_where(question => {
+    question.choices.count(choice => choice.holes.size >= question.puzzle.layers_punched()) <= 3
+  }) else panic("in some question, the most holes is a good guess")
+
+  expect is_guessable(6, List.filled(1000, obvious))
+  expect not is_guessable(6, List.filled(999, obvious))
+  expect not is_guessable(5, List.filled(1000, obvious))
 }
