@@ -1,6 +1,6 @@
 import ./repeats { count_different }
 import ./samples { one_fold_request }
-import ./sitting { TooFewQuestions }
+import ./shortages { TooFewQuestions }
 
 fn history_of(sizes: [Count]) -> History {
   var history = History.new()

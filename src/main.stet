@@ -8,7 +8,7 @@ import ./messages
 import ./remains { Remains }
 import ./request { Plan }
 import ./saving
-import ./sitting { TooFewQuestions }
+import ./shortages { TooFewQuestions }
 
 fn main() -> u8 {
   // A print that's lost ends the run without a word about what it left.

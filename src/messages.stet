@@ -2,7 +2,7 @@
 import ./history { Record }
 import ./remains { Entry }
 import ./request { Count, Plan, Request }
-import ./sitting { TooFewQuestions }
+import ./shortages { TooFewQuestions }
 
 pub fn made(plan: Plan, entry: Entry) -> Text {
   wrote = summary(plan.request.paper_count, plan.request.questions_per_paper, plan.seed)

@@ -2,6 +2,7 @@
 import ./geometry { Direction, Fold, Point }
 import ./physics { Spot, beyond, spot }
 import ./puzzle { Puzzle, Recipe, is_same, recipe_of }
+import ./question { Question }
 import ./stack { Grid }
 
 // A way to put the square back on itself: mirror it left to right or don't, and then turn it
@@ -40,6 +41,24 @@ pub spec fn is_alike(earlier: Recipe, later: Recipe) -> Bool {
 
 pub spec fn is_repeat(earlier: Puzzle, later: Puzzle) -> Bool {
   is_alike(recipe_of(earlier), recipe_of(later))
+}
+
+pub spec fn has_no_repeat(questions: [Question]) -> Bool {
+  every j, later in questions {
+    every i in 0..j { not is_repeat(questions[i].puzzle, later.puzzle) }
+  }
+}
+
+pub spec fn is_used(questions: [Question], puzzle: Puzzle) -> Bool {
+  any question in questions { is_repeat(question.puzzle, puzzle) }
+}
+
+pub spec fn is_avoided(avoided: [Recipe], puzzle: Puzzle) -> Bool {
+  any recipe in avoided { is_alike(recipe, recipe_of(puzzle)) }
+}
+
+pub spec fn avoids(avoided: [Recipe], questions: [Question]) -> Bool {
+  every question in questions { not is_avoided(avoided, question.puzzle) }
 }
 
 pub proof fn same_is_a_repeat(a: Puzzle, b: Puzzle) {

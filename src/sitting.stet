@@ -7,67 +7,13 @@ import ./guessing { keeps_guessing_limit }
 import ./puzzle { Puzzle, Recipe, is_of_kind, is_same, recipe_of }
 import ./question { Question, is_fair, same_puzzle_is_as_fair, with_folds }
 import ./repeats {
-  Memory, count_different, has_seen, is_alike, is_repeat, remembers, same_is_a_repeat,
+  Memory, avoids, has_no_repeat, has_seen, is_avoided, is_repeat, is_used, remembers,
+  same_is_a_repeat,
 }
 import ./request { Count, FoldCount, Request, folds_asked, is_as_asked }
+import ./shortages { TooFewQuestions, is_census, is_true_shortage, questions_asked, too_few }
 import ./supply { Kind, Supply, is_left, is_stocked }
 import ./tricks { Tally, is_guessable }
-
-// How many questions with this many folds are on all the papers together.
-spec fn questions_asked(request: Request, fold_count: Int) -> Int {
-  range_list(0, request.paper_count * request.questions_per_paper)
-    .count(at => folds_asked(request, at % request.questions_per_paper) == fold_count)
-}
-
-// The example takes one more of the questions that have one fold.
-spec fn questions_needed(request: Request, fold_count: Int) -> Int {
-  questions_asked(request, fold_count) + if request.has_example and fold_count == 1 { 1 } else { 0 }
-}
-
-// There are only `available` different questions with that many folds, and only `left` of those
-// aren't to be avoided.
-pub data TooFewQuestions {
-  fold_count: FoldCount,
-  available: Size,
-  left: Size,
-  // Whether there were enough for the numbered questions.
-  is_for_example: Bool = false,
-}
-
-pub spec fn has_no_repeat(questions: [Question]) -> Bool {
-  every j, later in questions {
-    every i in 0..j { not is_repeat(questions[i].puzzle, later.puzzle) }
-  }
-}
-
-spec fn is_used(questions: [Question], puzzle: Puzzle) -> Bool {
-  any question in questions { is_repeat(question.puzzle, puzzle) }
-}
-
-spec fn is_avoided(avoided: [Recipe], puzzle: Puzzle) -> Bool {
-  any recipe in avoided { is_alike(recipe, recipe_of(puzzle)) }
-}
-
-pub spec fn avoids(avoided: [Recipe], questions: [Question]) -> Bool {
-  every question in questions { not is_avoided(avoided, question.puzzle) }
-}
-
-// Whether these are all the different questions of a kind that aren't to be avoided: every other
-// fair puzzle repeats one of them, and none repeats another.
-spec fn is_census(kind: Kind, avoided: [Recipe], questions: [Question]) -> Bool {
-  has_no_repeat(questions)
-    and avoids(avoided, questions)
-    and (every question in questions { is_stocked(kind, question.puzzle) })
-    and every puzzle: Puzzle {
-      if is_stocked(kind, puzzle) and is_fair(puzzle) {
-        is_avoided(avoided, puzzle) or is_used(questions, puzzle)
-      }
-    }
-}
-
-spec fn is_count(kind: Kind, avoided: [Recipe], count: Int) -> Bool {
-  any all: List<Question> { all.size == count and is_census(kind, avoided, all) }
-}
 
 pub type Sitting {
   pub readonly request: Request,
@@ -93,13 +39,6 @@ pub type Sitting {
 
   // The example doesn't give away a numbered question on any paper.
   claim if @example is some(example) { not is_used(@questions, example.puzzle) }
-
-// Whether the request needs more questions than are left, and the refusal says how many are.
-spec fn is_true_shortage(request: Request, avoided: [Recipe], shortage: TooFewQuestions) -> Bool {
-  shortage.left < questions_needed(request, shortage.fold_count)
-    and is_count(request.kind(shortage.fold_count), avoided, shortage.left)
-    and if avoided.is_empty() { shortage.available == shortage.left }
-}
 
 pub fn Sitting.compose(request: Request, seed: Int, avoided: [Recipe] = []) -> Sitting {
   claim if succeeds {
@@ -154,7 +93,7 @@ fn numbered_questions(request: Request, seed: Int, avoided: [Recipe]) -> List<Qu
     question = next_question(edit supply, memory, tally, edit rng) else {
       proof shortage_is_real(request, fold_count, avoided, questions, stock, memory)
       proof more_were_asked(request, fold_count, questions)
-      fail too_few(request, fold_count, avoided, questions)
+      fail too_few(request, fold_count, avoided, questions, is_for_example: false)
     }
 
     tally.record(question)
@@ -192,20 +131,8 @@ fn pick_example(request: Request, seed: Int, avoided: [Recipe], numbered: [Quest
   next_question(edit supply, memory, Tally.new(), edit rng) else {
     proof shortage_is_real(request, 1, avoided, numbered, stock, memory)
     proof as_many_as_asked(request, 1, numbered)
-    fail TooFewQuestions { ..too_few(request, 1, avoided, numbered), is_for_example: true }
+    fail too_few(request, 1, avoided, numbered, is_for_example: true)
   }
-}
-
-// Describes a shortage, once `made` has all that were left with this many folds.
-fn too_few(
-  request: Request,
-  fold_count: FoldCount,
-  avoided: [Recipe],
-  made: [Question],
-) -> TooFewQuestions {
-  left = made.count(question => question.puzzle.fold_count() == fold_count)
-  used = count_different(avoided.filter(recipe => request.kind(fold_count).includes(recipe)))
-  TooFewQuestions { fold_count, available: left + used, left }
 }
 
 // Returns a checksum of what the candidates see, so it tells them nothing that their papers don't.

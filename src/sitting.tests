@@ -1,5 +1,6 @@
 import ./geometry { Fold }
 import ./puzzle { Puzzle }
+import ./repeats { count_different }
 import ./samples { one_fold_request }
 
 const usual = Request {
