@@ -1,5 +1,5 @@
 // Why the questions that were made are all that exist, once a supply runs out.
-part of sitting
+part of picking
 
 spec fn is_memory_of(memory: Memory, avoided: [Recipe], questions: [Question]) -> Bool {
   every recipe: Recipe {
