@@ -3,7 +3,7 @@ import error
 import file_trees { TreeWriter }
 import io
 import system { FsError }
-import ./remains { Pages }
+import ./remains { PagesLeft }
 
 const tree_options = system.TreeOptions {
   max_total_bytes: Size.largest(),
@@ -23,7 +23,7 @@ const warning = """
 // accepted, and has to give the same pages if it's called again.
 pub fn fill<E>(
   folder: Path,
-  edit left: Pages,
+  edit left: PagesLeft,
   each_page: fn(fn(Str, Str) fails error.Error) fails E | error.Error,
 ) {
   var is_staged = false
@@ -58,7 +58,7 @@ fn is_folder(path: Path) -> Bool { io.stat(path)?.kind == :folder }
 fn look_for_pages<E>(
   path: Path,
   each_page: fn(fn(Str, Str) fails error.Error) fails E | error.Error,
-) -> Pages {
+) -> PagesLeft {
   if not is_folder(path) { return :absent }
   folder = io.Folder.open_to_read(path)
   var are_there = List<Bool>()

@@ -8,10 +8,10 @@ import ./physics {
   is_middle_line, is_on_base, is_site, layers_stay_together, reflected, spot, thickness,
 }
 import ./puzzle {
-  Puzzle, fold_matters, is_pierced, is_right, is_same, is_tidy, no_crease_is_punched,
+  Puzzle, fold_matters, is_pierced, is_right, is_same, no_flap_overhangs, no_crease_is_punched,
   one_set_is_right,
 }
-import ./stack { Stack, is_first_name }
+import ./stack { Stack, is_canonical_line }
 
 // What goes wrong with one fold: its holes aren't mirrored at all, or are mirrored in another line.
 pub type Slip = forgot | mirrored_in(Fold)
@@ -52,7 +52,7 @@ spec fn is_plausible(puzzle: Puzzle, mistake: Mistake) -> Bool {
   folds = puzzle.stack.folds
   if mistake.step >= folds.size { return false }
   :mirrored_in(line) = mistake.slip else return true
-  is_first_name(line)
+  is_canonical_line(line)
     and is_middle_line(puzzle.stack.grid, folds[..mistake.step], line)
     and not is_same_line(line, folds[mistake.step])
 }
@@ -142,7 +142,7 @@ pub spec fn only_forgets(choice: Choice) -> Bool {
 
 // Someone who makes no mistake imagines just the holes that a real sheet has.
 pub proof fn no_mistakes_is_right(puzzle: Puzzle, at: Spot) {
-  require is_tidy(puzzle)
+  require no_flap_overhangs(puzzle)
   claim is_imagined(puzzle, [], 0, at) == is_pierced(puzzle, at)
 
   opening_shows_holes(puzzle, 0, at)
@@ -150,7 +150,7 @@ pub proof fn no_mistakes_is_right(puzzle: Puzzle, at: Spot) {
 
 // Forgetting a fold leaves out some of the right holes, and adds none.
 pub proof fn forgetting_loses_holes(puzzle: Puzzle, choice: Choice, right: Set<Point>) {
-  require is_tidy(puzzle), is_right(puzzle, right)
+  require no_flap_overhangs(puzzle), is_right(puzzle, right)
   require is_wrong_choice(puzzle, choice), only_forgets(choice)
   claim right.has_all(choice.holes) and choice.holes.size < right.size
 
@@ -177,14 +177,14 @@ fn slip_at(mistakes: [Mistake], step: Size) -> Slip? {
 
 // A puzzle is unfolded in many ways, so this keeps the paper as it was before each fold.
 type Unfolder { puzzle: Puzzle, papers: List<Stack> }
-  claim is_tidy(@puzzle)
+  claim no_flap_overhangs(@puzzle)
   claim @papers.size == @puzzle.fold_count()
   claim every step, paper in @papers {
     paper.grid == @puzzle.stack.grid and paper.folds == @puzzle.stack.folds[..step]
   }
 
 fn Unfolder.new(puzzle: Puzzle) -> Unfolder {
-  proved require is_tidy(puzzle)
+  proved require no_flap_overhangs(puzzle)
 
   Unfolder {
     puzzle,
@@ -195,7 +195,7 @@ fn Unfolder.new(puzzle: Puzzle) -> Unfolder {
 // Returns each wrong set of holes that one mistake leads to, or two on different folds. If there
 // are several ways to reach one, it has the first that was tried.
 pub fn wrong_choices(puzzle: Puzzle) -> List<Choice> {
-  proved require is_tidy(puzzle)
+  proved require no_flap_overhangs(puzzle)
   claim are_all_wrong_choices(puzzle, result)
   claim every choice in result { has_fewest_mistakes(puzzle, choice) }
   claim if fold_matters(puzzle, 0) { result.size > 0 and only_forgets(result[0]) }

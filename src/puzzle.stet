@@ -51,7 +51,7 @@ pub spec fn is_same(a: Puzzle, b: Puzzle) -> Bool {
 }
 
 // Whether no flap overhangs, so that the folded paper stays within the place of the flat sheet.
-pub spec fn is_tidy(puzzle: Puzzle) -> Bool {
+pub spec fn no_flap_overhangs(puzzle: Puzzle) -> Bool {
   has_no_overhang(puzzle.stack.grid, puzzle.stack.folds)
 }
 

@@ -8,8 +8,12 @@ import ./mistakes {
   has_fewest_mistakes, is_explained, is_wrong_choice, only_forgets, same_puzzle_same_choices,
 }
 import ./patterns { Pattern, are_in_cells, encodes, pattern }
-import ./puzzle { Puzzle, every_fold_matters, is_right, is_same, is_tidy, punched_thickness }
-import ./tricks { Tally, choice_count }
+import ./puzzle {
+  Puzzle, every_fold_matters, is_right, is_same, no_flap_overhangs, punched_thickness,
+}
+import ./tricks { Tally }
+
+pub const choice_count = 5
 
 // Whether a choice has as many holes as the right one.
 spec fn is_lookalike(puzzle: Puzzle, choice: Choice) -> Bool {
@@ -39,7 +43,7 @@ pub type Question {
   pub readonly choices: List<Choice>,
   pub readonly answer: Size,  // The position of the right choice.
 }
-  claim is_tidy(@puzzle) and every_fold_matters(@puzzle) and is_fair(@puzzle)
+  claim no_flap_overhangs(@puzzle) and every_fold_matters(@puzzle) and is_fair(@puzzle)
   claim @choices.size == choice_count and @answer < choice_count
   // Exactly one choice is right, and each of the others shows the holes that its mistakes lead to.
   claim every at, choice in @choices { is_right(@puzzle, choice.holes) == (at == @answer) }
@@ -58,7 +62,7 @@ pub type Question {
 // Returns none if the puzzle wouldn't make a fair question. That doesn't depend on `earlier` or
 // `rng`, which only pick among the wrong choices and put them in order.
 pub fn Question.of(puzzle: Puzzle, earlier: Tally, edit rng: Rng) -> Question? {
-  proved require is_tidy(puzzle)
+  proved require no_flap_overhangs(puzzle)
   claim (result is not none) == is_fair(puzzle)
   claim if result is some(question) { question.puzzle == puzzle }
 
@@ -102,7 +106,7 @@ fn pick_wrong_choices(
   earlier: Tally,
   edit rng: Rng,
 ) -> List<Choice> {
-  proved require is_tidy(puzzle), are_all_wrong_choices(puzzle, wrong)
+  proved require no_flap_overhangs(puzzle), are_all_wrong_choices(puzzle, wrong)
   proved require is_right(puzzle, right), are_in_cells(puzzle.stack.grid, right)
   proved require wrong.size >= 4, only_forgets(wrong[0])
   proved require any choice in wrong { choice.holes.size == right.size }

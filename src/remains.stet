@@ -1,11 +1,12 @@
 // What a run has left behind so far, which it has to own up to if it fails.
 
-pub type Pages = absent | partial | whole | unknown
+// How many of the run's pages are in the output folder.
+pub type PagesLeft = absent | partial | whole | unknown
 
 // The run's sitting in the history, by its number.
 pub type Entry = absent | possible(Int) | recorded(Int)
 
-pub data Remains { pages: Pages = :absent, entry: Entry = :absent }
+pub data Remains { pages: PagesLeft = :absent, entry: Entry = :absent }
 
 // Returns a line about the pages and one about the sitting, for whichever there is.
 pub fn Remains.lines(self, folder: Str) -> List<Text> {

@@ -167,13 +167,13 @@ fn Stack.extent(self, direction: Direction) -> Int {
 }
 
 // A line is the crease of two folds, which lift opposite sides. This picks one of the two.
-pub spec fn is_first_name(line: Fold) -> Bool { Int(line.flap) < 4 }
+pub spec fn is_canonical_line(line: Fold) -> Bool { Int(line.flap) < 4 }
 
 // Returns the vertical, horizontal and diagonal lines through the middle of the paper.
 pub fn Stack.middle_lines(self) -> List<Fold> {
   proved require has_no_overhang(@grid, @folds)
   claim every line: Fold {
-    result.has(line) == (is_first_name(line) and is_middle_line(@grid, @folds, line))
+    result.has(line) == (is_canonical_line(line) and is_middle_line(@grid, @folds, line))
   }
 
   (left, right, up, down) = (@extent(:left), @extent(:right), @extent(:up), @extent(:down))

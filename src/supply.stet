@@ -7,7 +7,7 @@ import ./combinations {
 import ./folding { is_listed, is_sequence }
 import ./geometry { Fold, Point }
 import ./physics { is_on_sheet, is_site, spot }
-import ./puzzle { Puzzle, Recipe, is_of_kind, is_same, is_tidy }
+import ./puzzle { Puzzle, Recipe, is_of_kind, is_same, no_flap_overhangs }
 import ./stack { Grid, Stack }
 
 // One way to fold the sheet, and the punches that have been dealt with it, in reading order.
@@ -27,7 +27,7 @@ pub fn Kind.includes(self, recipe: Recipe) -> Bool {
 // Whether a full supply of this kind has a puzzle. It has each set of punches in one order only.
 pub spec fn is_stocked(kind: Kind, puzzle: Puzzle) -> Bool {
   is_of_kind(puzzle, kind.grid, kind.fold_count, kind.punch_count)
-    and is_tidy(puzzle)
+    and no_flap_overhangs(puzzle)
     and is_listed(kind.grid, kind.fold_count, puzzle.stack.folds)
     and is_in_reading_order(puzzle.punches)
 }

@@ -9,10 +9,8 @@ import ./guessing {
 }
 import ./mistakes { Choice }
 import ./patterns { Pattern, bits_count_holes, encodes }
-import ./question { Question, with_folds }
+import ./question { Question, choice_count, with_folds }
 import ./stack { Grid }
-
-pub const choice_count = 5
 
 // The tricks of the first three have to stay within a limit. The last is only worked against, since
 // a choice that forgets a fold always lies inside the right one.

@@ -15,7 +15,7 @@ const forgot_first_fold = Mistake { step: 0, slip: :forgot }
 
 // While `count` folds are left, the holes that show are those in the part that they didn't lift.
 proof fn opening_shows_holes(puzzle: Puzzle, count: Size, at: Spot) {
-  require is_tidy(puzzle), count <= puzzle.stack.folds.size
+  require no_flap_overhangs(puzzle), count <= puzzle.stack.folds.size
   decreases puzzle.stack.folds.size - count
   claim is_imagined(puzzle, [], count, at)
     == (is_on_base(puzzle.stack.grid, puzzle.stack.folds[..count], at) and is_pierced(puzzle, at))
@@ -56,7 +56,7 @@ proof fn forgetting_adds_nothing(puzzle: Puzzle, step: Size, count: Size, at: Sp
 
 // It leaves out the holes in that fold's flap.
 proof fn forgetting_first_fold_is_wrong(puzzle: Puzzle, choice: Choice) {
-  require is_tidy(puzzle), fold_matters(puzzle, 0)
+  require no_flap_overhangs(puzzle), fold_matters(puzzle, 0)
   require is_explained(puzzle, choice), choice.mistakes == [forgot_first_fold]
   claim not is_right(puzzle, choice.holes)
 
