@@ -377,23 +377,3 @@ fn are_free(paper: Stack, holes: [Point], copies: [Point]) -> Bool {
 
   copies.all(point => paper.can_punch(point) and not holes.has(point))
 }
-
-// Explains the mistake for the key.
-pub fn Mistake.explanation(self, puzzle: Puzzle) -> Text {
-  number = @step + 1
-  crease = line_name(puzzle.stack.folds[@step].flap)
-  :mirrored_in(line) =
-    @slip else return "Forgot fold {number}: the holes were not copied across its {crease} crease."
-
-  mirror = line_name(line.flap)
-  "Mirrored fold {number} the wrong way: the holes were copied across the paper's {mirror} middle "
-    + "line, instead of across the {if mirror == crease { "off-center" } else { crease }} crease."
-}
-
-// Names the line that's at right angles to a direction.
-table line_name(across: Direction) -> Str {
-  :left or :right         => "vertical"
-  :up or :down            => "horizontal"
-  :up_left or :down_right => "rising diagonal"
-  :up_right or :down_left => "falling diagonal"
-}

@@ -1,19 +1,9 @@
-import ./geometry { Direction, Fold }
 import ./puzzle { Puzzle }
-import ./samples { puzzle_of, sketch }
-
-fn forgot(step: Size) -> Mistake { Mistake { step, slip: :forgot } }
-
-fn mirrored(step: Size, flap: Direction, offset: Int) -> Mistake {
-  Mistake { step, slip: :mirrored_in(Fold { flap, offset }) }
-}
+import ./samples { forgot, mirrored, puzzle_of, sketch, two_folds }
 
 fn outcome(puzzle: Puzzle, mistakes: [Mistake]) -> Text? {
   sketch(puzzle.stack.grid, (try Unfolder.new(puzzle).choice(mistakes)).holes)
 }
-
-// The right half is folded over, and then the top left corner is folded in.
-fn two_folds() -> Puzzle { puzzle_of(4, [(:right, 0), (:up_left, 4)], [(-1, -1)]) }
 
 test "each fold can be forgotten, or mirrored in any middle line but its own crease" {
   expect Unfolder.new(two_folds()).candidates() == [
@@ -76,18 +66,4 @@ test "nobody puts a hole off the paper, between cells or on another hole" {
   narrow_paper = puzzle_of(4, [(:right, 2), (:up, 0)], [(-1, 1)])
   expect outcome(narrow_paper, [mirrored(1, :down_right, -1)]) is none
   expect outcome(two_folds(), [mirrored(0, :down_left, 0)]) is none
-}
-
-test "an explanation names the fold and the lines" {
-  expect forgot(1).explanation(two_folds())
-    == "Forgot fold 2: the holes were not copied across its rising diagonal crease."
-  expect mirrored(0, :down, 0).explanation(two_folds())
-    == "Mirrored fold 1 the wrong way: the holes were copied across the paper's horizontal middle "
-      + "line, instead of across the vertical crease."
-}
-
-test "an explanation tells a crease from a middle line that runs the same way" {
-  expect mirrored(0, :right, 0)
-    .explanation(puzzle_of(4, [(:left, 2)], [(-1, 1)]))
-    .ends_with("vertical middle line, instead of across the off-center crease.")
 }

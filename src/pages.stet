@@ -1,8 +1,10 @@
 // The printable pages, as HTML files that need nothing else.
+part key
+
 import markup
 import ./drawing { Picture }
-import ./geometry { Point }
-import ./mistakes { Choice }
+import ./geometry { Direction, Point }
+import ./mistakes { Choice, Mistake }
 import ./puzzle { Puzzle }
 import ./question { Question, letter }
 import ./request { Count }
@@ -89,52 +91,6 @@ fn question_rows(puzzle: Puzzle, choices: [Set<Point>]) -> Html {
     """
 }
 
-// Returns the marker's key to a paper, which unfolds each sheet and explains each choice.
-pub fn key(sitting: Sitting, number: Count, title: Str) -> Html {
-  var answers = List<Html>(), sections = List<Html>()
-  if sitting.example is some(example) { sections.push(key_section("Example", example)) }
-  for at, question in sitting.paper(number) {
-    answers.push("<span class=\"answer\">{at + 1}. <b>{letter(question.answer)}</b></span> ")
-    sections.push(key_section("Question {at + 1}", question))
-  }
-
-  code = sitting.paper_code(number)
-  document(
-    "Key to {title}, paper {code}",
-    """
-      <header>
-      <h1>Key to {title}</h1>
-      <p>Paper {code}, made with seed {sitting.seed}. <b>Keep this and the seed from candidates.</b></p>
-      <p>{answers}</p>
-      <p>Each sheet is unfolded below, last fold first. In a wrong choice, a red dot is a hole that
-      shouldn't be there, a ring is a hole that's missing, and a red line was mistaken for a crease.
-      Two mistakes in one choice are given in the order of unfolding.</p>
-      </header>
-      {sections}
-      """,
-  )
-}
-
-fn key_section(heading: Str, question: Question) -> Html {
-  var sheets = List<Picture>(), reasons = List<Html>()
-  for at, choice in question.choices {
-    caption = "{letter(at)} is {if at == question.answer { "right" } else { "wrong" }}"
-    sheets.push(Picture { shapes: marked_choice(question, choice), caption })
-    reasons.push("<li><b>{letter(at)}</b> {question.explanation(at)}</li>\n")
-  }
-
-  """
-    <section>
-    <h2>{heading}: {letter(question.answer)}</h2>
-    {unfolding_row(question.puzzle)}
-    {drawing.row(sheets, "The choices, with their errors marked")}
-    <ul>
-    {reasons}</ul>
-    </section>
-
-    """
-}
-
 fn unfolding_row(puzzle: Puzzle) -> Html {
   var steps: List<Picture> = [Picture { shapes: drawing.punched(puzzle), caption: "Punched" }]
   for step, fold in reverse puzzle.stack.folds {
@@ -146,21 +102,6 @@ fn unfolding_row(puzzle: Puzzle) -> Html {
   }
 
   drawing.row(steps, "The sheet as it is unfolded")
-}
-
-fn marked_choice(question: Question, choice: Choice) -> Html {
-  stack = question.puzzle.stack
-  right = question.choices[question.answer].holes
-  var shapes: List<Html> = [drawing.flat_sheet(stack.grid, choice.holes.intersection(right))]
-  for mistake in choice.mistakes {
-    if mistake.slip is :mirrored_in(line) {
-      shapes.push(drawing.line_across(stack.rewound(mistake.step), line, "wrong-line"))
-    }
-  }
-
-  shapes.push(drawing.circles(stack.grid, choice.holes.difference(right), "extra"))
-  shapes.push(drawing.circles(stack.grid, right.difference(choice.holes), "missing"))
-  "{shapes}"
 }
 
 fn document(title: Str, body: Html) -> Html {

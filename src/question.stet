@@ -201,16 +201,5 @@ pub fn Question.patterns(self) -> List<Pattern> {
   @choices.map(choice => pattern(@puzzle.stack.grid, choice.holes))
 }
 
-// Says why the choice at this position is right or wrong.
-pub fn Question.explanation(self, at: Size) -> Text {
-  choice = @choices[at]
-  if at != @answer {
-    return choice.mistakes.map(mistake => mistake.explanation(@puzzle)).join(" ")
-  }
-
-  layers = @puzzle.layers_punched().with_noun("layer", "layers")
-  "Right: {layers} punched in all, so {choice.holes.size.with_noun("hole", "holes")}."
-}
-
 // Returns the letter that labels the choice at this position.
 pub fn letter(at: Int) -> Str { "ABCDE"[at..at + 1] }

@@ -1,5 +1,6 @@
-// Short ways for tests to write requests, puzzles and patterns of holes.
+// Short ways for tests to write requests, puzzles, mistakes and patterns of holes.
 import ./geometry { Direction, Fold, Point }
+import ./mistakes { Mistake }
 import ./puzzle { Puzzle }
 import ./request { Count, Request }
 import ./stack { Grid, Stack, cell_centers }
@@ -8,6 +9,15 @@ pub fn puzzle_of(grid: Grid, folds: [(Direction, Int)], punches: [(Int, Int)]) -
   stack = Stack.of(grid, folds.map(((flap, offset)) => Fold { flap, offset }))
   Puzzle.of(stack, punches.map(((x, y)) => Point { x, y }))
     else panic("a sample's punches are good")
+}
+
+// The right half is folded over, and then the top left corner is folded in.
+pub fn two_folds() -> Puzzle { puzzle_of(4, [(:right, 0), (:up_left, 4)], [(-1, -1)]) }
+
+pub fn forgot(step: Size) -> Mistake { Mistake { step, slip: :forgot } }
+
+pub fn mirrored(step: Size, flap: Direction, offset: Int) -> Mistake {
+  Mistake { step, slip: :mirrored_in(Fold { flap, offset }) }
 }
 
 // Writes a word for each row of the sheet, from the top down, with an o for each hole.
