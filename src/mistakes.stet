@@ -1,7 +1,7 @@
 // The mistakes that a candidate can make while unfolding, and the holes that each one leads to.
 part proofs/mistakes
 
-import ./geometry { Direction, Fold, Point }
+import ./geometry { Fold, Point }
 import ./patterns { PatternSet, are_in_cells, includes }
 import ./physics {
   Spot, base_is_outline, beyond, earlier_folds_have_no_overhang, flat_paper_is_a_layer, is_cell,
@@ -206,7 +206,6 @@ pub fn wrong_choices(puzzle: Puzzle) -> List<Choice> {
   _ = seen.add(right)
   proof one_set_is_right(puzzle, right)
   for at, mistakes in attempts {
-    invariant seen.grid == puzzle.stack.grid
     invariant every holes: Set<Point> {
       includes(seen, holes) == (holes == right or any choice in wrong { choice.holes == holes })
     }
@@ -344,9 +343,7 @@ fn Unfolder.choice(self, mistakes: [Mistake]) -> Choice? {
       some(:forgot) => {}
       some(:mirrored_in(line)) => {
         copies = images(paper, fold, holes, line)
-        fits = are_free(paper, holes, copies)
-        prove fits == has_room(@puzzle, mistakes, step)
-        if not fits { return none }
+        if not are_free(paper, holes, copies) { return none }
         holes.append(copies)
       }
     }

@@ -94,6 +94,8 @@ pub proof fn patterns_match_holes(
   if a_bits == b_bits {
     // Each hole sets its bit, and in the other pattern only the same hole can have set that.
     prove every hole in a { b.has(hole) } by { bit_shows_hole(grid, b, b_bits, hole) }
+
+    // The same goes the other way around.
     prove every hole in b { a.has(hole) } by { bit_shows_hole(grid, a, a_bits, hole) }
   }
 }

@@ -130,8 +130,10 @@ pub fn Puzzle.needs_every_fold(self) -> Bool {
 
   var folded = self
   for step, fold in reverse @stack.folds {
-    // The folds that have been opened all matter, and opening them changed no hole.
+    // The folds that have been opened all matter.
     invariant every later in step..@stack.folds.size { fold_matters(self, later) }
+
+    // Opening them changed no hole.
     invariant every home: Spot { is_pierced(folded, home) == is_pierced(self, home) }
 
     opened = folded.opened()

@@ -101,7 +101,6 @@ fn Tally.of(questions: [Question], fold_count: Size?) -> Tally {
   for at, question in questions {
     invariant is_tally_of(tally, counted(questions[..at], fold_count))
 
-    proof one_more_question(questions, at, fold_count)
     proof total_grows(counted(questions[..at], fold_count), question)
     if fold_count is none or fold_count == question.puzzle.fold_count() { tally.record(question) }
   }

@@ -27,8 +27,6 @@ proof fn opening_shows_holes(puzzle: Puzzle, count: Size, at: Spot) {
     image = reflected(folds[count], at)
     opening_shows_holes(puzzle, count + 1, at)
     opening_shows_holes(puzzle, count + 1, image)
-    prove is_on_base(grid, folds[..count + 1], at)
-      == (is_on_base(grid, folds[..count], at) and beyond(folds[count], at) <= 0)
     if is_pierced(puzzle, at) {
       no_crease_is_punched(puzzle, at)
       flat_paper_is_a_layer(grid, folds, count, at)

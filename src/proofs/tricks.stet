@@ -63,19 +63,6 @@ proof fn there_are_six_tricks(tally: Tally) {
   }
 }
 
-proof fn one_more_question(questions: [Question], at: Size, fold_count: Size?) {
-  require at < questions.size
-
-  spec before = counted(questions[..at], fold_count)
-  spec is_counted = fold_count is none or fold_count == questions[at].puzzle.fold_count()
-  claim identical(
-    counted(questions[..at + 1], fold_count),
-    if is_counted { before + [questions[at]] } else { before },
-  )
-
-  prove identical(questions[..at + 1], questions[..at] + [questions[at]])
-}
-
 proof fn total_grows(earlier: [Question], question: Question) {
   claim every trick: Trick {
     total_winnings(trick, earlier + [question])
