@@ -4,10 +4,10 @@
 It tries every fold and punch, and shares no code with the program. The unit is a quarter of a cell.
 """
 import os
-import subprocess
 from itertools import combinations, product
 from multiprocessing import Pool
 
+from program import run
 from sit_the_test import all_orientations, follow, free_cells, pierced, reflect, side, unfold
 
 STEPS = [step for step in product((-1, 0, 1), repeat=2) if step != (0, 0)]
@@ -77,8 +77,8 @@ def check_count(grid, fold_count, punch_count):
     count = count_questions(grid, fold_count, punch_count)
     options = f"--grid {grid} --folds {fold_count} --punches {punch_count} --questions {count + 1} --seed 1"
     print(options, flush=True)
-    run = subprocess.run([os.environ["PROGRAM"], "unmade", *options.split()], capture_output=True, text=True)
-    assert run.returncode == 1 and f" grid has {count} with {fold_count} fold" in run.stderr, (options, run)
+    message = run(f"unmade {options}", 1)
+    assert f" grid has {count} with {fold_count} fold" in message, (options, message)
     assert not os.path.exists("unmade")
 
 

@@ -6,16 +6,14 @@ fewest, the most shared holes, the fewest, the greatest difference and the least
 comes the trick of picking the choice that contains the most others. The last two, ruling out and
 least symmetry, are only measured for README.md, which describes them.
 """
-import os
 import re
-import subprocess
 import sys
-import tempfile
 from fractions import Fraction
 from glob import glob
 from itertools import product
 from multiprocessing import Pool
 
+from program import temporary_run
 from sit_the_test import LETTERS, circles, rows, sections
 
 LIMIT = Fraction(30, 100)
@@ -49,11 +47,9 @@ def trick_marks(choices, answer):
 
 def play(options):
     """Returns the fold count of each question in a run, and what each trick gets for it."""
-    with tempfile.TemporaryDirectory(dir=".") as parent:
-        command = [os.environ["PROGRAM"], f"{parent}/out", *options.split()]
-        subprocess.run(command, check=True, stdout=subprocess.DEVNULL)
+    with temporary_run(options) as folder:
         played = []
-        for path in glob(f"{parent}/out/paper-*.html"):
+        for path in glob(f"{folder}/paper-*.html"):
             for asked, key in zip(sections(path), sections(path.replace("/paper-", "/key-"))):
                 steps, choices = rows(asked)
                 answer = LETTERS.index(re.search(r": (\w)</h2>", key)[1])

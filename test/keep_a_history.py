@@ -1,35 +1,14 @@
 #!/usr/bin/env python3
 """Runs $PROGRAM with histories on a real disk, and finds any repeats from the pictures alone."""
-import hashlib
 import os
-import subprocess
-import tempfile
 import time
 from glob import glob
 from multiprocessing import Pool
 from pathlib import Path
 
 from guess_the_answers import is_fair_run, play
+from program import checksum, finish, in_own_folder, pages, run, start
 from sit_the_test import all_orientations, circles, read_fold, rows, sections
-
-
-def start(command, stdout=subprocess.PIPE):
-    return subprocess.Popen([os.environ["PROGRAM"], *command.split()], stdout=stdout, stderr=subprocess.PIPE, text=True)
-
-
-def finish(process, exit_code=0):
-    """Returns what it printed, or its message if it's meant to fail."""
-    output, message = process.communicate()
-    assert process.returncode == exit_code and not (exit_code and output), (process, output, message)
-    return message if exit_code else output
-
-
-def run(command, exit_code=0):
-    return finish(start(command), exit_code)
-
-
-def pages(folder):
-    return {path.name: path.read_bytes() for path in sorted(Path(folder).iterdir())}
 
 
 def questions(*folders):
@@ -84,14 +63,14 @@ def check_a_week():
 
 def check_old_seeds():
     """The checksums are of the pages that the program made before it had histories."""
-    for at, (options, checksum) in enumerate([
+    for at, (options, expected) in enumerate([
         ("--seed 5", "cc9f0b1caaac6d51"),
         ("--papers 104 --seed 6", "e9998836ce23cde9"),
         ("--grid 8 --folds 4 --punches 3 --papers 3 --seed 4", "74cafcab2a759cbe"),
     ]):
         for folder, history in (f"plain{at}", ""), (f"recorded{at}", f"--history used{at}"):
             run(f"{folder} {options} {history}")
-            assert hashlib.sha256(b"".join(pages(folder).values())).hexdigest().startswith(checksum), folder
+            assert checksum(folder) == expected, folder
 
 
 def check_taking_turns():
@@ -144,14 +123,6 @@ def check_speed():
     seconds = time.monotonic() - began
     print(f"a default run with 20,000 questions in its history took {seconds:.1f} s")
     assert seconds < 5
-
-
-def in_own_folder(check):
-    top = os.getcwd()
-    with tempfile.TemporaryDirectory(dir=top) as folder:
-        os.chdir(folder)
-        check()
-        os.chdir(top)
 
 
 if __name__ == "__main__":

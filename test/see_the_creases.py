@@ -6,14 +6,12 @@ order of its shapes. Points are complex numbers, in the pictures' own units.
 """
 import cmath
 import math
-import os
 import re
-import subprocess
 import sys
-import tempfile
 from itertools import product
 from multiprocessing import Pool
 
+from program import temporary_run
 from sit_the_test import lines, numbers, pairs, rows, sections
 
 INK = "#111"
@@ -98,12 +96,10 @@ def looks_dashed(dashes):
 
 def is_clear_run(options):
     """Whether every crease looks dashed, on the paper and on its key."""
-    with tempfile.TemporaryDirectory(dir=".") as parent:
-        command = [os.environ["PROGRAM"], f"{parent}/out", *options.split()]
-        subprocess.run(command, check=True, stdout=subprocess.DEVNULL)
+    with temporary_run(options) as folder:
         unclear = []
         for name in ("paper", "key"):
-            path = f"{parent}/out/{name}-1.html"
+            path = f"{folder}/{name}-1.html"
             style = read_style(path)
             for number, section in enumerate(sections(path), 1):
                 creased = [picture for picture in rows(section)[0] if lines(picture, "crease")]

@@ -5,10 +5,10 @@ It reads the creases, arrows and punches off the page as a candidate would, so i
 drawing, which no proof does. Points are in the pictures' own units.
 """
 import html
-import os
 import re
-import subprocess
 from multiprocessing import Pool
+
+from program import run
 
 HALF_SIDE = 840
 LETTERS = "ABCDE"
@@ -224,7 +224,7 @@ def check_sitting(grid, papers, questions, options, seed=1):
     command = f"--grid {grid} --papers {papers} --questions {questions} --seed {seed} {options}"
     print(command, flush=True)
     folder = "out" + command.replace(" ", "")
-    printed = subprocess.check_output([os.environ["PROGRAM"], folder, *command.split()], text=True)
+    printed = run(f"{folder} {command}")
     assert re.fullmatch(rf"Wrote {papers} papers? of {questions} questions, with --seed {seed}\n", printed)
     cells, seen = cell_centers(grid), set()
     for number in range(1, papers + 1):

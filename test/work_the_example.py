@@ -1,13 +1,13 @@
 #!/usr/bin/env python3
 """Solves $PROGRAM's examples from their pictures, and compares each run with one that has no example."""
-import hashlib
 import re
 import shutil
 from itertools import product
 from multiprocessing import Pool
 from pathlib import Path
 
-from keep_a_history import in_own_folder, pages, questions, run
+from keep_a_history import questions
+from program import checksum, in_own_folder, pages, run
 from sit_the_test import cell_centers, check_question, rows, sections
 
 # The program wrote this before it had examples. Its sitting has 3 of the 9 questions of a SMALL kind.
@@ -78,9 +78,6 @@ def check_the_last_questions():
 
 def check_an_old_history():
     """The checksums are of the pages that the program made before it had examples."""
-    def checksum(folder):
-        return hashlib.sha256(b"".join(pages(folder).values())).hexdigest()[:16]
-
     for folder, option in ("plain", ""), ("shown", "--example"), ("same", "--example"):
         shutil.copy(OLD_HISTORY, f"{folder}.history")
         assert run(f"{folder} --history {folder}.history {SMALL} --questions 5 --seed 2 {option}").endswith(" 2\n")
