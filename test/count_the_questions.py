@@ -7,8 +7,8 @@ import os
 from itertools import combinations, product
 from multiprocessing import Pool
 
+from paper_model import all_orientations, follow, free_cells, pierced, reflect, side, unfold
 from program import run
-from sit_the_test import all_orientations, follow, free_cells, pierced, reflect, side, unfold
 
 STEPS = [step for step in product((-1, 0, 1), repeat=2) if step != (0, 0)]
 

@@ -13,8 +13,8 @@ from glob import glob
 from itertools import product
 from multiprocessing import Pool
 
+from page_reader import LETTERS, circles, rows, sections
 from program import temporary_run
-from sit_the_test import LETTERS, circles, rows, sections
 
 LIMIT = Fraction(30, 100)
 

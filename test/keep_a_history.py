@@ -2,28 +2,12 @@
 """Runs $PROGRAM with histories on a real disk, and finds any repeats from the pictures alone."""
 import os
 import time
-from glob import glob
 from multiprocessing import Pool
 from pathlib import Path
 
 from guess_the_answers import is_fair_run, play
+from page_reader import questions
 from program import checksum, finish, in_own_folder, pages, run, start
-from sit_the_test import all_orientations, circles, read_fold, rows, sections
-
-
-def questions(*folders):
-    """Returns the questions in these folders, each the same way up, and checks that none repeats."""
-    found = []
-    for folder in folders:
-        shown = [section for path in glob(f"{folder}/paper-*.html") for section in sections(path)]
-        # The papers of a run share their example, so that only counts once.
-        examples = {section for section in shown if "<h2>Example<" in section}
-        for section in [*examples, *(section for section in shown if section not in examples)]:
-            *folds, punched = rows(section)[0]
-            turned = all_orientations(tuple(map(read_fold, folds)), circles(punched))
-            found.append(min((creases, tuple(sorted(punches))) for creases, punches in turned))
-    assert len(set(found)) == len(found), f"a question is repeated in {folders}"
-    return found
 
 
 def check_a_week():

@@ -11,8 +11,8 @@ import sys
 from itertools import product
 from multiprocessing import Pool
 
+from page_reader import lines, numbers, pairs, rows, sections
 from program import temporary_run
-from sit_the_test import lines, numbers, pairs, rows, sections
 
 INK = "#111"
 STEP = 10

@@ -8,49 +8,12 @@ import html
 import re
 from multiprocessing import Pool
 
+from page_reader import (
+    LETTERS, cell_centers, circles, is_clear_of_lines, layers_drawn_at, lines, middle_lines, numbers, read_fold, rows,
+    sections,
+)
+from paper_model import all_orientations, follow, free_cells, pierced, side, unfold
 from program import run
-
-HALF_SIDE = 840
-LETTERS = "ABCDE"
-
-
-def numbers(text):
-    return [int(number) for number in re.findall(r"-?\d+", text)]
-
-
-def pairs(text):
-    values = numbers(text)
-    return list(zip(values[::2], values[1::2]))
-
-
-def sections(path):
-    with open(path) as file:
-        return re.findall(r"<section>(.*?)</section>", file.read(), re.S)
-
-
-def rows(section):
-    return [re.findall(r"<g .*?</g>", svg, re.S) for svg in re.findall(r"<svg.*?</svg>", section, re.S)]
-
-
-def circles(picture, kind="hole"):
-    found = re.findall(rf'<circle class="{kind}" cx="(.*?)" cy="(.*?)"', picture)
-    return frozenset((int(x), int(y)) for x, y in found)
-
-
-def lines(picture, kind):
-    pattern = rf'<line class="{kind}" x1="(.*?)" y1="(.*?)" x2="(.*?)" y2="(.*?)"'
-    return [pairs(" ".join(ends)) for ends in re.findall(pattern, picture)]
-
-
-def side(ends, point):
-    (ax, ay), (bx, by) = ends
-    return (bx - ax) * (point[1] - ay) - (by - ay) * (point[0] - ax)
-
-
-def reflect(ends, point):
-    (ax, ay), (bx, by) = ends
-    twice, length = 2 * side(ends, point), (bx - ax) ** 2 + (by - ay) ** 2
-    return (point[0] + twice * (by - ay) // length, point[1] - twice * (bx - ax) // length)
 
 
 def line_name(ends):
@@ -58,77 +21,6 @@ def line_name(ends):
     if ax == bx or ay == by:
         return "vertical" if ax == bx else "horizontal"
     return "falling diagonal" if (bx - ax) * (by - ay) > 0 else "rising diagonal"
-
-
-def read_fold(picture):
-    """Returns the ends of the crease, ordered so that the arrow starts on its positive side."""
-    [ends] = lines(picture, "crease")
-    tail, _, head = pairs(re.search(r'class="arrow" d="(.*?)"', picture)[1])
-    assert side(ends, tail) * side(ends, head) < 0, "the arrow doesn't cross the crease"
-    return tuple(ends if side(ends, tail) > 0 else ends[::-1])
-
-
-def follow(folds, point):
-    """Returns where the point lands, and whether a crease runs through it."""
-    is_creased = False
-    for fold in folds:
-        is_creased |= side(fold, point) == 0
-        if side(fold, point) > 0:
-            point = reflect(fold, point)
-    return point, is_creased
-
-
-def cell_centers(grid):
-    centers = [(2 * at + 1 - grid) * HALF_SIDE // grid for at in range(grid)]
-    return [(x, y) for x in centers for y in centers]
-
-
-def pierced(cells, folds, punches):
-    return frozenset(cell for cell in cells if follow(folds, cell)[0] in punches)
-
-
-def layers_drawn_at(picture, point):
-    polygons = [pairs(points) for points in re.findall(r'points="(.*?)"', picture)]
-    return sum(all(side(edge, point) > 0 for edge in zip(p, p[1:] + p[:1])) for p in polygons)
-
-
-def is_clear_of_lines(picture, punch, radius):
-    """Whether the whole circle misses the edge of every layer that's drawn, even a hidden one."""
-    for polygon in map(pairs, re.findall(r'points="(.*?)"', picture)):
-        for a, b in zip(polygon, polygon[1:] + polygon[:1]):
-            start, along = complex(*a) - complex(*punch), complex(*b) - complex(*a)
-            nearest = min(max((-start / along).real, 0), 1)
-            if abs(start + nearest * along) <= radius:
-                return False
-    return True
-
-
-def free_cells(cells, folds):
-    """Returns the cells that have paper after these folds, and no crease."""
-    landings = [follow(folds, cell) for cell in cells]
-    return {at for at, _ in landings} - {at for at, is_creased in landings if is_creased}
-
-
-def middle_lines(picture):
-    xs, ys = zip(*pairs(" ".join(re.findall(r'points="(.*?)"', picture))))
-    x, y = (min(xs) + max(xs)) / 2, (min(ys) + max(ys)) / 2
-    return [((x, y), (x + dx, y + dy)) for dx, dy in ((1, 0), (0, 1), (1, 1), (1, -1))]
-
-
-def unfold(folds, papers, punches, mistakes):
-    """Returns the holes that come from these mistakes, or None if nobody would make them.
-
-    `papers` has the free cells before each fold. `mistakes` maps a fold's position to the line that's
-    used for its crease, or to None if the fold is forgotten.
-    """
-    holes = punches
-    for step in reversed(range(len(folds))):
-        if mirror := mistakes.get(step, folds[step]):
-            images = {reflect(mirror, hole) for hole in holes if reflect(folds[step], hole) in papers[step]}
-            if not images <= papers[step] - holes:
-                return None
-            holes = holes | images
-    return holes
 
 
 def read_mistakes(folds, middles, reason, marked):
@@ -146,17 +38,6 @@ def read_mistakes(folds, middles, reason, marked):
             assert side(mirror, middles[step][0][0]) == 0, "the line misses the middle"
     assert not drawn, "a line is drawn but not explained"
     return mistakes
-
-
-def all_orientations(folds, punches):
-    for flip in (1, -1):
-        # A mirror image swaps the sides of each crease, so its ends are swapped back.
-        creases = [tuple((flip * x, y) for x, y in fold)[::flip] for fold in folds]
-        dots = [(flip * x, y) for x, y in punches]
-        for _ in range(4):
-            creases = [tuple((-y, x) for x, y in crease) for crease in creases]
-            dots = [(-y, x) for x, y in dots]
-            yield tuple(creases), frozenset(dots)
 
 
 def check_no_hints(choice_pictures):

@@ -6,9 +6,9 @@ from itertools import product
 from multiprocessing import Pool
 from pathlib import Path
 
-from keep_a_history import questions
+from page_reader import cell_centers, questions, rows, sections
 from program import checksum, in_own_folder, pages, run
-from sit_the_test import cell_centers, check_question, rows, sections
+from sit_the_test import check_question
 
 # The program wrote this before it had examples. Its sitting has 3 of the 9 questions of a SMALL kind.
 OLD_HISTORY = Path(__file__).resolve().with_name("before_examples.history")
