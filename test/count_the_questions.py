@@ -1,5 +1,5 @@
 #!/usr/bin/env python3
-"""Counts the different questions of each kind by NOTES.md's rules, and compares $PROGRAM's refusal.
+"""Counts the different questions of each kind by the written rules, and compares $PROGRAM's refusal.
 
 It tries every fold and punch, and shares no code with the program. The unit is a quarter of a cell.
 """
@@ -51,7 +51,7 @@ def foldings(lines, shape, count):
                 yield (fold, *folds), (middles, *later_middles)
 
 
-def is_fair(cells, folds, middles, papers, punches):
+def makes_a_question(cells, folds, middles, papers, punches):
     right = pierced(cells, folds, punches)
     for step, fold in enumerate(folds):
         if not any(side(fold, follow(folds[:step], cell)[0]) > 0 for cell in right):
@@ -67,7 +67,7 @@ def count_questions(grid, fold_count, punch_count):
     for folds, middles in foldings(list(creases(grid)), triangles(cells), fold_count):
         papers = [free_cells(cells, folds[:step]) for step in range(fold_count + 1)]
         for punches in map(frozenset, combinations(papers[-1], punch_count)):
-            if (folds, punches) not in seen and is_fair(cells, folds, middles, papers, punches):
+            if (folds, punches) not in seen and makes_a_question(cells, folds, middles, papers, punches):
                 count += 1
                 seen.update(all_orientations(folds, punches))
     return count

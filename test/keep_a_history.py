@@ -5,9 +5,9 @@ import time
 from multiprocessing import Pool
 from pathlib import Path
 
-from guess_the_answers import is_fair_run, play
 from page_reader import questions
 from program import checksum, finish, in_own_folder, pages, run, start
+from trick_check import play, run_resists_tricks
 
 
 def check_a_week():
@@ -90,7 +90,7 @@ def check_guessing_the_last_questions():
         for number, options in enumerate(spent):
             run(f"spent{at}-{number} --history used{at} {options} --seed 1")
         options = f"{last} --history used{at} --seed 2"
-        assert is_fair_run(options, play(options))
+        assert run_resists_tricks(options, play(options))
 
 
 def check_speed():

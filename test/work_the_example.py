@@ -8,7 +8,7 @@ from pathlib import Path
 
 from page_reader import cell_centers, questions, rows, sections
 from program import checksum, in_own_folder, pages, run
-from sit_the_test import check_question
+from question_check import check_question
 
 # The program wrote this before it had examples. Its sitting has 3 of the 9 questions of a SMALL kind.
 OLD_HISTORY = Path(__file__).resolve().with_name("before_examples.history")
@@ -36,7 +36,7 @@ def check_only_the_example_differs(shown, plain):
     assert {name: example.sub(b"", page, 1) for name, page in without_codes(shown).items()} == without_codes(plain)
 
 
-def check_the_ticket():
+def check_default_and_hardest_papers():
     assert run("mon --example --seed 5") == run("plain --seed 5") == "Wrote 1 paper of 12 questions, with --seed 5\n"
     check_example("mon")
     check_only_the_example_differs("mon", "plain")
@@ -45,6 +45,8 @@ def check_the_ticket():
     assert run(finals) == "Wrote 3 papers of 20 questions, with --seed 2\n"
     check_example("finals", 8, 3)
 
+
+def check_a_reprint():
     wrote = "Wrote 2 papers of 12 questions, with --seed 7\n"
     assert run("tue --history used --folds 2 --papers 2 --example --seed 7") == wrote + "Recorded as sitting 1\n"
     assert run("again --history used --reprint 1") == wrote + "Reprinted sitting 1\n"
@@ -89,6 +91,9 @@ def check_an_old_history():
 
 
 if __name__ == "__main__":
+    checks = [
+        check_the_last_questions, check_every_kind, check_default_and_hardest_papers, check_a_reprint,
+        check_an_old_history,
+    ]
     with Pool() as pool:
-        checks = [check_the_last_questions, check_every_kind, check_the_ticket, check_an_old_history]
         pool.map(in_own_folder, checks, chunksize=1)
