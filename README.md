@@ -1,35 +1,54 @@
 # foldpunch
 
-Makes fold-and-punch reasoning questions for aptitude tests. It folds a square sheet along
-horizontal, vertical and diagonal grid lines, tracks every layer and punches through the stack. Each
-question has five choices: the unfolded sheet, and four wrong ones that come from forgetting a fold
-or mirroring one the wrong way. A wrong choice may make two such mistakes, on different folds.
+foldpunch makes spatial reasoning tests for recruiters who need fresh questions at every sitting. It
+writes illustrated papers for the candidates, and a key to each paper for the marker.
 
-## Running it
+In each question, a square sheet is folded along horizontal, vertical or diagonal lines, and holes are
+punched through it. The candidate picks which of five pictures shows the sheet unfolded. The four wrong
+ones come from forgetting a fold or mirroring one the wrong way, and the key explains each mistake.
 
-    stet build
-    tmp/main monday
-    tmp/main finals --papers 4 --questions 20 --title "Graduate intake"
-    tmp/main warm-up --grid 4 --folds 2 --punches 1 --seed 7
-    tmp/main tuesday --history used --example
+It's proved that every question has exactly one right choice, and that no paper repeats a question.
+The drawing of the pages and the saving of files are only tested, and nobody has checked the layout in
+a browser. The full lists start at [What's proved](#whats-proved).
 
-Each run makes a new folder, or fills an empty one. Open its files in a browser to print them:
+## Your first sitting
 
-- `paper-1.html`, `paper-2.html` and so on are for the candidates.
-- `key-1.html`, `key-2.html` and so on are for the marker. A key lists the answers, unfolds each
-  sheet step by step, and draws and explains the mistakes behind each wrong choice.
+**1. Build the program.** Run `stet build` in this folder, which writes the command `tmp/main`.
 
-An empty folder that's made while the run is at work is filled too. If there's something in it by the
-time that the pages are ready, that's left alone and the run fails, though its sitting may be recorded.
+**2. Make the papers.** This makes two different papers in a new folder, `monday`. It records their
+questions in a new file, `used`, so that later sittings can avoid them.
 
-A run that fails says what it left. If it fails at the very end, as when it can't print its summary, its
-pages may stay, and it says that they're all written. If its sitting is or may be recorded, it gives the
-number, and advises `--reprint` if the pages aren't there. Running it again would use up more questions.
+    $ tmp/main monday --history used --papers 2 --example --title "Graduate intake" --seed 5
+    Wrote 2 papers of 12 questions, with --seed 5
+    Recorded as sitting 1
+    $ ls -1 monday
+    key-1.html
+    key-2.html
+    paper-1.html
+    paper-2.html
 
-If a run is killed while it fills a folder that was already there, or its disk fails so that it can't
-clear up, `UNFINISHED.txt` stands beside any pages that arrived. Print nothing from such a folder, unless
-the run said that they're all written. Such a run may also leave a hidden folder with keys in it, inside
-the output folder or beside it.
+The commands on this page have seeds so that, run in order, they give the output that's shown. **Leave
+out `--seed` for a real sitting,** since anyone who knows the seed can make the keys.
+
+**3. Print them.** Open `paper-1.html` and `paper-2.html` in a browser, look over the print preview, and
+print one paper for each candidate. Each starts with instructions and a worked example, and its questions
+rise from one fold to three. Candidates circle one letter for each question.
+
+**4. Mark them.** A paper has a code at the top, and so does its key. The paper marked `6BA2CD-1` goes
+with `key-1.html`, which begins:
+
+    Key to Graduate intake
+    Paper 6BA2CD-1, made with seed 5. Keep this and the seed from candidates.
+    1. D 2. E 3. C 4. D 5. D 6. E 7. D 8. A 9. A 10. E 11. E 12. A
+
+Below the answers, the key unfolds each sheet step by step, and draws and explains the one or two
+mistakes behind each wrong choice. For a candidate who circled E in question 1, it says:
+
+    E Forgot fold 1: the holes were not copied across its vertical crease.
+
+## Options
+
+Each run is given a folder to make, or an empty one to fill, and any of these options.
 
 | Option | What it sets | Default |
 |-|-|-|
@@ -45,14 +64,14 @@ the output folder or beside it.
 | `--recent N` | Avoids only the history's last N sittings | all of them |
 | `--reprint N` | Writes the history's sitting N again | |
 
-The papers of one run share no numbered question. Without a history, separate runs may share one by
-chance. Only the key shows the seed, so keep it as secret as the keys. Another version of the program
-may make different papers from it.
+For instance, this makes a short practice paper, and records nothing:
 
-It exits with 2 for an option that's wrong or given twice, so a run can't have two histories. It exits
-with 1 if the folder can't be made, the history can't be used, there aren't enough different questions
-or the summary can't be printed. The default options have enough for 104 papers. With too few questions,
-nothing is written, and the message says how many exist.
+    $ tmp/main warm-up --grid 4 --folds 2 --punches 1 --questions 5 --seed 8
+    Wrote 1 paper of 5 questions, with --seed 8
+
+The papers of one run share no numbered question. Without a history, separate runs may share one by
+chance. The default options have enough questions for 104 papers. If a run asks for too many, nothing
+is written, and the message says how many exist.
 
 ## A worked example
 
@@ -65,34 +84,68 @@ The example is never one of the run's numbered questions, and a history counts i
 So it needs a one-fold question of its own, and the run is refused if none is left. The message only
 advises leaving out `--example` if the run would then have enough questions.
 
-## Keeping a history
+## Later sittings
 
-    tmp/main mon --history used --papers 90
-    tmp/main wed --history used --papers 10 --recent 3
-    tmp/main again --history used --reprint 1
+Give every sitting the same `--history`. A run then uses no question that the file records, even rotated
+or mirrored, and is recorded as its next sitting. A missing file is started, in a folder that has to
+exist and can't be the output folder, even by way of links.
 
-A run with `--history` uses no question that the file records, even rotated or mirrored, and is
-recorded as its next sitting. A missing file is started, in a folder that has to exist and can't be
-the output folder, even by way of links. When too few questions are left, the message says how many,
-and `--recent` lets older ones come back.
+    $ tmp/main tuesday --history used --papers 3 --seed 6
+    Wrote 3 papers of 12 questions, with --seed 6
+    Recorded as sitting 2
 
-`--reprint` takes no option but `--history`. It writes a sitting's papers and keys exactly as they
-were, to a new or empty folder. Use it too if a run has left a sitting recorded without its papers.
+When too few questions are left, the message says how many, and `--recent` lets older ones come back.
+Here, `--recent 1` avoids Tuesday's questions, but may use Monday's again.
 
-The file holds every paper and key, in 10 to 30 KB for each default paper, so a reprint
-doesn't depend on the version that makes it. Keep it as secret as the keys, and back it up: one that's
-damaged is refused, and can't be repaired. A seed only makes the same papers again with the history
-as it was before that run.
+    $ tmp/main wednesday --history used --papers 100 --seed 7
+    foldpunch: too few different questions: the 6 by 6 grid has 418 with 1 fold and 2 punches, with 397 left. Ask for fewer, or change --grid, --folds, --punches or --recent
+    $ tmp/main wednesday --history used --papers 100 --recent 1 --seed 7
+    Wrote 100 papers of 12 questions, with --seed 7
+    Recorded as sitting 3
 
-A copy or a hard link of a history becomes a separate history, since each run replaces the file that it
-was given. Runs with the two can then repeat each other's questions. A symbolic link names the same one.
+`--reprint` writes a sitting's papers and keys exactly as they were, to a new or empty folder. It takes
+no option but `--history`. Monday's was sitting 1, so this writes the files of `monday` again:
 
-Don't reuse a seed with `--recent`. Once its earlier sitting is no longer avoided, that can bring back a
-whole paper, with the same answers.
+    $ tmp/main monday-again --history used --reprint 1
+    Wrote 2 papers of 12 questions, with --seed 5
+    Reprinted sitting 1
+
+## Looking after seeds and histories
+
+- Only the key shows the seed, so keep it as secret as the keys.
+- A seed only makes the same papers again with the same options, and with the history as it was before
+  that run. Another version of the program may make different papers from it.
+- Don't reuse a seed with `--recent`. Once its earlier sitting is no longer avoided, that can bring back
+  a whole paper, with the same answers.
+- A history holds every paper and key, in 10 to 30 KB for each default paper, so a reprint doesn't depend
+  on the version that makes it. Keep it as secret as the keys, and back it up: one that's damaged is
+  refused, and can't be repaired.
+- A copy or a hard link of a history becomes a separate history, since each run replaces the file that it
+  was given. Runs with the two can then repeat each other's questions. A symbolic link names the same one.
+
+## If a run fails
+
+The program exits with 2 for an option that's wrong or given twice, so a run can't have two histories. It
+exits with 1 if the folder can't be made, the history can't be used, there aren't enough different
+questions or the summary can't be printed.
+
+A run that fails says what it left. If it fails at the very end, as when it can't print its summary, its
+pages may stay, and it says that they're all written. If its sitting is or may be recorded, it gives the
+number, and advises `--reprint` if the pages aren't there. Running it again would use up more questions.
+
+If a run is killed while it fills a folder that was already there, or its disk fails so that it can't
+clear up, `UNFINISHED.txt` stands beside any pages that arrived. Print nothing from such a folder, unless
+the run said that they're all written. Such a run may also leave a hidden folder with keys in it, inside
+the output folder or beside it.
+
+If someone makes the output folder while the run is at work, it's still filled. But if there's something
+in it by the time that the pages are ready, that's left alone and the run fails, though its sitting may
+be recorded.
 
 ## Guessing
 
-There are three ways to score a choice without looking at a fold:
+A candidate might guess from the five choices alone. There are three ways to score a choice without
+looking at a fold:
 
 - **Holes:** how many it has.
 - **Shared holes:** a point for each of its holes in each other choice.
@@ -136,9 +189,9 @@ them.
 
 ## What's proved
 
-These hold for every question that the program makes, examples included, against the definition of
-folded paper in src/physics.stet. They're about the questions before they're drawn, and they don't
-say that a run finishes.
+`stet prove --thorough` proves these for every question that the program makes, examples included,
+against the definition of folded paper in src/physics.stet. They're about the questions before they're
+drawn, and they don't say that a run finishes.
 
 **The puzzle**
 
@@ -193,41 +246,52 @@ sitting's list is that of its pages, example and all, and that the file is looke
 The 30% limit isn't proved of the way that choices are picked. Each run that it covers is scored
 before anything is written, and the program would stop with a panic if a trick got more. It's proved
 that the check scores the tricks by the holes that a candidate sees, that no papers get past it, and
-that it stops just the runs that break the limit. The limit is stated in src/guessing.stet and
-src/sitting.stet, without the code that scores and picks choices.
+that it stops just the runs that break the limit. The limit is stated in src/guessing.stet,
+without the code that scores and picks choices.
 
 ## What's only tested
 
-- That the options reach the questions, and that the pictures and the key show those questions and
-  answers faithfully. test/sit_the_test.py solves over 7,800 questions from their pictures alone, and
-  checks each against its options and its key.
-- That every paper and key shows the run's example, that its sentence names the right choice, and that
-  nothing else on the pages changes but the code. test/work_the_example.py solves over 150 examples
-  from their pictures, and tries a history from before there were examples.
-- That every crease looks dashed, even along the edge of an earlier flap or under the arrow.
+`stet test --thorough --scripts` tests the following, and no proof covers them.
+
+**The pages**
+
+- The options reach the questions, and the pictures and the key show those questions and answers
+  faithfully. test/sit_the_test.py solves over 7,800 questions from their pictures alone, and checks
+  each against its options and its key.
+- Every paper and key shows the run's example, its sentence names the right choice, and nothing else on
+  the pages changes but the code. test/work_the_example.py solves over 150 examples from their pictures,
+  and tries a history from before there were examples.
+- Every crease looks dashed, even along the edge of an earlier flap or under the arrow.
   test/see_the_creases.py works out the colors along each one. No test opens the pages in a browser,
   so their layout in print is unchecked.
-- That the key's words and lines give each wrong choice's mistakes.
-- That the list of ways to fold leaves none out, and that each flap is at least an eighth of the
-  shape. The choice of the next fold is compared with a plain model for every shape that can come up.
-- That the message for too few questions prints the count. test/count_the_questions.py counts 30
-  kinds of question for itself, and compares.
-- That runs keep within the 30% limit and so don't panic, even on the last questions that a history
-  leaves. So are the tricks' rates on grids 4 and 5, and that of the containing trick. Nothing limits
-  ruling out or least symmetry.
-- That questions are found for every size of grid, and that answers are spread evenly over A to E.
-- That a paper has none of its key's marks, and draws its right choice just like its wrong ones.
-- That a paper's code is on its own key, and not on the key to other questions.
-- That a new folder is written whole or not at all. An empty one keeps its permissions, is left empty
-  by a run that fails to fill it, and has `UNFINISHED.txt` beside any pages that a crash leaves.
-- That a run which fails says what it left of its pages and its sitting, whichever call to the disk fails.
-- That a folder which is made at any moment of a run is filled if it's empty, and else left alone.
-- That two runs at once never mix their files, and that runs with one history take turns.
-- That a sitting's recorded pages show its recorded questions, and that a reprint has the same bytes.
+- The key's words and lines give each wrong choice's mistakes.
+- A paper has none of its key's marks, and draws its right choice just like its wrong ones.
+- A paper's code is on its own key, and not on the key to other questions.
+- Old seeds make the same pages, and the commands on this page give the output that's shown.
+
+**The questions**
+
+- The list of ways to fold leaves none out, and each flap is at least an eighth of the shape. The choice
+  of the next fold is compared with a plain model for every shape that can come up.
+- The message for too few questions prints the count. test/count_the_questions.py counts 30 kinds of
+  question for itself, and compares.
+- Runs keep within the 30% limit and so don't panic, even on the last questions that a history leaves.
+  The tricks' rates on grids 4 and 5 are tested too, and so is that of the containing trick. Nothing
+  limits ruling out or least symmetry.
+- Questions are found for every size of grid, and answers are spread evenly over A to E.
+
+**The command and its files**
+
+- An option that's given twice is refused, and so is a history in the output folder.
+- A new folder is written whole or not at all. An empty one keeps its permissions, is left empty by a
+  run that fails to fill it, and has `UNFINISHED.txt` beside any pages that a crash leaves.
+- A run that fails says what it left of its pages and its sitting, whichever call to the disk fails.
+- A folder that's made at any moment of a run is filled if it's empty, and else left alone.
+- Two runs at once never mix their files, and runs with one history take turns.
+- A sitting's recorded pages show its recorded questions, and a reprint has the same bytes.
   test/keep_a_history.py compares the files, and looks for repeats in their pictures.
-- That a kill, a power cut or a disk fault harms no recorded sitting and leaves no page unrecorded, and
-  that a refused folder records nothing.
-- That an option which is given twice is refused, and so is a history in the output folder.
-- That a history which is cut or changed is refused. A checksum finds accidents, and not forgery.
-- That a history is private or keeps its permissions, that old seeds make the same pages, and that a
-  default run with 20,000 questions in its history takes under five seconds.
+- A kill, a power cut or a disk fault harms no recorded sitting and leaves no page unrecorded, and a
+  refused folder records nothing.
+- A history that's cut or changed is refused. A checksum finds accidents, and not forgery.
+- A history is private or keeps its permissions.
+- A default run with 20,000 questions in its history takes under five seconds.

@@ -1,6 +1,7 @@
 """Runs $PROGRAM for the scripts, and reads back the files that it wrote."""
 import hashlib
 import os
+import shlex
 import subprocess
 import tempfile
 from contextlib import contextmanager
@@ -8,7 +9,8 @@ from pathlib import Path
 
 
 def start(command, stdout=subprocess.PIPE):
-    return subprocess.Popen([os.environ["PROGRAM"], *command.split()], stdout=stdout, stderr=subprocess.PIPE, text=True)
+    words = [os.environ["PROGRAM"], *shlex.split(command)]
+    return subprocess.Popen(words, stdout=stdout, stderr=subprocess.PIPE, text=True)
 
 
 def finish(process, exit_code=0):
